@@ -1,0 +1,18 @@
+# Notes
+
+## Open questions
+- SPEC.md aligns only the start of a write. So a write ends at the last byte that it needs, which is
+  cheapest, and not at the end of that block. A device that takes only whole blocks would need the
+  ends rounded up too.
+- SPEC.md doesn't say what happens if the target isn't really prefilled. Writing the plan would then
+  leave a wrong copy that looks finished, so the target is checked first, at the price of reading
+  the gaps once.
+
+## Rules that must always hold
+1. Following the plan on a prefilled file gives me the original, byte for byte.
+2. Every write starts on a block boundary.
+3. A gap is skipped only when that lowers the stated cost, and no cheaper plan exists.
+4. The runs in the map are the ones that a plain byte-by-byte scan finds.
+5. My original is never changed, and neither is a target that's refused.
+6. If the command exits with 0 after applying a plan, the copy is on disk. If it was interrupted,
+   running it again finishes the copy.
