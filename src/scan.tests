@@ -1,0 +1,48 @@
+import random
+import ./model { Stretch, file_of, plain_runs }
+
+fn found(bytes: [u8], filler: u8, min_size: Positive) -> List<(Int, Int)> {
+  find_runs(bytes, filler, min_size).map(run => (Int(run.start), Int(run.end)))
+}
+
+fn expected(bytes: [u8], filler: u8, min_size: Int) -> List<(Int, Int)> {
+  plain_runs(bytes, filler)
+    .filter(((start, end)) => end - start >= min_size or start == 0 or end == bytes.size)
+}
+
+test "a short run is kept only at an end" {
+  expect found("", '.', 3) == []
+  expect found("abc", '.', 1) == []
+  expect found("..", '.', 3) == [(0, 2)]
+  expect found(".a..b...c.", '.', 3) == [(0, 1), (5, 8), (9, 10)]
+}
+
+test "a run is found wherever it lies among the words" {
+  for start in 0..=66 {
+    for size in [1, 2, 31, 32, 33, 61, 62, 63, 64, 65, 127, 128, 129] {
+      for after in [0, 1, 64] {
+        bytes = concat(["x".repeat(start), ".".repeat(size), "x".repeat(after)])
+        expect found(bytes, '.', size) == [(start, start + size)]
+        expect found(bytes, '.', size + 1) == expected(bytes, '.', size + 1)
+      }
+    }
+  }
+}
+
+test "the runs match a plain scan" (stretches: List<Stretch>, filler: u8, min_size: u8) {
+  bytes = file_of(stretches, filler)
+  expect found(bytes, filler, Int(min_size) + 1) == expected(bytes, filler, Int(min_size) + 1)
+}
+
+test "words that are crowded with runs match a plain scan" (seed: u32) {
+  var rng = random.new(Int(seed))
+  rarity = 2 + rng.below(20)
+  var bytes = List<u8>()
+  for _ in 0..rng.below(400) {
+    bytes.push(if rng.below(rarity) == 0 { 0x7f } else { 0xff })
+  }
+
+  for min_size in 1..=20 {
+    expect found(bytes, 0xff, min_size) == expected(bytes, 0xff, min_size)
+  }
+}
