@@ -1,0 +1,69 @@
+// Finds the runs of filler in a whole file, on all cores.
+import cores
+import io
+import ./reading { Division }
+import ./scan
+import ./span { Positive, Span }
+
+// Returns the runs of filler in the first `size` bytes of `file` that `is_wanted` accepts, in
+// order. A run of fewer than `min_size` bytes may be missed, unless it's at either end of the file.
+pub fn read_runs(
+  file: io.File,
+  size: Size,
+  filler: u8,
+  min_size: Positive,
+  is_wanted: concurrent fn(Span) -> Bool,
+  division: Division = Division {},
+) -> List<Span> {
+  if size == 0 { return [] }
+
+  joiner = cores.fold(
+    Span { start: 0, end: size }.pieces(division.job_size),
+    :in_order,
+    Joiner {},
+    job => read_fragments(file, job, filler, min_size, division.buffer_size),
+    (edit joiner, take fragments) => for fragment in fragments { joiner.add(fragment, is_wanted) },
+  )
+
+  joiner.finish(is_wanted)
+}
+
+// A run that crosses from one buffer to the next comes out as a fragment from each.
+fn read_fragments(
+  file: io.File,
+  job: Span,
+  filler: u8,
+  min_size: Positive,
+  buffer_size: Positive,
+) -> List<Span> {
+  var fragments = List<Span>()
+  reading.each_chunk(file, job, buffer_size, (at, bytes) => {
+    for run in scan.find_runs(bytes, filler, min_size) {
+      fragments.push(Span { start: at + run.start, end: at + run.end })
+    }
+  })
+
+  fragments
+}
+
+// Joins fragments that touch. The latest run stays open, since the next fragment may extend it.
+type Joiner { runs: List<Span> = [], open: Span? = none }
+
+fn Joiner.add(edit self, fragment: Span, is_wanted: fn(Span) -> Bool) {
+  if @open is some(run) and run.end == fragment.start {
+    @open = Span { start: run.start, end: fragment.end }
+    return
+  }
+
+  @close(is_wanted)
+  @open = fragment
+}
+
+fn Joiner.close(edit self, is_wanted: fn(Span) -> Bool) {
+  if @open.take() is some(run) and is_wanted(run) { @runs.push(run) }
+}
+
+fn Joiner.finish(take self, is_wanted: fn(Span) -> Bool) -> List<Span> {
+  @close(is_wanted)
+  @runs
+}

@@ -1,0 +1,38 @@
+import sim
+import system { FakeDisk }
+import ./model { Stretch, file_of, plain_runs }
+
+with Fs, Disk, FileInfo, FileControl = FakeDisk.new()
+
+fn runs_in(bytes: [u8], filler: u8, min_size: Positive, division: Division) -> List<(Int, Int)> {
+  file = io.open("file")
+  read_runs(file, bytes.size, filler, min_size, run => run.size() >= min_size, division)
+    .map(run => (Int(run.start), Int(run.end)))
+}
+
+test "the runs match a plain scan, however the file is divided" (
+  stretches: List<Stretch>,
+  filler: u8,
+  min_size: u8,
+  job_size: u8,
+  buffer_size: u8,
+) {
+  bytes = file_of(stretches, filler)
+  Fs.files["file"] = bytes
+  division = Division { job_size: Int(job_size) + 1, buffer_size: Int(buffer_size) + 1 }
+  expect runs_in(bytes, filler, Int(min_size) + 1, division)
+    == plain_runs(bytes, filler).filter(((start, end)) => end - start > min_size)
+}
+
+test "short fragments add up to a long run, whichever core finishes first" {
+  bytes = "a.......b..c......".bytes
+  Fs.files["file"] = bytes
+  simulate(only: [], () => {
+    expect runs_in(bytes, '.', 6, Division { job_size: 3, buffer_size: 2 }) == [(1, 8), (12, 18)]
+  })
+}
+
+test "a file that has become shorter is a failure" {
+  Fs.files["file"] = "a..".bytes
+  expect runs_in("a....".bytes, '.', 1, Division {}) fails io.Error { reason: :changed, .. }
+}
