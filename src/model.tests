@@ -30,3 +30,22 @@ pub fn file_of(stretches: [Stretch], filler: u8) -> List<u8> {
 
   bytes
 }
+
+// Returns the lowest cost of any writes that start on block boundaries and cover all the data. For
+// each prefix of the file, it tries every way that the last write could go.
+pub fn lowest_cost(bytes: [u8], filler: u8, block_size: Int, per_write: Int, per_byte: Int) -> Int {
+  var lowest: List<Int> = [0]
+  for end in 1..=bytes.size {
+    var choices = List<Int>()
+    if bytes[end - 1] == filler { choices.push(lowest[end - 1]) }
+    for start in 0..end {
+      if start % block_size == 0 {
+        choices.push(lowest[start] + per_write + (end - start) * per_byte)
+      }
+    }
+
+    lowest.push(choices.min() else panic("a write can always start at 0"))
+  }
+
+  lowest[bytes.size]
+}
