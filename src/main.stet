@@ -3,32 +3,44 @@ import cli
 import file_details
 import io
 import ./arguments { Byte, ByteCount }
+import ./plan { Cost, Device }
 import ./report
-import ./runs
+import ./survey { Survey }
 
-// Maps the long runs of filler in a file.
+// Maps the long runs of filler in a file, and plans the cheapest writes that reproduce the rest.
 data Options {
   file: cli.File,
-  filler: Byte = Byte { value: 0 },                // the byte that blank regions hold
+  filler: Byte = Byte { value: 0 },  // the byte that blank regions hold
   min_run: ByteCount = ByteCount { value: 4096 },  // the shortest run that the map shows
+  block_size: ByteCount = ByteCount { value: 4096 },  // every write starts at a multiple of this
+  write_cost: Cost = 16_384,  // what each write costs, in any unit
+  byte_cost: Cost = 1,  // what each byte written costs, in the same unit
 }
 
 Options is cli.Cli {
-  file as "FILE", filler as "-f --filler BYTE", min_run as "-m --min-run SIZE"
+  file as "FILE",
+  filler as "-f --filler BYTE",
+  min_run as "-m --min-run SIZE",
+  block_size as "-b --block-size SIZE",
+  write_cost as "-w --write-cost COST",
+  byte_cost as "-c --byte-cost COST"
+}
+
+fn Options.device(self) -> Device {
+  Device { block_size: @block_size.value, write_cost: @write_cost, byte_cost: @byte_cost }
 }
 
 fn run(options: Options) {
   source = file_details.open_regular_file(options.file.path())
-  min_run = options.min_run.value
-  (size, found) = source.fail_if_changed(() => {
-    size = source.size()
-    (
-      size,
-      runs.read_runs(source, size, options.filler.value, min_run, run => run.size() >= min_run),
-    )
+  survey = source.fail_if_changed(() => {
+    Survey.read(source, options.filler.value, options.min_run.value, options.device())
   })
 
-  io.with_stdout(add => report.print_map(add, found, size, options.filler, min_run))
+  io.with_stdout(add => {
+    report.print_map(add, survey, options.filler, options.min_run.value)
+    add("\n")
+    report.print_plan(add, survey, options.device())
+  })
 }
 
 fn main() -> u8 {

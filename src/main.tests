@@ -1,5 +1,6 @@
 // These tests run the real main on a simulated machine.
 import server/scenarios { CommandResult, run_command, start_command, write_file }
+import ./model { Stretch, file_of, lowest_cost, plain_runs }
 
 const sample = "..ab.........c..d....."
 
@@ -12,7 +13,7 @@ fn failure(message: Str) -> CommandResult {
   CommandResult { exit_code: 1, stderr: "blankmap: {message}\n" }
 }
 
-test "it prints a map" with scenarios {
+test "it prints a map and a plan" with scenarios {
   expected = """
     # Map of 22 bytes, with runs of 0x2e of at least 4 bytes
     #       start    end  bytes
@@ -22,24 +23,94 @@ test "it prints a map" with scenarios {
     filler     17     22      5
     # 2 runs, 14 bytes
 
+    # Plan for blocks of 4 bytes, at 5 per write and 1 per byte
+    #       start    end  bytes
+    write       0      4      4
+    write      12     17      5
+    # 2 writes, 9 bytes, cost 19 (the whole file would cost 27)
+
     """
 
   with_tool(() => {
-    expect run_command("in -f 0x2e -m 4") == CommandResult { stdout: expected }
+    expect run_command("in -f 0x2e -m 4 -b 4 -w 5") == CommandResult { stdout: expected }
   })
 }
 
 test "an empty file has no rows" with scenarios {
   expected = """
-    # Map of 0 bytes, with runs of 0x00 of at least 4,096 bytes
+    # Map of 0 bytes, with runs of 0x00 of at least 4096 bytes
     #       start    end  bytes
     # 0 runs, 0 bytes
+
+    # Plan for blocks of 4096 bytes, at 16384 per write and 1 per byte
+    #       start    end  bytes
+    # 0 writes, 0 bytes, cost 0 (the whole file would cost 0)
 
     """
 
   with_tool(() => {
     write_file("empty", "")
     expect run_command("empty") == CommandResult { stdout: expected }
+  })
+}
+
+// Returns the start and end of each row that begins with one of `kinds`.
+fn rows(output: Str, kinds: [Str]) -> List<(Int, Int)> {
+  var found = List<(Int, Int)>()
+  for line in output.lines() {
+    words = line.words().list()
+    if words.is_empty() or not kinds.has(words[0]) { continue }
+    [start, end, size] = words[1..].map(
+      word => word.to_int() else panic("a row has numbers")
+    ) else {
+      panic("a row has three numbers")
+    }
+
+    expect size == end - start and size > 0
+    found.push((start, end))
+  }
+
+  found
+}
+
+type Small = Int where 0 <= it <= 40
+type Stretches = List<Stretch> where it.size <= 8
+
+test "the output agrees with a plain scan and the lowest cost" (
+  stretches: Stretches,
+  filler: u8,
+  min_run: Small,
+  block_size: Small,
+  write_cost: u8,
+  byte_cost: Small,
+) with scenarios {
+  bytes = file_of(stretches, filler)
+  options = "-f {filler} -m {min_run + 1} -b {block_size + 1} -w {write_cost} -c {byte_cost}"
+  with_tool(() => {
+    write_file("in", bytes)
+    outcome = run_command("in {options}")
+    expect outcome.exit_code == 0
+    expect rows(outcome.stdout, ["filler"])
+      == plain_runs(bytes, filler).filter(((start, end)) => end - start > min_run)
+
+    var mapped = 0
+    for (start, end) in rows(outcome.stdout, ["data", "filler"]) {
+      expect start == mapped
+      mapped = end
+    }
+
+    expect mapped == bytes.size
+
+    var followed = List.filled(bytes.size, filler), cost = 0
+    for (start, end) in rows(outcome.stdout, ["write"]) {
+      expect start % (block_size + 1) == 0
+      followed[start..end].copy_from(bytes[start..end])
+      cost += write_cost + (end - start) * byte_cost
+    }
+
+    expect followed == bytes
+    expect cost == lowest_cost(bytes, filler, block_size + 1, write_cost, byte_cost)
+    expect outcome.stdout.contains(" cost {cost} (")
   })
 }
 
@@ -52,7 +123,8 @@ test "a file that can't be read exits with 1" with scenarios {
 
 test "a bad option exits with 2" with scenarios {
   with_tool(() => {
-    option = each("--filler=256", "--min-run=0")
+    option =
+      each("--filler=256", "--min-run=0", "--block-size=0", "--write-cost=-1", "--byte-cost=x")
     outcome = run_command("in {option}")
     expect outcome.exit_code == 2 and outcome.stdout == ""
     expect outcome.stderr.contains(option.cut('=').0)
