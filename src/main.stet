@@ -6,6 +6,7 @@ import ./arguments { Byte, ByteCount }
 import ./plan { Cost, Device }
 import ./report
 import ./survey { Survey }
+import ./target
 
 // Maps the long runs of filler in a file, and plans the cheapest writes that reproduce the rest.
 data Options {
@@ -15,6 +16,7 @@ data Options {
   block_size: ByteCount = ByteCount { value: 4096 },  // every write starts at a multiple of this
   write_cost: Cost = 16_384,  // what each write costs, in any unit
   byte_cost: Cost = 1,  // what each byte written costs, in the same unit
+  apply: cli.File?,  // carry out the plan on this prefilled file, which has to be the same size
 }
 
 Options is cli.Cli {
@@ -30,16 +32,31 @@ fn Options.device(self) -> Device {
   Device { block_size: @block_size.value, write_cost: @write_cost, byte_cost: @byte_cost }
 }
 
+fn Options.survey(self, source: io.File) -> Survey {
+  Survey.read(source, @filler.value, @min_run.value, @device())
+}
+
+fn survey_and_apply(options: Options, source: io.File, target_path: Path) -> Survey {
+  // The target is opened first, so that a wrong one is refused without waiting for the scan.
+  file = target.open(target_path, source)
+  survey = options.survey(source)
+  target.apply(file, source, survey.writes, options.block_size.value)
+  survey
+}
+
 fn run(options: Options) {
   source = file_details.open_regular_file(options.file.path())
-  survey = source.fail_if_changed(() => {
-    Survey.read(source, options.filler.value, options.min_run.value, options.device())
+  survey = source.fail_if_changed(() => match options.apply {
+    some(file) => survey_and_apply(options, source, file.path())
+    none => options.survey(source)
   })
 
+  // Printing comes last, so that a reader that goes away can't stop a copy halfway.
   io.with_stdout(add => {
     report.print_map(add, survey, options.filler, options.min_run.value)
     add("\n")
     report.print_plan(add, survey, options.device())
+    if options.apply is not none { add("# Applied\n") }
   })
 }
 

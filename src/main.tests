@@ -1,12 +1,16 @@
 // These tests run the real main on a simulated machine.
-import server/scenarios { CommandResult, run_command, start_command, write_file }
+import server/scenarios {
+  CommandResult, read_file, read_file_bytes, run_command, start_command, write_file,
+}
 import ./model { Stretch, file_of, lowest_cost, plain_runs }
 
 const sample = "..ab.........c..d....."
+const blank = "......................"
+const apply_sample = "in -f 0x2e -b 4 -w 5 --apply out"
 
-// Runs a test's commands on a machine whose file "in" holds the sample.
+// Runs a test's commands on a machine whose file "in" holds the sample, and "out" is prefilled.
 fn with_tool(scene: fn()) {
-  scenarios.run(main, autostart: false, files: [("in", sample)], scene)
+  scenarios.run(main, autostart: false, files: [("in", sample), ("out", blank)], scene)
 }
 
 fn failure(message: Str) -> CommandResult {
@@ -76,7 +80,7 @@ fn rows(output: Str, kinds: [Str]) -> List<(Int, Int)> {
 type Small = Int where 0 <= it <= 40
 type Stretches = List<Stretch> where it.size <= 8
 
-test "the output agrees with a plain scan and the lowest cost" (
+test "the output agrees with a plain scan and the lowest cost, and the copy is exact" (
   stretches: Stretches,
   filler: u8,
   min_run: Small,
@@ -111,6 +115,11 @@ test "the output agrees with a plain scan and the lowest cost" (
     expect followed == bytes
     expect cost == lowest_cost(bytes, filler, block_size + 1, write_cost, byte_cost)
     expect outcome.stdout.contains(" cost {cost} (")
+
+    write_file("out", List.filled(bytes.size, filler))
+    expect run_command("in {options} --apply out")
+      == CommandResult { stdout: "{outcome.stdout}# Applied\n" }
+    expect read_file_bytes("out") == bytes and read_file_bytes("in") == bytes
   })
 }
 
@@ -118,6 +127,21 @@ test "a file that can't be read exits with 1" with scenarios {
   with_tool(() => {
     expect run_command("x") == failure(`"./x": no such file or folder`)
     expect run_command(".") == failure(`".": it's a folder`)
+  })
+}
+
+test "a target that's missing, the wrong size or the original is refused" with scenarios {
+  with_tool(() => {
+    expect run_command("in --apply x") == failure(`"x": no such file or folder`)
+    expect read_file("x") is none
+    expect run_command("in --apply in") == failure("the target is the original itself")
+    expect read_file("in") == sample
+
+    wrong = ".".repeat(each(21, 23))
+    write_file("out", wrong)
+    expect run_command(apply_sample)
+      == failure("the target has {wrong.size} bytes, but the original has 22")
+    expect read_file("out") == wrong
   })
 }
 
@@ -131,10 +155,11 @@ test "a bad option exits with 2" with scenarios {
   })
 }
 
-test "a reader that goes away ends the tool with 141" with scenarios {
+test "a reader that goes away ends the tool with 141, after the copy is made" with scenarios {
   with_tool(() => {
-    process = start_command("in")
+    process = start_command(apply_sample)
     process.close_output()
     expect process.wait_for_exit(1m) == 141
+    expect read_file("out") == sample
   })
 }
