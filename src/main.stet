@@ -5,6 +5,7 @@ import io
 import ./arguments { Byte, ByteCount }
 import ./plan { Cost, Device }
 import ./report
+import ./span
 import ./survey { Survey }
 import ./target
 
@@ -17,7 +18,8 @@ data Options {
   write_cost: Cost = 16_384,  // what each write costs, in any unit
   byte_cost: Cost = 1,  // what each byte written costs, in the same unit
   apply: cli.File?,  // carry out the plan on this prefilled file, which has to be the same size
-}
+  trust_target: Bool,  // don't read the target's gaps to check that it's prefilled
+} where apply is not none or not trust_target, "--trust-target needs --apply"
 
 Options is cli.Cli {
   file as "FILE",
@@ -40,6 +42,11 @@ fn survey_and_apply(options: Options, source: io.File, target_path: Path) -> Sur
   // The target is opened first, so that a wrong one is refused without waiting for the scan.
   file = target.open(target_path, source)
   survey = options.survey(source)
+  if not options.trust_target {
+    gaps = span.complement(survey.writes, survey.file_size)
+    target.check_prefilled(file, gaps, options.filler.value)
+  }
+
   target.apply(file, source, survey.writes, options.block_size.value)
   survey
 }

@@ -145,10 +145,28 @@ test "a target that's missing, the wrong size or the original is refused" with s
   })
 }
 
+test "a target that isn't prefilled is refused, unless it's trusted" with scenarios {
+  with_tool(() => {
+    write_file("out", ".....................!")
+    expect run_command(apply_sample)
+      == failure("the target isn't prefilled: offset 21 doesn't hold the filler")
+    expect read_file("out") == ".....................!"
+
+    expect run_command("{apply_sample} --trust-target").exit_code == 0
+    expect read_file("out") == "..ab.........c..d....!"
+  })
+}
+
 test "a bad option exits with 2" with scenarios {
   with_tool(() => {
-    option =
-      each("--filler=256", "--min-run=0", "--block-size=0", "--write-cost=-1", "--byte-cost=x")
+    option = each(
+      "--filler=256",
+      "--min-run=0",
+      "--block-size=0",
+      "--write-cost=-1",
+      "--byte-cost=x",
+      "--trust-target",
+    )
     outcome = run_command("in {option}")
     expect outcome.exit_code == 2 and outcome.stdout == ""
     expect outcome.stderr.contains(option.cut('=').0)

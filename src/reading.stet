@@ -7,11 +7,11 @@ import ./span { Positive, Span }
 pub data Division { job_size: Positive = 16 << 20, buffer_size: Positive = 256 << 10 }
 
 // Passes `visit` each chunk of `span` in order, with its offset in the file.
-pub fn each_chunk(
+pub fn each_chunk<E>(
   file: io.File,
   span: Span,
   buffer_size: Positive,
-  visit: fn(Size, [u8]) fails io.Error,
+  visit: fn(Size, [u8]) fails E | io.Error,
 ) {
   var buffer = List.filled(min(buffer_size, span.size()), u8(0))
   for at in span.start..span.end by buffer_size {

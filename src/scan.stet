@@ -17,6 +17,18 @@ pub simd fn find_runs(bytes: [u8], filler: u8, min_size: Positive) -> List<Span>
   search.finish(bytes.size)
 }
 
+// Returns the position of the first byte that isn't filler.
+pub simd fn find_data(bytes: [u8], filler: u8) -> Int? {
+  var at: Size = 0
+  while at + word_size <= bytes.size {
+    data_bits = masks.bitmask_x64(k => bytes[at + k] != filler)
+    if data_bits != 0 { return at + data_bits.trailing_zeros() }
+    at += word_size
+  }
+
+  at + try bytes[at..].find_where(byte => byte != filler)
+}
+
 // `run_start` is the position after the last byte of data that has been seen.
 type Search { min_size: Positive, run_start: Size = 0, runs: List<Span> = [] }
 

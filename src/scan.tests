@@ -46,3 +46,13 @@ test "words that are crowded with runs match a plain scan" (seed: u32) {
     expect found(bytes, 0xff, min_size) == expected(bytes, 0xff, min_size)
   }
 }
+
+test "the first byte of data is found wherever it lies" {
+  for before in 0..=130 {
+    blank = ".".repeat(before)
+    expect find_data(blank, '.') is none
+    for after in [0, 1, 64] {
+      expect find_data("{blank}x{"y".repeat(after)}", '.') == before
+    }
+  }
+}

@@ -16,3 +16,19 @@ pub fn Span.pieces(self, size: Positive) -> List<Span> {
 
 expect Span { start: 3, end: 8 }.pieces(4) == [Span { start: 3, end: 7 }, Span { start: 7, end: 8 }]
 expect Span { start: 3, end: 7 }.pieces(4) == [Span { start: 3, end: 7 }]
+
+// Returns the parts of a file that `spans` leave out. They have to be in order.
+pub fn complement(spans: [Span], file_size: Size) -> List<Span> {
+  var rest = List<Span>(), at: Size = 0
+  for span in spans {
+    if at < span.start { rest.push(Span { start: at, end: span.start }) }
+    at = span.end
+  }
+
+  if at < file_size { rest.push(Span { start: at, end: file_size }) }
+  rest
+}
+
+expect complement([], 0) == []
+expect complement([Span { start: 0, end: 2 }], 3) == [Span { start: 2, end: 3 }]
+expect complement([Span { start: 1, end: 3 }], 3) == [Span { start: 0, end: 1 }]

@@ -1,16 +1,20 @@
 // Carries out a plan on a prefilled file.
+import cores
 import io
-import ./reading
+import ./reading { Division }
+import ./scan
 import ./span { Positive, Span }
 
 // Why a target was left as it was.
-pub type Refusal = is_source | wrong_size(size: Size, needed: Size)
+pub type Refusal = is_source | wrong_size(size: Size, needed: Size) | not_prefilled(offset: Size)
 
 pub Refusal is Shown {
   fn text(self) -> LogLine {
     match self {
       :is_source => "the target is the original itself"
       :wrong_size(size, needed) => "the target has {size} bytes, but the original has {needed}"
+      :not_prefilled(offset) =>
+        "the target isn't prefilled: offset {offset} doesn't hold the filler"
     }
   }
 }
@@ -26,6 +30,21 @@ pub fn open(path: Path, source: io.File) -> io.File {
   (size, needed) = (target.size(), source.size())
   if size != needed { fail Refusal.wrong_size(size, needed) }
   target
+}
+
+// Fails unless `target` holds only filler in `gaps`. What the plan overwrites can hold anything, so
+// a copy that was interrupted can be finished.
+pub fn check_prefilled(
+  target: io.File,
+  gaps: [Span],
+  filler: u8,
+  division: Division = Division {},
+) {
+  _ = cores.map(gaps.flat_map(gap => gap.pieces(division.job_size)), job => {
+    reading.each_chunk(target, job, division.buffer_size, (at, bytes) => {
+      if scan.find_data(bytes, filler) is some(index) { fail Refusal.not_prefilled(at + index) }
+    })
+  })
 }
 
 // Copies each of `writes` from `source` to `target`, and syncs it. A long write is made in pieces
