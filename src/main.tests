@@ -1,6 +1,8 @@
 // These tests run the real main on a simulated machine.
+import sim
 import server/scenarios {
-  CommandResult, read_file, read_file_bytes, run_command, start_command, write_file,
+  check_concurrent, power_loss, CommandResult, read_file, read_file_bytes, run_command,
+  start_command, wait, write_file,
 }
 import ./model { Stretch, file_of, lowest_cost, plain_runs }
 
@@ -179,5 +181,43 @@ test "a reader that goes away ends the tool with 141, after the copy is made" wi
     process.close_output()
     expect process.wait_for_exit(1m) == 141
     expect read_file("out") == sample
+  })
+}
+
+test "whatever fails, a success is on disk, and running it again finishes the copy" with scenarios {
+  with_tool(() => {
+    outcome = simulate(() => run_command(apply_sample))
+    if outcome.exit_code != 0 { expect run_command(apply_sample).exit_code == 0 }
+    power_loss()
+    expect read_file("out") == sample and read_file("in") == sample
+  })
+}
+
+test "two runs on one target act as if one ran after the other" with scenarios {
+  with_tool(() => {
+    // The first has the sample's writes with other data, and the second has data in its gaps.
+    write_file("other", each("..AB.........C..D.....", ".........X............"))
+    check_concurrent(apply_sample, "other -f 0x2e -b 4 -w 5 --apply out")
+  })
+}
+
+test "an original that changes meanwhile never gives a mixed copy as a success" with scenarios {
+  edited = "..AB....!....C..D....."
+  with_tool(() => {
+    wait(1s)  // The edit has to get a later modification time than the sample has.
+    operation = each(1..=30)
+    (outcome, edit_made) = sim.pause_at_file_operation(
+      operation,
+      1m,
+      () => run_command(apply_sample),
+      _ => write_file("in", edited),
+    )
+
+    if operation == 30 { expect edit_made is none }  // So no operation was left out.
+    if outcome.exit_code == 0 {
+      expect read_file("out") == sample or read_file("out") == edited
+    } else {
+      expect outcome == failure(`"./in": it has changed since it was read`)
+    }
   })
 }
