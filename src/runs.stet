@@ -21,7 +21,7 @@ pub fn read_runs(
     Span { start: 0, end: size }.pieces(division.job_size),
     :in_order,
     Joiner {},
-    job => read_fragments(file, job, filler, min_size, division.buffer_size),
+    job => read_fragments(file, job, filler, min_size, is_wanted, division.buffer_size),
     (edit joiner, take fragments) => for fragment in fragments { joiner.add(fragment, is_wanted) },
   )
 
@@ -34,12 +34,15 @@ fn read_fragments(
   job: Span,
   filler: u8,
   min_size: Positive,
+  is_wanted: fn(Span) -> Bool,
   buffer_size: Positive,
 ) -> List<Span> {
   var fragments = List<Span>()
   reading.each_chunk(file, job, buffer_size, (at, bytes) => {
     for run in scan.find_runs(bytes, filler, min_size) {
-      fragments.push(Span { start: at + run.start, end: at + run.end })
+      // A job can have millions of short runs, so the ones that can't grow are judged at once.
+      fragment = Span { start: at + run.start, end: at + run.end }
+      if run.start == 0 or run.end == bytes.size or is_wanted(fragment) { fragments.push(fragment) }
     }
   })
 
