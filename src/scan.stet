@@ -48,12 +48,13 @@ inline fn Search.add_word(edit self, at: Size, data_bits: u64) {
 }
 
 inline fn Search.add_inner_runs(edit self, at: Size, data_bits: u64) {
-  var starts = long_run_bits(inner_filler_bits(data_bits), @min_size)
+  long_bits = long_run_bits(inner_filler_bits(data_bits), @min_size)
+  var starts = long_bits & ~(long_bits <<% 1)
   while starts != 0 {
-    start = starts.trailing_zeros()
+    start = masks.first_set_bit(starts)
     size = (data_bits >> start).trailing_zeros()
     @runs.push(Span { start: at + start, end: at + start + size })
-    starts &= u64.max_value() <<% (start + size)
+    starts = masks.clear_first_set_bit(starts)
   }
 }
 
