@@ -27,7 +27,8 @@ Options is cli.Cli {
   min_run as "-m --min-run SIZE",
   block_size as "-b --block-size SIZE",
   write_cost as "-w --write-cost COST",
-  byte_cost as "-c --byte-cost COST"
+  byte_cost as "-c --byte-cost COST",
+  apply as "--apply TARGET"
 }
 
 fn Options.device(self) -> Device {
