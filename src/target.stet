@@ -56,6 +56,12 @@ pub fn apply(
   block_size: Positive,
   piece_size: Positive = 1 << 20,
 ) {
+  require every write in writes { write.start % block_size == 0 }
+
+  // What reaches the disk is aligned too, and a success has been synced.
+  claim before io.File.write_at(_, at, _) { at % block_size == 0 }
+  claim if succeeds { io.File.sync returned _ }
+
   aligned_size = max(piece_size - piece_size % block_size, block_size)
   for write in writes {
     reading.each_chunk(source, write, aligned_size, (at, bytes) => target.write_at(at, bytes))
