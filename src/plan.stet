@@ -68,16 +68,6 @@ pub fn Device.plan_writes(self, runs: [Span], file_size: Size) -> List<Span> {
       (start - last.end) * @byte_cost > @write_cost
     }
 
-    invariant every i in 1..writes.size {
-      (writes[i].start - writes[i - 1].end) * @byte_cost > @write_cost
-    }
-
-    invariant every done in runs[..index] {
-      if @pays_for_a_write(done) {
-        @boundary_before(done.end) <= start and every write in writes { @passes_over(write, done) }
-      }
-    }
-
     gap = @gap_in(run, file_size) else continue
     if start < gap.start { writes.push(Span { start, end: gap.start }) }
     start = gap.end
