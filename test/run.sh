@@ -25,6 +25,19 @@ expect_text out 'filler       4  100004  100000'
 # A pipe can't be read at an offset, and mustn't hang the command.
 mkfifo pipe
 expect_exit 1 "$PROGRAM" pipe
+expect_exit 1 "$PROGRAM" in --apply pipe
+
+# The original is recognized under any name.
+ln in hard_link
+ln -s in soft_link
+for name in hard_link soft_link; do
+  expect_exit 1 "$PROGRAM" in --apply "$name"
+  expect_text err 'the target is the original itself'
+done
+
+head -c 100008 /dev/zero > target
+expect_exit 0 "$PROGRAM" in --apply target
+cmp in target
 
 expect_exit 1 "$PROGRAM" missing
 expect_text err 'no such file or folder'

@@ -1,0 +1,75 @@
+#!/usr/bin/env python3
+# Runs the built program, $PROGRAM, with its real vector code and cores, on files that are too
+# large for the simulated machine.
+import os
+import random
+import re
+import subprocess
+
+MIB = 1 << 20
+
+
+def blankmap(*arguments):
+    """Returns the (start, end) of the filler rows, and those of the write rows."""
+    command = [os.environ["PROGRAM"], *map(str, arguments)]
+    output = subprocess.run(command, check=True, stdout=subprocess.PIPE, text=True).stdout
+    rows = [line.split() for line in output.splitlines() if line and not line.startswith("#")]
+    return [[(int(row[1]), int(row[2])) for row in rows if row[0] == kind]
+            for kind in ("filler", "write")]
+
+
+def save(name, contents):
+    with open(name, "wb") as file:
+        file.write(contents)
+
+
+def check_runs_of_every_scale():
+    rng = random.Random(1)
+    original = bytearray()
+    while len(original) < 40 * MIB:  # That's more than two cores' jobs.
+        original += b"\xff" * rng.randrange(1 << rng.choice([3, 6, 7, 12, 19]))
+        original += rng.randbytes(rng.randrange(1 << rng.choice([2, 6, 16])))
+
+    # One short run straddles the end of the first job, and another that of a buffer.
+    for boundary in (16 * MIB, 17 * MIB):
+        original[boundary - 4:boundary + 4] = b"x" + b"\xff" * 6 + b"x"
+
+    save("original", original)
+    all_runs = [match.span() for match in re.finditer(rb"\xff+", original)]
+    for min_run, block_size, write_cost in [
+        (1, 1, 0), (6, 3, 10), (62, 512, 100), (63, 7, 62), (4096, 4096, 16384), (MIB, 3 * MIB, 1),
+    ]:
+        save("target", b"\xff" * len(original))
+        runs, writes = blankmap("original", "-f", "0xff", "-m", min_run, "-b", block_size,
+                                "-w", write_cost, "--apply", "target")
+        assert runs == [(start, end) for start, end in all_runs if end - start >= min_run]
+        assert all(start % block_size == 0 for start, _ in writes)
+        assert all(after[0] - before[1] > write_cost for before, after in zip(writes, writes[1:]))
+        with open("target", "rb") as target:
+            assert target.read() == original
+
+
+def check_offsets_past_32_bits():
+    far = (1 << 32) + 5000
+    size = far + MIB
+    for name in ("original", "target"):
+        with open(name, "wb") as file:
+            file.truncate(size)  # The files are sparse, so they take almost no room.
+
+    with open("original", "r+b") as file:
+        file.write(b"head")
+        file.seek(far)
+        file.write(b"tail")
+
+    runs, writes = blankmap("original", "--apply", "target")
+    assert runs == [(4, far), (far + 4, size)], runs
+    assert writes == [(0, 4), ((1 << 32) + 4096, far + 4)], writes
+    assert os.path.getsize("target") == size
+    with open("target", "rb") as target:
+        assert target.read(8) == b"head\0\0\0\0"
+        target.seek(far - 2)
+        assert target.read(8) == b"\0\0tail\0\0"
+
+
+check_runs_of_every_scale()
+check_offsets_past_32_bits()
