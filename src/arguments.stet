@@ -33,7 +33,7 @@ ByteCount is Shown {
 }
 
 pub ByteCount is FromText {
-  misfit = "has to be a size of at least 1 byte, such as 512, 4K or 1M"
+  misfit = "has to be a size from 1 byte to 64P, such as 512, 4K or 1M"
 
   fn read(text: Str) -> ByteCount? { ByteCount { value: try parse_byte_count(text) } }
 }
