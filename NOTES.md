@@ -16,3 +16,16 @@
 5. My original is never changed, and neither is a target that's refused.
 6. If the command exits with 0 after applying a plan, the copy is on disk. If it was interrupted,
    running it again finishes the copy.
+
+## Other rules
+- A tie in cost is written through. The filler at a file's ends counts as a gap too, so with a byte
+  cost of 0, a file that has any data is one write from end to end.
+- A `data` row is whatever lies between long runs, so it can hold short runs, or be one.
+- The original and the target have to be regular files, and not pipes or devices.
+- If the original's size or modification time changes during a run, the command fails. The target
+  may have been written by then, and may need to be prefilled again.
+- A long write is carried out in pieces of about 1 MiB, or of one block if that's larger. The plan's
+  cost counts it once.
+- A second run on the same target waits for the first.
+- With `--apply`, nothing is printed until the copy is on disk.
+- With `--trust-target`, whatever the target has in the gaps stays there.
