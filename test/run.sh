@@ -44,3 +44,6 @@ expect_text err 'no such file or folder'
 
 expect_exit 0 "$PROGRAM" --help
 expect_text out usage
+
+# A file in /proc says that its size is 0, and mustn't be mapped as empty.
+if [ -f /proc/version ]; then expect_exit 1 "$PROGRAM" /proc/version; fi
