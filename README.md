@@ -3,7 +3,8 @@
 `blankmap` finds the long runs of filler in a binary file, and plans the cheapest aligned writes that
 reproduce the rest. It prints the map and the plan, and can carry the plan out on a prefilled file.
 
-Build it with `stet build -o tmp/blankmap`, and then try:
+Build it with `stet build -o tmp/blankmap`, which needs a C compiler. The folder blankmap.foreign has
+to stay beside the program. Then try:
 
 ```sh
 cd tmp
@@ -74,4 +75,6 @@ Given the file's runs:
 - The printed rows and costs, the refusals, and that the copy is exact. Copying is also tried with
   crashes, power cuts, disk errors, two runs at once, and an original that changes meanwhile.
 
-The limits in package.stet, which are enforced at run time, let it write no file but the target.
+The limits in package.stet, which are enforced at run time, let the Stet code write no file but the
+target. src/holes.c is outside those limits and the proofs. It opens the two files for reading, and
+asks the system where their holes are.

@@ -1,6 +1,7 @@
 // Finds the runs of filler in a whole file, on all cores.
 import cores
 import io
+import ./holes
 import ./reading { Division }
 import ./scan
 import ./span { Positive, Span }
@@ -15,17 +16,38 @@ pub fn read_runs(
   is_wanted: concurrent fn(Span) -> Bool,
   division: Division = Division {},
 ) -> List<Span> {
-  if size == 0 { return [] }
-
   joiner = cores.fold(
-    Span { start: 0, end: size }.pieces(division.job_size),
+    jobs(holes.in_file(file, size), size, division.job_size),
     :in_order,
     Joiner {},
-    job => read_fragments(file, job, filler, min_size, is_wanted, division.buffer_size),
+    job => match job {
+      :stored(span) => read_fragments(file, span, filler, min_size, is_wanted, division.buffer_size)
+      :hole(span) => if filler == 0 { [span] } else { [] }
+    },
     (edit joiner, take fragments) => for fragment in fragments { joiner.add(fragment, is_wanted) },
   )
 
   joiner.finish(is_wanted)
+}
+
+type Job = stored(Span) | hole(Span)
+
+// Divides a whole file into jobs, in order. A hole is one job however large it is.
+fn jobs(holes: [Span], file_size: Size, job_size: Positive) -> List<Job> {
+  var jobs = List<Job>(), at: Size = 0
+  for index in 0..=holes.size {
+    end = holes.get(index)?.start else file_size
+    for start in at..end by job_size {
+      jobs.push(:stored(Span { start, end: min(start + job_size, end) }))
+    }
+
+    if holes.get(index) is some(hole) {
+      jobs.push(:hole(hole))
+      at = hole.end
+    }
+  }
+
+  jobs
 }
 
 // A run that crosses from one buffer to the next comes out as a fragment from each.

@@ -32,3 +32,24 @@ pub fn complement(spans: [Span], file_size: Size) -> List<Span> {
 expect complement([], 0) == []
 expect complement([Span { start: 0, end: 2 }], 3) == [Span { start: 2, end: 3 }]
 expect complement([Span { start: 1, end: 3 }], 3) == [Span { start: 0, end: 1 }]
+
+// Returns the parts of `spans` that `others` cover too. Both have to be in order.
+pub fn intersection(spans: [Span], others: [Span]) -> List<Span> {
+  var shared = List<Span>()
+  for span in spans {
+    for other in others[others.partition_point(other => other.end <= span.start)..] {
+      if other.start >= span.end { break }
+      shared.push(Span { start: max(span.start, other.start), end: min(span.end, other.end) })
+    }
+  }
+
+  shared
+}
+
+expect intersection([Span { start: 2, end: 4 }], [Span { start: 0, end: 2 }]) == []
+expect intersection([Span { start: 2, end: 4 }], [Span { start: 4, end: 6 }]) == []
+
+expect intersection(
+  [Span { start: 2, end: 9 }],
+  [Span { start: 0, end: 3 }, Span { start: 5, end: 7 }],
+) == [Span { start: 2, end: 3 }, Span { start: 5, end: 7 }]

@@ -1,6 +1,7 @@
 // Carries out a plan on a prefilled file.
 import cores
 import io
+import ./holes
 import ./reading { Division }
 import ./scan
 import ./span { Positive, Span }
@@ -40,7 +41,11 @@ pub fn check_prefilled(
   filler: u8,
   division: Division = Division {},
 ) {
-  _ = cores.map(gaps.flat_map(gap => gap.pieces(division.job_size)), job => {
+  // A hole is prefilled already if the filler is zero.
+  size = target.size()
+  unknown = span.complement(if filler == 0 { holes.in_file(target, size) } else { [] }, size)
+  jobs = span.intersection(gaps, unknown).flat_map(gap => gap.pieces(division.job_size))
+  _ = cores.map(jobs, job => {
     reading.each_chunk(target, job, division.buffer_size, (at, bytes) => {
       if scan.find_data(bytes, filler) is some(index) { fail Refusal.not_prefilled(at + index) }
     })

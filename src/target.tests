@@ -1,6 +1,8 @@
 import system { FakeDisk }
+import ./fake_holes { FakeHoles }
+import ./holes { Holes }
 
-with Fs, Disk, FileInfo, FileControl = FakeDisk.new()
+with Fs, Disk, FileInfo, FileControl = FakeDisk.new(), Holes = FakeHoles {}
 
 test "each piece of a long write starts on a block boundary" {
   Fs.files["in"] = "....abcdefghijklmnopq...".bytes
@@ -17,21 +19,26 @@ test "another name for the original is refused" {
   expect open("./in", io.open("in")) fails Refusal.is_source
 }
 
+// Returns why the file "out" is refused, if it is.
+fn refusal(gaps: [Span], filler: u8) -> Refusal? {
+  division = Division { job_size: 5, buffer_size: 2 }
+  with Holes = FakeHoles.of(io.read("out"), 3) {
+    check_prefilled(io.open("out"), gaps, filler, division) catch Refusal(why) { return why }
+  }
+
+  none
+}
+
 test "a stray byte is refused in a gap, and nowhere else" {
-  stray = each(0..20)
-  var bytes = List.filled(20, u8('.'))
+  (stray, filler) = (each(0..20), each(u8('.'), 0))
+  var bytes = List.filled(20, filler)
   bytes[stray] = 'x'
   Fs.files["out"] = bytes
-  gaps = [Span { start: 0, end: 4 }, Span { start: 8, end: 20 }]
-  division = Division { job_size: 5, buffer_size: 2 }
-  if 4 <= stray < 8 {
-    expect check_prefilled(io.open("out"), gaps, '.', division) succeeds
-  } else {
-    check_prefilled(io.open("out"), gaps, '.', division) catch Refusal(refusal) {
-      expect refusal == :not_prefilled(stray)
-      return
-    }
+  found = refusal([Span { start: 0, end: 4 }, Span { start: 8, end: 20 }], filler)
+  if 4 <= stray < 8 { expect found is none } else { expect found == :not_prefilled(stray) }
+}
 
-    panic("the stray byte was accepted")
-  }
+test "a hole isn't prefilled with anything but zeros" {
+  Fs.files["out"] = List.filled(6, u8(0))
+  expect refusal([Span { start: 1, end: 6 }], 0xff) == :not_prefilled(1)
 }

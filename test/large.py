@@ -9,10 +9,10 @@ import subprocess
 MIB = 1 << 20
 
 
-def blankmap(*arguments):
+def blankmap(*arguments, timeout=None):
     """Returns the (start, end) of the filler rows, and those of the write rows."""
     command = [os.environ["PROGRAM"], *map(str, arguments)]
-    output = subprocess.run(command, check=True, stdout=subprocess.PIPE, text=True).stdout
+    output = subprocess.check_output(command, text=True, timeout=timeout)
     rows = [line.split() for line in output.splitlines() if line and not line.startswith("#")]
     return [[(int(row[1]), int(row[2])) for row in rows if row[0] == kind]
             for kind in ("filler", "write")]
@@ -71,5 +71,51 @@ def check_offsets_past_32_bits():
         assert target.read(8) == b"\0\0tail\0\0"
 
 
+def check_holes():
+    rng = random.Random(2)
+    original = bytearray(24 * MIB + 123)
+    with open("original", "wb") as file:
+        file.truncate(len(original))
+        os.posix_fallocate(file.fileno(), 4 * MIB, 8 * MIB)  # This has room, but is never written.
+        for _ in range(60):
+            stretch = rng.choice([b"\0", b"\xff", b"x"]) * rng.choice([1, 4096, 70000])
+            start = rng.randrange(len(original) - len(stretch)) // 2048 * 2048
+            original[start:start + len(stretch)] = stretch
+            file.seek(start)
+            file.write(stretch)
+
+    for filler in (b"\0", b"\xff"):
+        runs, _ = blankmap("original", "-f", filler[0], "-m", 1)
+        assert runs == [match.span() for match in re.finditer(filler + b"+", original)]
+
+    # One byte among the target's holes is enough to refuse it.
+    stray = original.index(bytes(MIB)) + MIB // 2
+    with open("target", "wb") as file:
+        file.truncate(len(original))
+        file.seek(stray)
+        file.write(b"!")
+
+    command = [os.environ["PROGRAM"], "original", "--apply", "target"]
+    refused = subprocess.run(command, capture_output=True, text=True)
+    assert refused.returncode == 1 and f"offset {stray} doesn't" in refused.stderr, refused
+
+
+def check_that_holes_are_not_read():
+    size = 1 << 40  # Reading this would take minutes.
+    for name in ("original", "target"):
+        with open(name, "wb") as file:
+            file.truncate(size)
+
+    with open("original", "r+b") as file:
+        file.seek(size // 2)
+        file.write(b"middle")
+
+    runs, writes = blankmap("original", "--apply", "target", timeout=20)
+    assert runs == [(0, size // 2), (size // 2 + 6, size)], runs
+    assert writes == [(size // 2, size // 2 + 6)], writes
+
+
 check_runs_of_every_scale()
+check_holes()
+check_that_holes_are_not_read()
 check_offsets_past_32_bits()

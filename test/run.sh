@@ -35,6 +35,10 @@ for name in hard_link soft_link; do
   expect_text err 'the target is the original itself'
 done
 
+# A name that's only a link to an open file works too.
+expect_exit 0 "$PROGRAM" /dev/stdin < in
+expect_text out 'filler       4  100004  100000'
+
 head -c 100008 /dev/zero > target
 expect_exit 0 "$PROGRAM" in --apply target
 cmp in target
