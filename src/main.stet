@@ -60,12 +60,10 @@ fn run(options: Options) {
   })
 
   // Printing comes last, so that a reader that goes away can't stop a copy halfway.
-  io.with_stdout(add => {
-    report.print_map(add, survey, options.filler, options.min_run.value)
-    add("\n")
-    report.print_plan(add, survey, options.device())
-    if options.apply is not none { add("# Applied\n") }
-  })
+  report.print_map(survey, options.filler, options.min_run.value)
+  report.print("\n")
+  report.print_plan(survey, options.device())
+  if options.apply is not none { report.print("# Applied\n") }
 }
 
 fn main() -> u8 {

@@ -1,41 +1,61 @@
 // Prints the map and the plan. Each row is a word and three numbers, and every other line is blank
 // or begins with #, so that a script can pick out the rows.
+import cores
 import io
 import ./arguments { Byte }
+import ./digits
 import ./plan { Device }
 import ./span { Positive, Span }
 import ./survey { Survey }
 
-// Prints the long runs, and the data between them.
-pub fn print_map(add: fn([u8]) fails io.Error, survey: Survey, filler: Byte, min_run: Positive) {
-  file_size = survey.file_size
-  add("# Map of {bytes(file_size)}, with runs of {filler} of at least {bytes(min_run)}\n")
-  var rows = Rows.new(file_size)
-  add(rows.heading())
+const batch_size = 2048  // how many runs or writes a core turns into rows at a time
 
-  var at: Size = 0
-  for run in survey.long_runs {
-    if at < run.start { rows.print(add, "data", Span { start: at, end: run.start }) }
-    rows.print(add, "filler", run)
-    at = run.end
+// Prints the long runs, and the data between them.
+pub fn print_map(survey: Survey, filler: Byte, min_run: Positive) {
+  (file_size, runs) = (survey.file_size, survey.long_runs)
+  layout = Layout.new(file_size)
+  print("# Map of {bytes(file_size)}, with runs of {filler} of at least {bytes(min_run)}\n")
+  print(layout.heading())
+  print_batches(runs.size.ceil_div(batch_size), index => {
+    start = runs.get(index * batch_size - 1)?.end else 0
+    layout.map_rows(start, runs.chunk_up_to(index, batch_size))
+  })
+
+  mapped = runs.last()?.end else 0
+  if mapped < file_size {
+    print(layout.rows("data  ", [Span { start: mapped, end: file_size }]))
   }
 
-  if at < file_size { rows.print(add, "data", Span { start: at, end: file_size }) }
-  add("# {counted(survey.long_runs.size, "run")}, {bytes(total_size(survey.long_runs))}\n")
+  print("# {counted(runs.size, "run")}, {bytes(total_size(runs))}\n")
 }
 
-pub fn print_plan(add: fn([u8]) fails io.Error, survey: Survey, device: Device) {
+pub fn print_plan(survey: Survey, device: Device) {
+  layout = Layout.new(survey.file_size)
   prices = "{device.write_cost} per write and {device.byte_cost} per byte"
-  add("# Plan for blocks of {bytes(device.block_size)}, at {prices}\n")
-  var rows = Rows.new(survey.file_size)
-  add(rows.heading())
-  for write in survey.writes { rows.print(add, "write", write) }
+  print("# Plan for blocks of {bytes(device.block_size)}, at {prices}\n")
+  print(layout.heading())
+  print_batches(survey.writes.size.ceil_div(batch_size), index => {
+    layout.rows("write ", survey.writes.chunk_up_to(index, batch_size))
+  })
 
   written = total_size(survey.writes)
   cost = device.cost(survey.writes.size, written)
   whole_cost = device.cost(Int(survey.file_size > 0), survey.file_size)
-  add("# {counted(survey.writes.size, "write")}, {bytes(written)}, ")
-  add("cost {cost} (the whole file would cost {whole_cost})\n")
+  print("# {counted(survey.writes.size, "write")}, {bytes(written)}, ")
+  print("cost {cost} (the whole file would cost {whole_cost})\n")
+}
+
+pub fn print(output: [u8]) { io.with_stdout(add => add(output)) }
+
+// Makes the batches of rows on all cores, and prints them in order.
+fn print_batches(count: Size, rows_of: concurrent fn(Size) -> List<u8>) {
+  _ = cores.fold(
+    List.filled_by(count, index => index),
+    :in_order,
+    0,
+    index => rows_of(index),
+    (edit _, take rows) => print(rows),
+  )
 }
 
 fn total_size(spans: [Span]) -> Size { spans.sum(span => Int(span.size())) }
@@ -44,38 +64,51 @@ fn counted(count: Int, noun: Str) -> Text { "{count} {noun}{if count == 1 { "" }
 
 fn bytes(count: Int) -> Text { counted(count, "byte") }
 
-// Lines up rows in columns that fit any offset in the file. `line` is reused, since there can be
-// millions of rows.
-type Rows { number_width: Size, line: Text = "" }
+// Lines up rows in columns that fit any offset in the file, so every row has the same size.
+type Layout { column_width: Size }
 
 const kind_width = 6
 
-fn Rows.new(file_size: Size) -> Rows { Rows { number_width: max("{file_size}".size, 5) } }
+fn Layout.new(file_size: Size) -> Layout { Layout { column_width: max("{file_size}".size, 5) + 2 } }
 
-fn Rows.heading(self) -> Text {
-  names = ["start", "end", "bytes"].map(name => name.pad_start(@number_width + 2))
+fn Layout.row_size(self) -> Size { kind_width + 3 * @column_width + 1 }
+
+fn Layout.heading(self) -> Text {
+  names = ["start", "end", "bytes"].map(name => name.pad_start(@column_width))
   "{"#".pad_end(kind_width)}{names.join("")}\n"
 }
 
-fn Rows.print(edit self, add: fn([u8]) fails io.Error, kind: Str, span: Span) {
-  @line.clear()
-  @line.add(kind)
-  for _ in kind.size..kind_width { @line.push(' ') }
-  for number in [span.start, span.end, span.size()] {
-    for _ in digit_count(number)..@number_width + 2 { @line.push(' ') }
-    @line.add_int(number)
+// Returns the map's rows for `runs`, and for the data before each. The last row ended at `start`.
+fn Layout.map_rows(self, start: Size, runs: [Span]) -> List<u8> {
+  row_size = @row_size()
+  var rows = List.filled(2 * runs.size * row_size, u8(' ')), used: Size = 0, at = start
+  for run in runs {
+    if at < run.start {
+      @fill(edit rows[used..used + row_size], "data  ", Span { start: at, end: run.start })
+      used += row_size
+    }
+
+    @fill(edit rows[used..used + row_size], "filler", run)
+    used += row_size
+    at = run.end
   }
 
-  @line.push('\n')
-  add(@line)
+  rows.truncate(used)
+  rows
 }
 
-fn digit_count(number: Size) -> Int {
-  var count = 1, rest = number
-  while rest >= 10 {
-    rest /= 10
-    count += 1
-  }
+fn Layout.rows(self, kind: Str, spans: [Span]) -> List<u8> {
+  row_size = @row_size()
+  var rows = List.filled(spans.size * row_size, u8(' '))
+  for index, span in spans { @fill(edit rows.chunk(index, row_size), kind, span) }
+  rows
+}
 
-  count
+// Fills in a row of spaces, from right to left.
+inline fn Layout.fill(self, edit row: [u8], kind: Str, span: Span) {
+  row[row.size - 1] = '\n'
+  digits.put_before(edit row, kind_width + 3 * @column_width, span.size())
+  digits.put_before(edit row, kind_width + 2 * @column_width, span.end)
+  digits.put_before(edit row, kind_width + @column_width, span.start)
+  row[..kind_width].copy_from(kind.bytes)
 }
