@@ -5,7 +5,6 @@ import io
 import ./arguments { Byte, ByteCount }
 import ./plan { Cost, Device }
 import ./report
-import ./span
 import ./survey { Survey }
 import ./target
 
@@ -43,12 +42,12 @@ fn survey_and_apply(options: Options, source: io.File, target_path: Path) -> Sur
   // The target is opened first, so that a wrong one is refused without waiting for the scan.
   file = target.open(target_path, source)
   survey = options.survey(source)
+  count = survey.batch_count()
   if not options.trust_target {
-    gaps = span.complement(survey.writes, survey.file_size)
-    target.check_prefilled(file, gaps, options.filler.value)
+    target.check_prefilled(file, options.filler.value, count, index => survey.plan(index).gaps())
   }
 
-  target.apply(file, source, survey.writes, options.block_size.value)
+  target.apply(file, source, options.block_size.value, count, index => survey.plan(index).writes)
   survey
 }
 
@@ -60,9 +59,9 @@ fn run(options: Options) {
   })
 
   // Printing comes last, so that a reader that goes away can't stop a copy halfway.
-  report.print_map(survey, options.filler, options.min_run.value)
+  report.print_map(survey, options.filler)
   report.print("\n")
-  report.print_plan(survey, options.device())
+  report.print_plan(survey)
   if options.apply is not none { report.print("# Applied\n") }
 }
 

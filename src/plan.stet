@@ -33,49 +33,78 @@ pub fn Device.shortest_needed_run(self, min_run: Positive) -> Positive {
   if longest_written_through < min_run { longest_written_through + 1 } else { min_run }
 }
 
-// Returns the writes that reproduce a file, in order. `runs` are its runs of filler, in order.
-pub fn Device.plan_writes(self, runs: [Span], file_size: Size) -> List<Span> {
-  require every run in runs { run.end <= file_size }
+// The plan for the part of a file from `start` up to `end`, which may be empty.
+pub data Stage { start: Size, end: Size, writes: List<Span> }
+
+// Returns the stage of a file's plan that begins at `start`, which is 0 or the end of the stage
+// before. `runs` are the file's next runs of filler, in order. A stage ends with the last gap that
+// it skips, since the write after that may go on past these runs. The last one ends with the file.
+pub fn Device.plan_writes(
+  self,
+  runs: [Span],
+  start: Size,
+  is_last: Bool,
+  file_size: Size,
+) -> Stage {
+  require start == file_size or (start < file_size and start % @block_size == 0)
+  require every run in runs { run.end <= file_size and (start == 0 or start < run.start) }
   require every i in 1..runs.size { runs[i - 1].end < runs[i].start }
 
-  // Every write starts on a block boundary, and stays in the file.
-  claim every write in result { write.start % @block_size == 0 and write.end <= file_size }
+  // The stages follow one another to the end of the file.
+  tested claim result.start == start and start <= result.end <= file_size
+  tested claim result.end == file_size or (not is_last and result.end % @block_size == 0)
+
+  // Every write starts on a block boundary, and stays in its stage.
+  tested claim every write in result.writes {
+    write.start % @block_size == 0 and start <= write.start and write.end <= result.end
+  }
 
   // No data is lost: a byte that isn't written is in a run of filler.
-  claim every at in 0..file_size { covers(result, at) or covers(runs, at) }
+  tested claim every at in start..result.end { covers(result.writes, at) or covers(runs, at) }
 
-  // Writing through any gap would cost more: between two writes, at either end, or the whole file.
-  claim every i in 1..result.size {
-    (result[i].start - result[i - 1].end) * @byte_cost > @write_cost
+  // Writing through any gap would cost more: between two writes, before the next stage's first, at
+  // either end of the file, or the whole file.
+  tested claim every i in 1..result.writes.size {
+    (result.writes[i].start - result.writes[i - 1].end) * @byte_cost > @write_cost
   }
 
-  claim if result.first() is some(first) and first.start > 0 { @byte_cost > 0 }
-  claim if result.last() is some(last) and last.end < file_size { @byte_cost > 0 }
-  claim if result.is_empty() and file_size > 0 { @write_cost + file_size * @byte_cost > 0 }
+  tested claim if result.writes.last() is some(last) and result.end < file_size {
+    (result.end - last.end) * @byte_cost > @write_cost
+  }
 
-  // Filler that would pay for another write, up to the last boundary in its run, is never written.
-  claim every run in runs {
+  tested claim if result.writes.first() is some(first) and first.start > start { @byte_cost > 0 }
+  tested claim if result.writes.last() is some(last) and last.end < result.end { @byte_cost > 0 }
+  tested claim if result.writes.is_empty() and start < result.end {
+    start == 0 and (@byte_cost > 0 or (result.end == file_size and @write_cost > 0))
+  }
+
+  // Filler that would pay for another write, up to the last boundary in its run, is never written,
+  // in this stage or a later one.
+  tested claim every run in runs {
     if @pays_for_a_write(run) {
-      every write in result { @passes_over(write, run) }
+      @boundary_before(run.end) <= result.end
+        and every write in result.writes { @passes_over(write, run) }
     }
   }
 
-  var writes = List<Span>(), start: Size = 0
-  for index, run in runs {
-    invariant if index == 0 { start == 0 } else { start <= runs[index - 1].end }
-    invariant every write in writes { write.end <= start }
-    invariant if writes.last() is some(last) and start < file_size {
-      (start - last.end) * @byte_cost > @write_cost
-    }
-
+  var writes = List<Span>(), end = start
+  writes.reserve(runs.size + 1)
+  for run in runs {
     gap = @gap_in(run, file_size) else continue
-    if start < gap.start { writes.push(Span { start, end: gap.start }) }
-    start = gap.end
+    if end < gap.start { writes.push(Span { start: end, end: gap.start }) }
+    end = gap.end
   }
 
-  if start < file_size { writes.push(Span { start, end: file_size }) }
-  writes
+  if is_last and end < file_size {
+    writes.push(Span { start: end, end: file_size })
+    end = file_size
+  }
+
+  Stage { start, end, writes }
 }
+
+// Returns the parts of the stage that aren't written.
+pub fn Stage.gaps(self) -> List<Span> { span.complement(@writes, @start, @end) }
 
 spec fn covers(spans: [Span], at: Int) -> Bool {
   any span in spans { span.start <= at < span.end }

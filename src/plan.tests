@@ -8,7 +8,7 @@ fn runs_of(bytes: [u8]) -> List<Span> {
 fn drawn(file: Str, block_size: Positive, write_cost: Cost, byte_cost: Cost) -> Text {
   var picture = List.filled(file.size, u8('.'))
   device = Device { block_size, write_cost, byte_cost }
-  for write in device.plan_writes(runs_of(file), file.size) {
+  for write in device.plan_writes(runs_of(file), 0, true, file.size).writes {
     picture[write.start..write.end].fill('=')
     picture[write.start] = '['
   }
@@ -39,7 +39,7 @@ test "the largest costs don't overflow" {
 
 fn check_plan(bytes: [u8], device: Device) {
   runs = runs_of(bytes)
-  writes = device.plan_writes(runs, bytes.size)
+  writes = device.plan_writes(runs, 0, true, bytes.size).writes
 
   var target = List.filled(bytes.size, u8('.'))
   for write in writes {
@@ -54,7 +54,7 @@ fn check_plan(bytes: [u8], device: Device) {
   // The runs that a scan may miss make no difference.
   shortest = device.shortest_needed_run(1000)
   needed = runs.filter(run => run.size() >= shortest or run.start == 0 or run.end == bytes.size)
-  expect device.plan_writes(needed, bytes.size) == writes
+  expect device.plan_writes(needed, 0, true, bytes.size).writes == writes
 }
 
 test "every file of up to 8 bytes gets a cheapest plan that reproduces it" {

@@ -4,44 +4,36 @@ import cores
 import io
 import ./arguments { Byte }
 import ./digits
-import ./plan { Device }
-import ./span { Positive, Span }
+import ./span { Span }
 import ./survey { Survey }
 
-const batch_size = 2048  // how many runs or writes a core turns into rows at a time
-
 // Prints the long runs, and the data between them.
-pub fn print_map(survey: Survey, filler: Byte, min_run: Positive) {
-  (file_size, runs) = (survey.file_size, survey.long_runs)
+pub fn print_map(survey: Survey, filler: Byte) {
+  (file_size, min_run) = (survey.file_size, survey.min_run)
   layout = Layout.new(file_size)
   print("# Map of {bytes(file_size)}, with runs of {filler} of at least {bytes(min_run)}\n")
   print(layout.heading())
-  print_batches(runs.size.ceil_div(batch_size), index => {
-    start = runs.get(index * batch_size - 1)?.end else 0
-    layout.map_rows(start, runs.chunk_up_to(index, batch_size))
+  print_batches(survey.batch_count(), index => {
+    (start, runs) = survey.long_runs(index)
+    layout.map_rows(start, runs)
   })
 
-  mapped = runs.last()?.end else 0
-  if mapped < file_size {
-    print(layout.rows("data  ", [Span { start: mapped, end: file_size }]))
-  }
-
-  print("# {counted(runs.size, "run")}, {bytes(total_size(runs))}\n")
+  if survey.last_data() is some(last) { print(layout.rows("data  ", [last])) }
+  print("# {counted(survey.long_run_tally.count, "run")}, {bytes(survey.long_run_tally.bytes)}\n")
 }
 
-pub fn print_plan(survey: Survey, device: Device) {
+pub fn print_plan(survey: Survey) {
+  device = survey.device
   layout = Layout.new(survey.file_size)
   prices = "{device.write_cost} per write and {device.byte_cost} per byte"
   print("# Plan for blocks of {bytes(device.block_size)}, at {prices}\n")
   print(layout.heading())
-  print_batches(survey.writes.size.ceil_div(batch_size), index => {
-    layout.rows("write ", survey.writes.chunk_up_to(index, batch_size))
-  })
+  print_batches(survey.batch_count(), index => layout.rows("write ", survey.plan(index).writes))
 
-  written = total_size(survey.writes)
-  cost = device.cost(survey.writes.size, written)
+  tally = survey.write_tally
+  cost = device.cost(tally.count, tally.bytes)
   whole_cost = device.cost(Int(survey.file_size > 0), survey.file_size)
-  print("# {counted(survey.writes.size, "write")}, {bytes(written)}, ")
+  print("# {counted(tally.count, "write")}, {bytes(tally.bytes)}, ")
   print("cost {cost} (the whole file would cost {whole_cost})\n")
 }
 
@@ -57,8 +49,6 @@ fn print_batches(count: Size, rows_of: concurrent fn(Size) -> List<u8>) {
     (edit _, take rows) => print(rows),
   )
 }
-
-fn total_size(spans: [Span]) -> Size { spans.sum(span => Int(span.size())) }
 
 fn counted(count: Int, noun: Str) -> Text { "{count} {noun}{if count == 1 { "" } else { "s" }}" }
 

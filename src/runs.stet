@@ -6,28 +6,34 @@ import ./reading { Division }
 import ./scan
 import ./span { Positive, Span }
 
-// Returns the runs of filler in the first `size` bytes of `file` that `is_wanted` accepts, in
-// order. A run of fewer than `min_size` bytes may be missed, unless it's at either end of the file.
-pub fn read_runs(
+// Passes `add` each run of filler in the first `size` bytes of `file` that `is_wanted` accepts, in
+// order, and returns what it has made of `total`. A run of fewer than `min_size` bytes may be
+// missed, unless it's at either end of the file.
+pub fn fold_runs<T: Owned>(
   file: io.File,
   size: Size,
   filler: u8,
   min_size: Positive,
   is_wanted: concurrent fn(Span) -> Bool,
+  take total: T,
+  add: concurrent fn(edit T, Span),
   division: Division = Division {},
-) -> List<Span> {
-  joiner = cores.fold(
+) -> T {
+  var joiner = cores.fold(
     jobs(holes.in_file(file, size), size, division.job_size),
     :in_order,
-    Joiner {},
+    Joiner { total },
     job => match job {
       :stored(span) => read_fragments(file, span, filler, min_size, is_wanted, division.buffer_size)
       :hole(span) => if filler == 0 { [span] } else { [] }
     },
-    (edit joiner, take fragments) => for fragment in fragments { joiner.add(fragment, is_wanted) },
+    (edit joiner, take fragments) => for fragment in fragments {
+      if joiner.join(fragment) is some(run) and is_wanted(run) { add(edit joiner.total, run) }
+    },
   )
 
-  joiner.finish(is_wanted)
+  if joiner.open is some(run) and is_wanted(run) { add(edit joiner.total, run) }
+  take joiner.total
 }
 
 type Job = stored(Span) | hole(Span)
@@ -72,23 +78,14 @@ fn read_fragments(
 }
 
 // Joins fragments that touch. The latest run stays open, since the next fragment may extend it.
-type Joiner { runs: List<Span> = [], open: Span? = none }
+type Joiner<T> { total: T, open: Span? = none }
 
-fn Joiner.add(edit self, fragment: Span, is_wanted: fn(Span) -> Bool) {
+// Returns the run that was open, if `fragment` doesn't extend it.
+inline fn Joiner.join(edit self, fragment: Span) -> Span? {
   if @open is some(run) and run.end == fragment.start {
     @open = Span { start: run.start, end: fragment.end }
-    return
+    return none
   }
 
-  @close(is_wanted)
-  @open = fragment
-}
-
-fn Joiner.close(edit self, is_wanted: fn(Span) -> Bool) {
-  if @open.take() is some(run) and is_wanted(run) { @runs.push(run) }
-}
-
-fn Joiner.finish(take self, is_wanted: fn(Span) -> Bool) -> List<Span> {
-  @close(is_wanted)
-  @runs
+  replace(edit @open, fragment)
 }

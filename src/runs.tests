@@ -8,8 +8,16 @@ with Fs, Disk, FileInfo, FileControl = FakeDisk.new(), Holes = FakeHoles {}
 
 fn runs_in(bytes: [u8], filler: u8, min_size: Positive, division: Division) -> List<(Int, Int)> {
   file = io.open("file")
-  read_runs(file, bytes.size, filler, min_size, run => run.size() >= min_size, division)
-    .map(run => (Int(run.start), Int(run.end)))
+  fold_runs(
+    file,
+    bytes.size,
+    filler,
+    min_size,
+    run => run.size() >= min_size,
+    List<(Int, Int)>(),
+    (edit runs, run) => runs.push((run.start, run.end)),
+    division,
+  )
 }
 
 test "the runs match a plain scan, however the file is divided" (

@@ -2,6 +2,7 @@
 import cores
 import io
 import ./holes
+import ./loads { Load, Loader }
 import ./reading { Division }
 import ./scan
 import ./span { Positive, Span }
@@ -33,44 +34,76 @@ pub fn open(path: Path, source: io.File) -> io.File {
   target
 }
 
-// Fails unless `target` holds only filler in `gaps`. What the plan overwrites can hold anything, so
-// a copy that was interrupted can be finished.
+// Fails unless `target` holds only filler in the gaps, which come in batches and in order. What the
+// plan overwrites can hold anything, so a copy that was interrupted can be finished.
 pub fn check_prefilled(
   target: io.File,
-  gaps: [Span],
   filler: u8,
+  batch_count: Size,
+  gaps_of: concurrent fn(Size) -> List<Span>,
   division: Division = Division {},
 ) {
   // A hole is prefilled already if the filler is zero.
   size = target.size()
-  unknown = span.complement(if filler == 0 { holes.in_file(target, size) } else { [] }, size)
-  jobs = span.intersection(gaps, unknown).flat_map(gap => gap.pieces(division.job_size))
-  _ = cores.map(jobs, job => {
-    reading.each_chunk(target, job, division.buffer_size, (at, bytes) => {
-      if scan.find_data(bytes, filler) is some(index) { fail Refusal.not_prefilled(at + index) }
-    })
-  })
+  unknown = span.complement(if filler == 0 { holes.in_file(target, size) } else { [] }, 0, size)
+  _ = cores.fold_stream(
+    Loader.new(batch_count, division.job_size),
+    (edit loader) => loader.next(index => span.intersection(gaps_of(index), unknown)),
+    :in_order,
+    0,
+    load => first_stray(target, load, filler, division.buffer_size),
+    (edit _, take stray) => if stray is some(offset) { fail Refusal.not_prefilled(offset) },
+  )
 }
 
-// Copies each of `writes` from `source` to `target`, and syncs it. A long write is made in pieces
-// of about `piece_size` bytes, which are whole blocks so that each of them is aligned too.
+// Returns the offset of the first byte in the load's gaps that isn't filler.
+fn first_stray(target: io.File, load: Load, filler: u8, buffer_size: Positive) -> Size? {
+  var stray: Size? = none
+  reading.each_chunk(target, load.window, buffer_size, (at, bytes) => {
+    // A fresh target has no data between its gaps either, so they needn't be picked out.
+    if stray is not none or scan.find_data(bytes, filler) is none { return }
+    for gap in span.intersection([Span { start: at, end: at + bytes.size }], load.spans) {
+      if scan.find_data(bytes[gap.start - at..gap.end - at], filler) is some(index) {
+        stray = gap.start + index
+        return
+      }
+    }
+  })
+
+  stray
+}
+
+// Copies the writes, which come in batches and in order, from `source` to `target`, and syncs it. A
+// long write is made in pieces of about `piece_size` bytes, which are whole blocks so that each of
+// them is aligned too.
 pub fn apply(
   target: io.File,
   source: io.File,
-  writes: [Span],
   block_size: Positive,
+  batch_count: Size,
+  writes_of: concurrent fn(Size) -> List<Span>,
   piece_size: Positive = 1 << 20,
 ) {
-  require every write in writes { write.start % block_size == 0 }
-
   // What reaches the disk is aligned too, and a success has been synced.
-  claim before io.File.write_at(_, at, _) { at % block_size == 0 }
-  claim if succeeds { io.File.sync returned _ }
+  tested claim before io.File.write_at(_, at, _) { at % block_size == 0 }
+  tested claim if succeeds { io.File.sync returned _ }
 
-  aligned_size = max(piece_size - piece_size % block_size, block_size)
-  for write in writes {
-    reading.each_chunk(source, write, aligned_size, (at, bytes) => target.write_at(at, bytes))
+  var loader = Loader.new(batch_count, max(piece_size - piece_size % block_size, block_size))
+  while loader.next(writes_of) is some(load) {
+    reading.each_chunk(source, load.window, load.window.size(), (_, bytes) => {
+      write_load(target, load, bytes, block_size)
+    })
   }
 
   target.sync()
+}
+
+// `bytes` are what the original has in the load's window.
+fn write_load(target: io.File, load: Load, bytes: [u8], block_size: Positive) {
+  require every write in load.spans { write.start % block_size == 0 }
+
+  at = load.window.start
+  for write in load.spans {
+    target.write_at(write.start, bytes[write.start - at..write.end - at])
+  }
 }

@@ -9,7 +9,7 @@ test "each piece of a long write starts on a block boundary" {
   Fs.files["out"] = ".".repeat(24).into_bytes()
   (piece_size, offsets) = each((3, "4 8 12 16 20"), (11, "4 12 20"), (99, "4"))
   source = io.open("in")
-  apply(open("out", source), source, [Span { start: 4, end: 21 }], 4, piece_size)
+  apply(open("out", source), source, 4, 1, _ => [Span { start: 4, end: 21 }], piece_size)
   expect Disk.write_at.calls.map(call => "{call.args.at}").join(" ") == offsets
   expect io.read("out") == io.read("in")
 }
@@ -21,9 +21,11 @@ test "another name for the original is refused" {
 
 // Returns why the file "out" is refused, if it is.
 fn refusal(gaps: [Span], filler: u8) -> Refusal? {
-  division = Division { job_size: 5, buffer_size: 2 }
+  division = each(Division { job_size: 5, buffer_size: 2 }, Division { buffer_size: 7 })
   with Holes = FakeHoles.of(io.read("out"), 3) {
-    check_prefilled(io.open("out"), gaps, filler, division) catch Refusal(why) { return why }
+    check_prefilled(io.open("out"), filler, 1, _ => copy gaps, division) catch Refusal(why) {
+      return why
+    }
   }
 
   none

@@ -1,0 +1,68 @@
+// Keeps spans in a few bytes each, since a file can have millions of runs.
+import ./span { Span }
+
+// A number of bits. Neither a distance to a span nor its size less one can reach 2^56.
+type Width = Int where 0 <= it <= 56
+
+// Each span is two fields: its distance from the span before, and its size less one. Each kind of
+// field has as many bits as its largest value needs. The first distance is counted from `start`.
+pub type PackedSpans {
+  start: Size,
+  count: Size,
+  distance_width: Width,
+  size_width: Width,
+  bytes: List<u8>,  // the fields, and eight more bytes so that any field can be read as a word
+}
+
+// `spans` have to be in order.
+pub fn PackedSpans.of(spans: [Span]) -> PackedSpans {
+  start = spans.first()?.start else 0
+  var distance_bits: u64 = 0, size_bits: u64 = 0, at = start
+  for span in spans {
+    distance_bits |= u64(span.start - at)
+    size_bits |= u64(span.size() - 1)
+    at = span.end
+  }
+
+  distance_width: Width = distance_bits.bit_width()
+  size_width: Width = size_bits.bit_width()
+  var bytes = List.filled(spans.size * (distance_width + size_width) / 8 + 8, u8(0))
+  var writer = BitWriter {}
+  at = start
+  for span in spans {
+    writer.put(edit bytes, u64(span.start - at), distance_width)
+    writer.put(edit bytes, u64(span.size() - 1), size_width)
+    at = span.end
+  }
+
+  PackedSpans { start, count: spans.size, distance_width, size_width, bytes }
+}
+
+pub fn PackedSpans.unpack(self) -> List<Span> {
+  var at = @start
+  List.filled_by(@count, index => {
+    position = index * (@distance_width + @size_width)
+    start = at + @field(position, @distance_width)
+    at = start + @field(position + @distance_width, @size_width) + 1
+    Span { start, end: at }
+  })
+}
+
+// Returns the field that begins `position` bits into the bytes.
+inline fn PackedSpans.field(self, position: Size, width: Width) -> Size {
+  Int((@bytes.load_le64(position / 8) >> (position % 8)) & ((u64(1) << width) - 1))
+}
+
+type BitCount = Int where 0 <= it < 8
+
+// `partial` has the `partial_width` bits that have been put in the byte at `at`.
+type BitWriter { at: Size = 0, partial: u64 = 0, partial_width: BitCount = 0 }
+
+inline fn BitWriter.put(edit self, edit bytes: [u8], field: u64, width: Width) {
+  word = @partial | (field << @partial_width)
+  bytes.store_le64(@at, word)
+  word_width = @partial_width + width
+  @at += word_width / 8
+  @partial = word >> (word_width / 8 * 8)
+  @partial_width = word_width % 8
+}
