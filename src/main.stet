@@ -3,6 +3,7 @@ import cli
 import file_details
 import io
 import ./arguments { Byte, ByteCount }
+import ./copying
 import ./plan { Cost, Device }
 import ./report
 import ./survey { Survey }
@@ -47,7 +48,7 @@ fn survey_and_apply(options: Options, source: io.File, target_path: Path) -> Sur
     target.check_prefilled(file, options.filler.value, count, index => survey.plan(index).gaps())
   }
 
-  target.apply(file, source, options.block_size.value, count, index => survey.plan(index).writes)
+  copying.apply(file, source, options.block_size.value, count, index => survey.plan(index).writes)
   survey
 }
 

@@ -1,4 +1,4 @@
-// Carries out a plan on a prefilled file.
+// Decides whether a file can become a copy of the original.
 import cores
 import io
 import ./holes
@@ -71,39 +71,4 @@ fn first_stray(target: io.File, load: Load, filler: u8, buffer_size: Positive) -
   })
 
   stray
-}
-
-// Copies the writes, which come in batches and in order, from `source` to `target`, and syncs it. A
-// long write is made in pieces of about `piece_size` bytes, which are whole blocks so that each of
-// them is aligned too.
-pub fn apply(
-  target: io.File,
-  source: io.File,
-  block_size: Positive,
-  batch_count: Size,
-  writes_of: concurrent fn(Size) -> List<Span>,
-  piece_size: Positive = 1 << 20,
-) {
-  // What reaches the disk is aligned too, and a success has been synced.
-  tested claim before io.File.write_at(_, at, _) { at % block_size == 0 }
-  tested claim if succeeds { io.File.sync returned _ }
-
-  var loader = Loader.new(batch_count, max(piece_size - piece_size % block_size, block_size))
-  while loader.next(writes_of) is some(load) {
-    reading.each_chunk(source, load.window, load.window.size(), (_, bytes) => {
-      write_load(target, load, bytes, block_size)
-    })
-  }
-
-  target.sync()
-}
-
-// `bytes` are what the original has in the load's window.
-fn write_load(target: io.File, load: Load, bytes: [u8], block_size: Positive) {
-  require every write in load.spans { write.start % block_size == 0 }
-
-  at = load.window.start
-  for write in load.spans {
-    target.write_at(write.start, bytes[write.start - at..write.end - at])
-  }
 }
