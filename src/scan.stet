@@ -3,11 +3,23 @@ import masks
 import ./span { Positive, Span }
 
 const word_size = 64  // One comparison covers this many bytes, and gives a bit for each.
+const group_size = 64 * word_size  // One more word has a bit for each of a group's words.
+const longest_inner_run = word_size - 2  // A run within a word has a byte of data on each side.
 
 // Returns the runs of filler in `bytes` that have at least `min_size` bytes, in order. A run that
 // touches either end is returned whatever its size, since it may go on in the next buffer.
 pub simd fn find_runs(bytes: [u8], filler: u8, min_size: Positive) -> List<Span> {
-  var search = Search { min_size }, at: Size = 0
+  var search = Search { min_size }, at: Size = 0, words = [u64(0); 64], starts = [0; 64]
+  while at + group_size <= bytes.size {
+    group = bytes[at..at + group_size]
+    for index in 0..64 {
+      words[index] = masks.bitmask_x64(k => group[index * word_size + k] != filler)
+    }
+
+    search.add_group(at, words, edit starts)
+    at += group_size
+  }
+
   while at + word_size <= bytes.size {
     search.add_word(at, masks.bitmask_x64(k => bytes[at + k] != filler))
     at += word_size
@@ -32,6 +44,43 @@ pub simd fn find_data(bytes: [u8], filler: u8) -> Int? {
 // `run_start` is the position after the last byte of data that has been seen.
 type Search { min_size: Positive, run_start: Size = 0, runs: List<Span> = [] }
 
+// Takes in the group at `at`, given the bits of its `words`. `starts` is scratch space.
+//
+// No processor can guess where the runs in a file of records end. So this visits just the words
+// that have data, notes without a branch which of them end a long run, and then visits those.
+inline fn Search.add_group(edit self, at: Size, words: [u64; 64], edit starts: [Int; 64]) {
+  with_data = masks.bitmask_x64(index => words[index] != 0)
+  if @min_size <= longest_inner_run or @run_start == 0 {
+    each_set_bit(with_data, index => @add_word(at + index * word_size, words[index]))
+    return
+  }
+
+  var with_run_end: u64 = 0, run_start = @run_start
+  each_set_bit(with_data, index => {
+    word_start = at + index * word_size
+    size = word_start + words[index].trailing_zeros() - run_start
+    with_run_end |= u64(Int(size >= @min_size)) << index
+    starts[index] = run_start
+    run_start = word_start + words[index].bit_width()
+  })
+
+  @run_start = run_start
+  each_set_bit(with_run_end, index => {
+    @runs.push(Span {
+      start: starts[index],
+      end: at + index * word_size + words[index].trailing_zeros(),
+    })
+  })
+}
+
+inline fn each_set_bit(bits: u64, visit: fn(masks.Lane64)) {
+  var rest = bits
+  while rest != 0 {
+    visit(masks.first_set_bit(rest))
+    rest = masks.clear_first_set_bit(rest)
+  }
+}
+
 // Takes in the 64 bytes at `at`. `data_bits` has a bit set for each that isn't filler.
 inline fn Search.add_word(edit self, at: Size, data_bits: u64) {
   if data_bits == 0 { return }
@@ -42,20 +91,16 @@ inline fn Search.add_word(edit self, at: Size, data_bits: u64) {
     @runs.push(Span { start: @run_start, end: run_end })
   }
 
-  // A run that lies within the word needs a byte of data on each side.
-  if @min_size <= word_size - 2 { @add_inner_runs(at, data_bits) }
+  if @min_size <= longest_inner_run { @add_inner_runs(at, data_bits) }
   @run_start = at + data_bits.bit_width()
 }
 
 inline fn Search.add_inner_runs(edit self, at: Size, data_bits: u64) {
   long_bits = long_run_bits(inner_filler_bits(data_bits), @min_size)
-  var starts = long_bits & ~(long_bits <<% 1)
-  while starts != 0 {
-    start = masks.first_set_bit(starts)
+  each_set_bit(long_bits & ~(long_bits <<% 1), start => {
     size = (data_bits >> start).trailing_zeros()
     @runs.push(Span { start: at + start, end: at + start + size })
-    starts = masks.clear_first_set_bit(starts)
-  }
+  })
 }
 
 inline fn Search.finish(take self, size: Size) -> List<Span> {

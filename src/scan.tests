@@ -47,6 +47,33 @@ test "words that are crowded with runs match a plain scan" (seed: u32) {
   }
 }
 
+test "records that fill several groups match a plain scan" (seed: u32) {
+  var rng = random.new(Int(seed)), bytes = List<u8>()
+  (longest_run, longest_data) = (1 << (6 + rng.below(8)), 1 << rng.below(10))
+  size = 2 * group_size + rng.below(2 * group_size)
+  while bytes.size < size {
+    bytes.grow_by(rng.below(longest_run), 0xff)
+    bytes.grow_by(1 + rng.below(longest_data), u8(rng.below(255)))
+  }
+
+  all = plain_runs(bytes, 0xff)
+  for min_size in [1, 62, 63, 64, 65, 1 + rng.below(longest_run)] {
+    expect found(bytes, 0xff, min_size)
+      == all.filter(((start, end)) => end - start >= min_size or start == 0 or end == bytes.size)
+  }
+}
+
+test "a run is found wherever it lies around the edge of a group" {
+  for start in [1, 64, group_size - 63, group_size - 1, group_size, group_size + 1] {
+    for size in [62, 63, 64, group_size - 1, group_size, group_size + 1] {
+      var bytes = List.filled(3 * group_size, u8('x'))
+      bytes[start..start + size].fill('.')
+      expect found(bytes, '.', size) == [(start, start + size)]
+      expect found(bytes, '.', size + 1) == []
+    }
+  }
+}
+
 test "the first byte of data is found wherever it lies" {
   for before in 0..=130 {
     blank = ".".repeat(before)
