@@ -22,6 +22,15 @@ pub fn Device.gap_in(self, run: Span, file_size: Size) -> Span? {
   if is_cheaper { Span { start: run.start, end } } else { none }
 }
 
+// Returns the end of the last gap that's worth skipping in `runs`, if there is one.
+pub fn Device.last_gap_end(self, runs: [Span], file_size: Size) -> Size? {
+  for run in reverse runs {
+    if @gap_in(run, file_size) is some(gap) { return gap.end }
+  }
+
+  none
+}
+
 // Returns the size of the shortest run that a scan has to find, so that it has both the runs of
 // `min_run` bytes and every run between two writes that's worth skipping.
 pub fn Device.shortest_needed_run(self, min_run: Positive) -> Positive {

@@ -4,7 +4,7 @@ import ./span { Positive, Span }
 
 // How the reading is divided. A core takes one job at a time, and reads it through a buffer that's
 // small enough to still be in that core's cache when it's scanned.
-pub data Division { job_size: Positive = 16 << 20, buffer_size: Positive = 256 << 10 }
+pub data Division { job_size: Positive = 4 << 20, buffer_size: Positive = 256 << 10 }
 
 // Passes `visit` each chunk of `span` in order, with its offset in the file.
 pub fn each_chunk<E>(

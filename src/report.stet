@@ -13,13 +13,13 @@ pub fn print_map(survey: Survey, filler: Byte) {
   layout = Layout.new(file_size)
   print("# Map of {bytes(file_size)}, with runs of {filler} of at least {bytes(min_run)}\n")
   print(layout.heading())
-  print_batches(survey.batch_count(), index => {
+  tally = print_batches(survey.batch_count(), index => {
     (start, runs) = survey.long_runs(index)
-    layout.map_rows(start, runs)
+    (layout.map_rows(start, runs), Tally.of(runs))
   })
 
   if survey.last_data() is some(last) { print(layout.rows("data  ", [last])) }
-  print("# {counted(survey.long_run_tally.count, "run")}, {bytes(survey.long_run_tally.bytes)}\n")
+  print("# {counted(tally.count, "run")}, {bytes(tally.bytes)}\n")
 }
 
 pub fn print_plan(survey: Survey) {
@@ -28,9 +28,11 @@ pub fn print_plan(survey: Survey) {
   prices = "{device.write_cost} per write and {device.byte_cost} per byte"
   print("# Plan for blocks of {bytes(device.block_size)}, at {prices}\n")
   print(layout.heading())
-  print_batches(survey.batch_count(), index => layout.rows("write ", survey.plan(index).writes))
+  tally = print_batches(survey.batch_count(), index => {
+    stage = survey.plan(index)
+    (layout.rows("write ", stage.writes), Tally.of(stage.writes))
+  })
 
-  tally = survey.write_tally
   cost = device.cost(tally.count, tally.bytes)
   whole_cost = device.cost(Int(survey.file_size > 0), survey.file_size)
   print("# {counted(tally.count, "write")}, {bytes(tally.bytes)}, ")
@@ -39,14 +41,26 @@ pub fn print_plan(survey: Survey) {
 
 pub fn print(output: [u8]) { io.with_stdout(add => add(output)) }
 
-// Makes the batches of rows on all cores, and prints them in order.
-fn print_batches(count: Size, rows_of: concurrent fn(Size) -> List<u8>) {
-  _ = cores.fold(
-    List.filled_by(count, index => index),
+// How many spans there are, and how many bytes they have in all.
+data Tally { count: Size = 0, bytes: Size = 0 }
+
+fn Tally.of(spans: [Span]) -> Tally {
+  Tally { count: spans.size, bytes: spans.sum(span => Int(span.size())) }
+}
+
+// Makes the batches of rows on all cores, prints them in order, and adds up their tallies.
+fn print_batches(count: Size, rows_of: concurrent fn(Size) -> (List<u8>, Tally)) -> Tally {
+  indexes = List.filled_by(count, index => index)
+  cores.fold(
+    indexes,
     :in_order,
-    0,
+    Tally {},
     index => rows_of(index),
-    (edit _, take rows) => print(rows),
+    (edit total, take batch) => {
+      (rows, tally) = batch
+      print(rows)
+      total = Tally { count: total.count + tally.count, bytes: total.bytes + tally.bytes }
+    },
   )
 }
 

@@ -6,9 +6,9 @@ import ./reading { Division }
 import ./scan
 import ./span { Positive, Span }
 
-// Passes `add` each run of filler in the first `size` bytes of `file` that `is_wanted` accepts, in
-// order, and returns what it has made of `total`. A run of fewer than `min_size` bytes may be
-// missed, unless it's at either end of the file.
+// Passes `add` the runs of filler in the first `size` bytes of `file` that `is_wanted` accepts,
+// some at a time and in order, and returns what it has made of `total`. A run of fewer than
+// `min_size` bytes may be missed, unless it's at either end of the file.
 pub fn fold_runs<T: Owned>(
   file: io.File,
   size: Size,
@@ -16,7 +16,7 @@ pub fn fold_runs<T: Owned>(
   min_size: Positive,
   is_wanted: concurrent fn(Span) -> Bool,
   take total: T,
-  add: concurrent fn(edit T, Span),
+  add: concurrent fn(edit T, [Span]),
   division: Division = Division {},
 ) -> T {
   var joiner = cores.fold(
@@ -27,12 +27,10 @@ pub fn fold_runs<T: Owned>(
       :stored(span) => read_fragments(file, span, filler, min_size, is_wanted, division.buffer_size)
       :hole(span) => if filler == 0 { [span] } else { [] }
     },
-    (edit joiner, take fragments) => for fragment in fragments {
-      if joiner.join(fragment) is some(run) and is_wanted(run) { add(edit joiner.total, run) }
-    },
+    (edit joiner, take fragments) => joiner.join(fragments, is_wanted, add),
   )
 
-  if joiner.open is some(run) and is_wanted(run) { add(edit joiner.total, run) }
+  joiner.close(is_wanted, add)
   take joiner.total
 }
 
@@ -56,7 +54,7 @@ fn jobs(holes: [Span], file_size: Size, job_size: Positive) -> List<Job> {
   jobs
 }
 
-// A run that crosses from one buffer to the next comes out as a fragment from each.
+// A run that crosses from one job to the next comes out as a fragment from each.
 fn read_fragments(
   file: io.File,
   job: Span,
@@ -65,27 +63,31 @@ fn read_fragments(
   is_wanted: fn(Span) -> Bool,
   buffer_size: Positive,
 ) -> List<Span> {
-  var fragments = List<Span>()
-  reading.each_chunk(file, job, buffer_size, (at, bytes) => {
-    for run in scan.find_runs(bytes, filler, min_size) {
-      // A job can have millions of short runs, so the ones that can't grow are judged at once.
-      fragment = Span { start: at + run.start, end: at + run.end }
-      if run.start == 0 or run.end == bytes.size or is_wanted(fragment) { fragments.push(fragment) }
-    }
-  })
-
-  fragments
+  var search = scan.Search.new(filler, min_size, job.start)
+  reading.each_chunk(file, job, buffer_size, (_, bytes) => search.add(bytes, is_wanted))
+  search.finish()
 }
 
-// Joins fragments that touch. The latest run stays open, since the next fragment may extend it.
+// Joins fragments that touch. The latest run stays open, since the next job may extend it.
 type Joiner<T> { total: T, open: Span? = none }
 
-// Returns the run that was open, if `fragment` doesn't extend it.
-inline fn Joiner.join(edit self, fragment: Span) -> Span? {
-  if @open is some(run) and run.end == fragment.start {
-    @open = Span { start: run.start, end: fragment.end }
-    return none
+// Takes in a job's fragments. All but the first and the last are whole runs, and wanted.
+fn Joiner.join(edit self, fragments: [Span], is_wanted: fn(Span) -> Bool, add: fn(edit T, [Span])) {
+  first = fragments.first() else return
+  if @open is some(run) and run.end == first.start {
+    @open = Span { start: run.start, end: first.end }
+  } else {
+    @close(is_wanted, add)
+    @open = first
   }
 
-  replace(edit @open, fragment)
+  if fragments.size > 1 {
+    @close(is_wanted, add)
+    add(edit @total, fragments[1..fragments.size - 1])
+    @open = fragments[fragments.size - 1]
+  }
+}
+
+fn Joiner.close(edit self, is_wanted: fn(Span) -> Bool, add: fn(edit T, [Span])) {
+  if @open.take() is some(run) and is_wanted(run) { add(edit @total, [run]) }
 }

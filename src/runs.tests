@@ -15,7 +15,7 @@ fn runs_in(bytes: [u8], filler: u8, min_size: Positive, division: Division) -> L
     min_size,
     run => run.size() >= min_size,
     List<(Int, Int)>(),
-    (edit runs, run) => runs.push((run.start, run.end)),
+    (edit runs, more) => for run in more { runs.push((run.start, run.end)) },
     division,
   )
 }

@@ -1,4 +1,4 @@
-// Finds the runs of filler in a buffer, with vector comparisons.
+// Finds the runs of filler in a part of a file, with vector comparisons.
 import masks
 import ./span { Positive, Span }
 
@@ -6,27 +6,53 @@ const word_size = 64  // One comparison covers this many bytes, and gives a bit 
 const group_size = 64 * word_size  // One more word has a bit for each of a group's words.
 const longest_inner_run = word_size - 2  // A run within a word has a byte of data on each side.
 
-// Returns the runs of filler in `bytes` that have at least `min_size` bytes, in order. A run that
-// touches either end is returned whatever its size, since it may go on in the next buffer.
-pub simd fn find_runs(bytes: [u8], filler: u8, min_size: Positive) -> List<Span> {
-  var search = Search { min_size }, at: Size = 0, words = [u64(0); 64], starts = [0; 64]
+// Finds the runs of at least `min_size` bytes in a part of a file, which it's given in chunks. A
+// run that touches either end of the part is found whatever its size, since it may go on outside.
+pub type Search {
+  filler: u8,
+  min_size: Positive,
+  start: Size,
+  end: Size,        // of the chunks so far
+  run_start: Size,  // the position after the last byte of data that has been seen
+  runs: List<Span> = [],
+}
+
+pub fn Search.new(filler: u8, min_size: Positive, start: Size) -> Search {
+  Search { filler, min_size, start, end: start, run_start: start }
+}
+
+// Takes in the next chunk. A part can have millions of short runs, so those that `is_wanted`
+// rejects are dropped at once, unless they touch an end.
+pub simd fn Search.add(edit self, bytes: [u8], is_wanted: fn(Span) -> Bool) {
+  filler = @filler
+  var at: Size = 0, words = [u64(0); 64], starts = [0; 64]
   while at + group_size <= bytes.size {
     group = bytes[at..at + group_size]
     for index in 0..64 {
       words[index] = masks.bitmask_x64(k => group[index * word_size + k] != filler)
     }
 
-    search.add_group(at, words, edit starts)
+    @add_group(@end + at, words, edit starts, is_wanted)
     at += group_size
   }
 
   while at + word_size <= bytes.size {
-    search.add_word(at, masks.bitmask_x64(k => bytes[at + k] != filler))
+    @add_word(@end + at, masks.bitmask_x64(k => bytes[at + k] != filler), is_wanted)
     at += word_size
   }
 
-  search.add_word(at, masks.bitmask_x64(k => at + k < bytes.size and bytes[at + k] != filler))
-  search.finish(bytes.size)
+  if at < bytes.size {
+    last_bits = masks.bitmask_x64(k => at + k < bytes.size and bytes[at + k] != filler)
+    @add_word(@end + at, last_bits, is_wanted)
+  }
+
+  @end += bytes.size
+}
+
+// Returns the runs, in order.
+pub fn Search.finish(take self) -> List<Span> {
+  if @run_start < @end { @runs.push(Span { start: @run_start, end: @end }) }
+  @runs
 }
 
 // Returns the position of the first byte that isn't filler.
@@ -41,17 +67,20 @@ pub simd fn find_data(bytes: [u8], filler: u8) -> Int? {
   at + try bytes[at..].find_where(byte => byte != filler)
 }
 
-// `run_start` is the position after the last byte of data that has been seen.
-type Search { min_size: Positive, run_start: Size = 0, runs: List<Span> = [] }
-
 // Takes in the group at `at`, given the bits of its `words`. `starts` is scratch space.
 //
 // No processor can guess where the runs in a file of records end. So this visits just the words
 // that have data, notes without a branch which of them end a long run, and then visits those.
-inline fn Search.add_group(edit self, at: Size, words: [u64; 64], edit starts: [Int; 64]) {
+inline fn Search.add_group(
+  edit self,
+  at: Size,
+  words: [u64; 64],
+  edit starts: [Int; 64],
+  is_wanted: fn(Span) -> Bool,
+) {
   with_data = masks.bitmask_x64(index => words[index] != 0)
-  if @min_size <= longest_inner_run or @run_start == 0 {
-    each_set_bit(with_data, index => @add_word(at + index * word_size, words[index]))
+  if @min_size <= longest_inner_run or @run_start == @start {
+    each_set_bit(with_data, index => @add_word(at + index * word_size, words[index], is_wanted))
     return
   }
 
@@ -66,10 +95,8 @@ inline fn Search.add_group(edit self, at: Size, words: [u64; 64], edit starts: [
 
   @run_start = run_start
   each_set_bit(with_run_end, index => {
-    @runs.push(Span {
-      start: starts[index],
-      end: at + index * word_size + words[index].trailing_zeros(),
-    })
+    end = at + index * word_size + words[index].trailing_zeros()
+    @keep(Span { start: starts[index], end }, is_wanted)
   })
 }
 
@@ -82,30 +109,29 @@ inline fn each_set_bit(bits: u64, visit: fn(masks.Lane64)) {
 }
 
 // Takes in the 64 bytes at `at`. `data_bits` has a bit set for each that isn't filler.
-inline fn Search.add_word(edit self, at: Size, data_bits: u64) {
+inline fn Search.add_word(edit self, at: Size, data_bits: u64, is_wanted: fn(Span) -> Bool) {
   if data_bits == 0 { return }
 
   // The first byte of data ends the run that came into this word.
   run_end = at + data_bits.trailing_zeros()
-  if run_end - @run_start >= @min_size or (@run_start == 0 and run_end > 0) {
-    @runs.push(Span { start: @run_start, end: run_end })
+  if run_end - @run_start >= @min_size or (@run_start == @start and run_end > @start) {
+    @keep(Span { start: @run_start, end: run_end }, is_wanted)
   }
 
-  if @min_size <= longest_inner_run { @add_inner_runs(at, data_bits) }
+  if @min_size <= longest_inner_run { @add_inner_runs(at, data_bits, is_wanted) }
   @run_start = at + data_bits.bit_width()
 }
 
-inline fn Search.add_inner_runs(edit self, at: Size, data_bits: u64) {
+inline fn Search.add_inner_runs(edit self, at: Size, data_bits: u64, is_wanted: fn(Span) -> Bool) {
   long_bits = long_run_bits(inner_filler_bits(data_bits), @min_size)
   each_set_bit(long_bits & ~(long_bits <<% 1), start => {
     size = (data_bits >> start).trailing_zeros()
-    @runs.push(Span { start: at + start, end: at + start + size })
+    @keep(Span { start: at + start, end: at + start + size }, is_wanted)
   })
 }
 
-inline fn Search.finish(take self, size: Size) -> List<Span> {
-  if @run_start < size { @runs.push(Span { start: @run_start, end: size }) }
-  @runs
+inline fn Search.keep(edit self, run: Span, is_wanted: fn(Span) -> Bool) {
+  if is_wanted(run) or run.start == @start { @runs.push(run) }
 }
 
 // Returns the clear bits of `data_bits` that have a set bit somewhere on each side.

@@ -2,7 +2,9 @@ import random
 import ./model { Stretch, file_of, plain_runs }
 
 fn found(bytes: [u8], filler: u8, min_size: Positive) -> List<(Int, Int)> {
-  find_runs(bytes, filler, min_size).map(run => (Int(run.start), Int(run.end)))
+  var search = Search.new(filler, min_size, 0)
+  search.add(bytes, _ => true)
+  search.finish().map(run => (Int(run.start), Int(run.end)))
 }
 
 fn expected(bytes: [u8], filler: u8, min_size: Int) -> List<(Int, Int)> {

@@ -8,14 +8,6 @@ import ./plan { Device }
 import ./runs
 import ./span { Positive, Span }
 
-// How many spans there are, and how many bytes they have in all.
-pub data Tally { count: Size = 0, bytes: Size = 0 }
-
-fn Tally.add(edit self, spans: [Span]) {
-  @count += spans.size
-  @bytes += spans.sum(span => Int(span.size()))
-}
-
 // Where the map's rows and the plan's writes have got to.
 data Progress { mapped: Size = 0, planned: Size = 0 }
 
@@ -25,8 +17,6 @@ pub type Survey {
   pub readonly file_size: Size,
   pub readonly min_run: Positive,  // the shortest run that the map shows
   pub readonly device: Device,
-  pub readonly long_run_tally: Tally = Tally {},
-  pub readonly write_tally: Tally = Tally {},
   batches: List<Batch> = [],
   progress: Progress = Progress {},  // after the latest batch
 }
@@ -49,7 +39,7 @@ pub fn Survey.read(
     device.shortest_needed_run(min_run),
     run => run.size() >= min_run or device.gap_in(run, file_size) is not none,
     Builder { survey: Survey { file_size, min_run, device }, batch_size },
-    (edit builder, run) => builder.add(run),
+    (edit builder, more) => builder.add(more),
   )
 
   // The file has grown, or its size was never its length, as in /proc.
@@ -60,13 +50,18 @@ pub fn Survey.read(
 
 type Builder { survey: Survey, batch_size: Positive, runs: List<Span> = [] }
 
-inline fn Builder.add(edit self, run: Span) {
-  if @runs.size == @batch_size {
-    @survey.add_batch(@runs, false)
-    @runs.clear()
-  }
+fn Builder.add(edit self, runs: [Span]) {
+  var at: Size = 0
+  while at < runs.size {
+    if @runs.size == @batch_size {
+      @survey.add_batch(@runs, false)
+      @runs.clear()
+    }
 
-  @runs.push(run)
+    more = runs[at..].first_items(@batch_size - @runs.size)
+    @runs.extend(more)
+    at += more.size
+  }
 }
 
 fn Builder.finish(take self) -> Survey {
@@ -76,12 +71,10 @@ fn Builder.finish(take self) -> Survey {
 
 fn Survey.add_batch(edit self, runs: [Span], is_last: Bool) {
   @batches.push(Batch { runs: PackedSpans.of(runs), before: @progress, is_last })
-
-  long_runs = runs.filter(run => run.size() >= @min_run)
-  plan = @device.plan_writes(runs, @progress.planned, is_last, @file_size)
-  @long_run_tally.add(long_runs)
-  @write_tally.add(plan.writes)
-  @progress = Progress { mapped: long_runs.last()?.end else @progress.mapped, planned: plan.end }
+  @progress = Progress {
+    mapped: runs.last_where(run => run.size() >= @min_run)?.end else @progress.mapped,
+    planned: @device.last_gap_end(runs, @file_size) else @progress.planned,
+  }
 }
 
 pub fn Survey.batch_count(self) -> Size { @batches.size }

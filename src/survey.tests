@@ -5,10 +5,6 @@ import ./model { ShortSize, Stretch, file_of, plain_runs }
 
 with Fs, Disk, FileInfo, FileControl = FakeDisk.new(), Holes = FakeHoles {}
 
-fn tally_of(spans: [Span]) -> Tally {
-  Tally { count: spans.size, bytes: spans.sum(span => span.end - span.start) }
-}
-
 test "the batches add up to the map and the plan of the whole file" (
   stretches: List<Stretch>,
   min_run: ShortSize,
@@ -36,5 +32,4 @@ test "the batches add up to the map and the plan of the whole file" (
   expect (survey.last_data()?.start else bytes.size) == (long_runs.last()?.end else 0)
   expect writes == device.plan_writes(all_runs, 0, true, bytes.size).writes
   expect gaps == span.complement(writes, 0, bytes.size)
-  expect survey.long_run_tally == tally_of(long_runs) and survey.write_tally == tally_of(writes)
 }

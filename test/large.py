@@ -14,8 +14,13 @@ def blankmap(*arguments, timeout=None):
     command = [os.environ["PROGRAM"], *map(str, arguments)]
     output = subprocess.check_output(command, text=True, timeout=timeout)
     rows = [line.split() for line in output.splitlines() if line and not line.startswith("#")]
-    return [[(int(row[1]), int(row[2])) for row in rows if row[0] == kind]
-            for kind in ("filler", "write")]
+    found = [[(int(row[1]), int(row[2])) for row in rows if row[0] == kind]
+             for kind in ("filler", "write")]
+    for noun, spans in zip(("run", "write"), found):
+        total = sum(end - start for start, end in spans)
+        assert re.search(rf"\n# {len(spans)} {noun}s?, {total} bytes?\b", output)
+
+    return found
 
 
 def save(name, contents):
@@ -30,7 +35,7 @@ def check_runs_of_every_scale():
         original += b"\xff" * rng.randrange(1 << rng.choice([3, 6, 7, 12, 19]))
         original += rng.randbytes(rng.randrange(1 << rng.choice([2, 6, 16])))
 
-    # One short run straddles the end of the first job, and another that of a buffer.
+    # One short run straddles the end of a job, and another that of a buffer.
     for boundary in (16 * MIB, 17 * MIB):
         original[boundary - 4:boundary + 4] = b"x" + b"\xff" * 6 + b"x"
 
