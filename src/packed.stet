@@ -8,7 +8,7 @@ type Width = Int where 0 <= it <= 56
 // field has as many bits as its largest value needs. The first distance is counted from `start`.
 pub type PackedSpans {
   start: Size,
-  count: Size,
+  pub readonly count: Size,
   distance_width: Width,
   size_width: Width,
   bytes: List<u8>,  // the fields, and eight more bytes so that any field can be read as a word
@@ -38,14 +38,15 @@ pub fn PackedSpans.of(spans: [Span]) -> PackedSpans {
   PackedSpans { start, count: spans.size, distance_width, size_width, bytes }
 }
 
-pub fn PackedSpans.unpack(self) -> List<Span> {
+// Adds the spans to the end of `spans`.
+pub fn PackedSpans.unpack_into(self, edit spans: List<Span>) {
   var at = @start
-  List.filled_by(@count, index => {
+  for index in 0..@count {
     position = index * (@distance_width + @size_width)
     start = at + @field(position, @distance_width)
     at = start + @field(position + @distance_width, @size_width) + 1
-    Span { start, end: at }
-  })
+    spans.push(Span { start, end: at })
+  }
 }
 
 // Returns the field that begins `position` bits into the bytes.

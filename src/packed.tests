@@ -1,4 +1,8 @@
-fn check(spans: [Span]) { expect PackedSpans.of(spans).unpack() == spans }
+fn check(spans: [Span]) {
+  var unpacked = List<Span>()
+  PackedSpans.of(spans).unpack_into(edit unpacked)
+  expect unpacked == spans
+}
 
 // The number's low bits choose its scale, so that fields of every width come up.
 fn scaled(number: u64) -> Size { Int(number >> 16 >> (number % 48)) }

@@ -4,8 +4,13 @@ import cores
 import io
 import ./arguments { Byte }
 import ./digits
-import ./span { Span }
+import ./span { Positive, Span }
 import ./survey { Survey }
+
+// Printing is quickest at some 200 KB a call. A run makes two rows of the map, and at most one
+// write.
+const map_batches_at_once = 2
+const plan_batches_at_once = 4
 
 // Prints the long runs, and the data between them.
 pub fn print_map(survey: Survey, filler: Byte) {
@@ -13,8 +18,8 @@ pub fn print_map(survey: Survey, filler: Byte) {
   layout = Layout.new(file_size)
   print("# Map of {bytes(file_size)}, with runs of {filler} of at least {bytes(min_run)}\n")
   print(layout.heading())
-  tally = print_batches(survey.batch_count(), index => {
-    (start, runs) = survey.long_runs(index)
+  tally = print_batches(survey.batch_count(), map_batches_at_once, first => {
+    (start, runs) = survey.long_runs(first, map_batches_at_once)
     (layout.map_rows(start, runs), Tally.of(runs))
   })
 
@@ -28,8 +33,8 @@ pub fn print_plan(survey: Survey) {
   prices = "{device.write_cost} per write and {device.byte_cost} per byte"
   print("# Plan for blocks of {bytes(device.block_size)}, at {prices}\n")
   print(layout.heading())
-  tally = print_batches(survey.batch_count(), index => {
-    stage = survey.plan(index)
+  tally = print_batches(survey.batch_count(), plan_batches_at_once, first => {
+    stage = survey.plan(first, plan_batches_at_once)
     (layout.rows("write ", stage.writes), Tally.of(stage.writes))
   })
 
@@ -48,14 +53,19 @@ fn Tally.of(spans: [Span]) -> Tally {
   Tally { count: spans.size, bytes: spans.sum(span => Int(span.size())) }
 }
 
-// Makes the batches of rows on all cores, prints them in order, and adds up their tallies.
-fn print_batches(count: Size, rows_of: concurrent fn(Size) -> (List<u8>, Tally)) -> Tally {
-  indexes = List.filled_by(count, index => index)
+// Makes the rows of `count` batches on all cores, prints them in order, and adds up their tallies.
+// `rows_of` is given the first of every `at_once` batches.
+fn print_batches(
+  count: Size,
+  at_once: Positive,
+  rows_of: concurrent fn(Size) -> (List<u8>, Tally),
+) -> Tally {
+  firsts = List.filled_by(count.ceil_div(at_once), index => index * at_once)
   cores.fold(
-    indexes,
+    firsts,
     :in_order,
     Tally {},
-    index => rows_of(index),
+    first => rows_of(first),
     (edit total, take batch) => {
       (rows, tally) = batch
       print(rows)

@@ -11,7 +11,7 @@ import ./span { Positive, Span }
 // Where the map's rows and the plan's writes have got to.
 data Progress { mapped: Size = 0, planned: Size = 0 }
 
-type Batch { runs: PackedSpans, before: Progress, is_last: Bool }
+type Batch { runs: PackedSpans, before: Progress }
 
 pub type Survey {
   pub readonly file_size: Size,
@@ -21,13 +21,13 @@ pub type Survey {
   progress: Progress = Progress {},  // after the latest batch
 }
 
-// A batch of `batch_size` runs is enough work to hand to a core, and its rows fit in a cache.
+// Each batch but the last has `batch_size` runs.
 pub fn Survey.read(
   file: io.File,
   filler: u8,
   min_run: Positive,
   device: Device,
-  batch_size: Positive = 2048,
+  batch_size: Positive = 1024,
 ) -> Survey {
   file_size = file.size()
 
@@ -54,7 +54,7 @@ fn Builder.add(edit self, runs: [Span]) {
   var at: Size = 0
   while at < runs.size {
     if @runs.size == @batch_size {
-      @survey.add_batch(@runs, false)
+      @survey.add_batch(@runs)
       @runs.clear()
     }
 
@@ -65,12 +65,12 @@ fn Builder.add(edit self, runs: [Span]) {
 }
 
 fn Builder.finish(take self) -> Survey {
-  @survey.add_batch(@runs, true)
+  @survey.add_batch(@runs)
   @survey
 }
 
-fn Survey.add_batch(edit self, runs: [Span], is_last: Bool) {
-  @batches.push(Batch { runs: PackedSpans.of(runs), before: @progress, is_last })
+fn Survey.add_batch(edit self, runs: [Span]) {
+  @batches.push(Batch { runs: PackedSpans.of(runs), before: @progress })
   @progress = Progress {
     mapped: runs.last_where(run => run.size() >= @min_run)?.end else @progress.mapped,
     planned: @device.last_gap_end(runs, @file_size) else @progress.planned,
@@ -79,12 +79,21 @@ fn Survey.add_batch(edit self, runs: [Span], is_last: Bool) {
 
 pub fn Survey.batch_count(self) -> Size { @batches.size }
 
-// Returns the end of the last long run before a batch, or 0, and the batch's own long runs.
-pub fn Survey.long_runs(self, index: Size) -> (Size, List<Span>) {
-  batch = @batches[index]
-  var runs = batch.runs.unpack()
+// Returns the runs of up to `count` batches, from `first` on.
+fn Survey.runs(self, first: Size, count: Positive) -> List<Span> {
+  var runs = List<Span>()
+  batches = @batches[first..].first_items(count)
+  runs.reserve(batches.sum(batch => Int(batch.runs.count)))
+  for batch in batches { batch.runs.unpack_into(edit runs) }
+  runs
+}
+
+// Returns the end of the last long run before batch `first`, or 0, and then the long runs of up to
+// `count` batches.
+pub fn Survey.long_runs(self, first: Size, count: Positive = 1) -> (Size, List<Span>) {
+  var runs = @runs(first, count)
   runs.retain(run => run.size() >= @min_run)
-  (batch.before.mapped, runs)
+  (@batches[first].before.mapped, runs)
 }
 
 // Returns the data after the last long run, if there is any.
@@ -96,7 +105,8 @@ pub fn Survey.last_data(self) -> Span? {
   }
 }
 
-pub fn Survey.plan(self, index: Size) -> plan.Stage {
-  batch = @batches[index]
-  @device.plan_writes(batch.runs.unpack(), batch.before.planned, batch.is_last, @file_size)
+// Returns the stage of the plan that comes of up to `count` batches, from `first` on.
+pub fn Survey.plan(self, first: Size, count: Positive = 1) -> plan.Stage {
+  is_last = count >= @batches.size - first
+  @device.plan_writes(@runs(first, count), @batches[first].before.planned, is_last, @file_size)
 }

@@ -12,6 +12,7 @@ test "the batches add up to the map and the plan of the whole file" (
   write_cost: u8,
   byte_cost: u8,
   batch_size: ShortSize,
+  at_once: ShortSize,
 ) {
   bytes = file_of(stretches, '.')
   Fs.files["file"] = bytes
@@ -19,12 +20,12 @@ test "the batches add up to the map and the plan of the whole file" (
   survey = Survey.read(io.open("file"), '.', min_run, device, batch_size)
 
   var long_runs = List<Span>(), writes = List<Span>(), gaps = List<Span>()
-  for index in 0..survey.batch_count() {
-    (mapped, more_runs) = survey.long_runs(index)
+  for index in 0..survey.batch_count() by at_once {
+    (mapped, more_runs) = survey.long_runs(index, at_once)
     expect mapped == (long_runs.last()?.end else 0)
     long_runs.extend(more_runs)
-    writes.extend(survey.plan(index).writes)
-    gaps.extend(survey.plan(index).gaps())
+    writes.extend(survey.plan(index, at_once).writes)
+    gaps.extend(survey.plan(index, at_once).gaps())
   }
 
   all_runs = plain_runs(bytes, '.').map(((start, end)) => Span { start, end })
