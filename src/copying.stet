@@ -21,8 +21,8 @@ pub fn apply(
   pace: Pace = Pace {},
 ) {
   // What reaches the disk is aligned too, and a success has been synced.
-  tested claim before io.File.write_at(_, at, _) { at % block_size == 0 }
-  tested claim if succeeds { io.File.sync returned _ }
+  claim before io.File.write_at(_, at, _) { at % block_size == 0 }
+  claim if succeeds { io.File.sync returned _ }
 
   // The pieces are whole blocks, so that each of them is aligned too.
   if block_size > pace.piece_size {

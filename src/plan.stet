@@ -60,36 +60,36 @@ pub fn Device.plan_writes(
   require every i in 1..runs.size { runs[i - 1].end < runs[i].start }
 
   // The stages follow one another to the end of the file.
-  tested claim result.start == start and start <= result.end <= file_size
-  tested claim result.end == file_size or (not is_last and result.end % @block_size == 0)
+  claim result.start == start and start <= result.end <= file_size
+  claim result.end == file_size or (not is_last and result.end % @block_size == 0)
 
   // Every write starts on a block boundary, and stays in its stage.
-  tested claim every write in result.writes {
+  claim every write in result.writes {
     write.start % @block_size == 0 and start <= write.start and write.end <= result.end
   }
 
   // No data is lost: a byte that isn't written is in a run of filler.
-  tested claim every at in start..result.end { covers(result.writes, at) or covers(runs, at) }
+  claim every at in start..result.end { covers(result.writes, at) or covers(runs, at) }
 
   // Writing through any gap would cost more: between two writes, before the next stage's first, at
   // either end of the file, or the whole file.
-  tested claim every i in 1..result.writes.size {
+  claim every i in 1..result.writes.size {
     (result.writes[i].start - result.writes[i - 1].end) * @byte_cost > @write_cost
   }
 
-  tested claim if result.writes.last() is some(last) and result.end < file_size {
+  claim if result.writes.last() is some(last) and result.end < file_size {
     (result.end - last.end) * @byte_cost > @write_cost
   }
 
-  tested claim if result.writes.first() is some(first) and first.start > start { @byte_cost > 0 }
-  tested claim if result.writes.last() is some(last) and last.end < result.end { @byte_cost > 0 }
-  tested claim if result.writes.is_empty() and start < result.end {
+  claim if result.writes.first() is some(first) and first.start > start { @byte_cost > 0 }
+  claim if result.writes.last() is some(last) and last.end < result.end { @byte_cost > 0 }
+  claim if result.writes.is_empty() and start < result.end {
     start == 0 and (@byte_cost > 0 or (result.end == file_size and @write_cost > 0))
   }
 
   // Filler that would pay for another write, up to the last boundary in its run, is never written,
   // in this stage or a later one.
-  tested claim every run in runs {
+  claim every run in runs {
     if @pays_for_a_write(run) {
       @boundary_before(run.end) <= result.end
         and every write in result.writes { @passes_over(write, run) }
@@ -98,7 +98,13 @@ pub fn Device.plan_writes(
 
   var writes = List<Span>(), end = start
   writes.reserve(runs.size + 1)
-  for run in runs {
+  for index, run in runs {
+    invariant if index == 0 { end == start } else { start <= end <= runs[index - 1].end }
+    invariant every write in writes { write.end <= end }
+    invariant if writes.last() is some(last) and end < file_size {
+      (end - last.end) * @byte_cost > @write_cost
+    }
+
     gap = @gap_in(run, file_size) else continue
     if end < gap.start { writes.push(Span { start: end, end: gap.start }) }
     end = gap.end
