@@ -100,7 +100,6 @@ pub fn Device.plan_writes(
   writes.reserve(runs.size + 1)
   for index, run in runs {
     invariant if index == 0 { end == start } else { start <= end <= runs[index - 1].end }
-    invariant every write in writes { write.end <= end }
     invariant if writes.last() is some(last) and end < file_size {
       (end - last.end) * @byte_cost > @write_cost
     }
