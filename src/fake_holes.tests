@@ -5,7 +5,9 @@ import ./span { Span }
 pub data FakeHoles { holes: List<Span> = [] }
 
 pub FakeHoles is Holes {
-  fn find(self, _path: Str, _device: Int, _inode: Int, _size: Size) -> List<Span> { @holes }
+  fn find(self, _path: Str, _device: Int, _inode: Int, size: Size) -> List<Span> {
+    if size == 0 { [] } else { span.intersection(@holes, [Span { start: 0, end: size }]) }
+  }
 }
 
 // Makes a hole of each whole page of zeros, except those whose bit is set in `stored_pages`.
