@@ -35,9 +35,9 @@ static SpanList holes_find(Text path, int64_t device, int64_t inode, int64_t siz
   if (file < 0) return holes;
 
   struct stat found;
-  if (fstat(file, &found) == 0 && (int64_t)found.st_dev == device && (int64_t)found.st_ino == inode) {
-    holes = holes_in(file, size);
-  }
+  bool is_same_file =
+      fstat(file, &found) == 0 && (int64_t)found.st_dev == device && (int64_t)found.st_ino == inode;
+  if (is_same_file) holes = holes_in(file, size);
   close(file);
   return holes;
 }
