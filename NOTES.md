@@ -7,6 +7,12 @@
 - SPEC.md doesn't say what happens if the target isn't really prefilled. Writing the plan would then
   leave a wrong copy that looks finished, so the target is checked first, at the price of reading
   the gaps once.
+- `--apply` makes exactly the plan's writes, even across gaps of less than a page, which the system
+  sends to the disk anyway. Writing through those would about halve the time for a file of short
+  records, but it wouldn't be the plan that was printed, so it isn't done.
+- Holes are found by a few lines of C, which the limits in package.stet don't confine. A sandbox
+  around them would refuse any file under /dev, such as /dev/stdin, and some kernels. Without them,
+  a sparse 64 GiB image takes 12 s instead of 0.05 s.
 
 ## Rules that must always hold
 1. Following the plan on a prefilled file gives me the original, byte for byte.
@@ -26,6 +32,7 @@
   may have been written by then, and may need to be prefilled again.
 - A long write is carried out in pieces of about 1 MiB, or of one block if that's larger. The plan's
   cost counts it once.
+- The writes may reach the target in any order.
 - A second run on the same target waits for the first.
 - With `--apply`, nothing is printed until the copy is on disk.
 - With `--trust-target`, whatever the target has in the gaps stays there.

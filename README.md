@@ -53,24 +53,38 @@ anything but filler where the plan doesn't write. The exit code is 0 for success
 a file error, and 2 for a bad command line. After a crash or a disk error, the target may be partly
 written, and running the command again finishes it.
 
-On four cores, it maps a cached 4 GiB file in about 0.2 s and under 20 MB of memory. Memory grows
-with the number of rows printed, and `--apply` also holds up to one block.
+On four cores, with the files in the page cache:
+
+| File | Mapped | Applied to a fresh target |
+|-|-|-|
+| A sparse 64 GiB image with 600 MB of data | 0.05 s, 5 MB | 0.33 s, 13 MB |
+| An 8 GiB flash image that's nine tenths 0xff | 0.47 s, 6 MB | 1.4 s, 12 MB |
+| 4 GiB of short records, for 13 million rows and 3 million writes | 0.53 s, 28 MB | 5.4 s, 29 MB |
+
+A sparse file's holes aren't read. Memory grows by a few bytes for each run that's shown or skipped,
+and a file with a run every few bytes can take up to about 130 MB more on each core. `--apply` also
+holds 1 MiB on each core, or one block if that's larger.
 
 ## What's proved
 
-Given the file's runs:
+A plan is made in stages, each from a batch of the file's runs. Given those runs, and where the
+stage begins:
 
 - Every planned write starts on a block boundary and stays in the file. A long write is sent to the
-  target in pieces, and each of those starts on a boundary too.
-- Every byte is either written or in a run of filler.
+  target in pieces, and that each of those starts on a boundary is checked on every call.
+- Every byte in the stage is either written or in a run of filler. The last stage ends with the
+  file.
 - Writing through any gap in the plan would raise the cost.
 - If the filler in a run, up to the last block boundary in it, costs more than a write, then none of
   that filler is written.
 
 ## What's only tested
 
-- Finding the runs. The vector scan, and the joining of runs across buffers and cores, are compared
-  with a plain scan. That the runs are in order and inside the file is checked on every call.
+- Finding the runs. The vector scan, the skipping of holes, and the joining of runs across buffers
+  and cores are compared with a plain scan. That a stage's runs are in order and inside the file is
+  checked on every call.
+- That the runs are unpacked as they were stored, and that each stage begins where the one before
+  ended. The stages are compared with a plan that's made all at once.
 - That no cheaper plan exists. Plans are compared with a search over every choice of writes.
 - The printed rows and costs, the refusals, and that the copy is exact. Copying is also tried with
   crashes, power cuts, disk errors, two runs at once, and an original that changes meanwhile.
