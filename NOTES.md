@@ -10,9 +10,10 @@
 - `--apply` makes exactly the plan's writes, even across gaps of less than a page, which the system
   sends to the disk anyway. Writing through those would about halve the time for a file of short
   records, but it wouldn't be the plan that was printed, so it isn't done.
-- Holes are found by a few lines of C, which the limits in package.stet don't confine. A sandbox
-  around them would refuse any file under /dev, such as /dev/stdin, and some kernels. Without them,
-  a sparse 64 GiB image takes 12 s instead of 0.05 s.
+- Holes are found by a few lines of C, in a sandbox. No file is refused for that, but one that's
+  named under /dev or /proc, such as /dev/stdin, is read in full, holes and all. And on a kernel that
+  can't confine it, such as gVisor's, the program only starts with STET_SANDBOX=platform. Trusting
+  the C code would mend both, but then nothing would keep it from changing the original.
 
 ## Rules that must always hold
 1. Following the plan on a prefilled file gives me the original, byte for byte.

@@ -89,6 +89,5 @@ stage begins:
 - The printed rows and costs, the refusals, and that the copy is exact. Copying is also tried with
   crashes, power cuts, disk errors, two runs at once, and an original that changes meanwhile.
 
-The limits in package.stet, which are enforced at run time, let the Stet code write no file but the
-target. src/holes.c is outside those limits and the proofs. It opens the two files for reading, and
-asks the system where their holes are.
+The limits in package.stet, which are enforced at run time, let the program write no file but the
+target. src/holes.c asks the system where the holes are, from a sandbox where it can write no file.

@@ -1,11 +1,12 @@
 // Stands in for the file system's knowledge of holes, which the simulated disk doesn't have.
+import grants
 import ./holes { Holes }
 import ./span { Span }
 
 pub data FakeHoles { holes: List<Span> = [] }
 
 pub FakeHoles is Holes {
-  fn find(self, _path: Str, _device: Int, _inode: Int, size: Size) -> List<Span> {
+  fn find(self, _place: grants.Readable, _device: Int, _inode: Int, size: Size) -> List<Span> {
     if size == 0 { [] } else { span.intersection(@holes, [Span { start: 0, end: size }]) }
   }
 }

@@ -1,5 +1,5 @@
-// The C side of holes.stet. It runs in the program's own process, where the limits in package.stet
-// don't apply to it, so it does nothing but open a file for reading and seek in it.
+// The C side of holes.stet. It runs in a sandbox, where it can read the files on the command line
+// and write none. It can't open one under /dev or /proc there, so that seems to have no holes.
 // cc: -D_GNU_SOURCE
 #include <errno.h>
 #include <fcntl.h>

@@ -1,18 +1,20 @@
 // Asks the file system where a sparse file's holes are, so that their zeros needn't be read.
-// Stet's library has no call for that, so holes.c makes it.
+// Stet's library has no call for that, so holes.c makes it, in a sandbox where it can only read.
+import grants
 import io
 import ./span { Span }
 
 pub port Holes {
-  // Returns holes in the first `size` bytes of the file at `path`, in order, if that's still the
+  // Returns holes in the first `size` bytes of the file at `place`, in order, if that's still the
   // file with this device and inode. Any of them may be left out, as all are after an error.
-  find(path: Str, device: Int, inode: Int, size: Size) readonly -> List<Span>
+  find(place: grants.Readable, device: Int, inode: Int, size: Size) readonly -> List<Span>
 }
 
 // Returns parts of the first `size` bytes of `file` that are known to hold zeros, in order.
-pub fn in_file(file: io.File, size: Size) -> List<Span> {
+// `place` is where it was opened.
+pub fn in_file(file: io.File, place: grants.Readable, size: Size) -> List<Span> {
   stat = file.stat()
-  holes = Holes.find(file.name, stat.device, stat.inode, size)
+  holes = Holes.find(place, stat.device, stat.inode, size)
   if not are_in_order(holes, size) { panic("the holes are in order, and inside the file") }
   holes
 }

@@ -1,6 +1,7 @@
 // The command line, the order of the work, and the exit codes.
 import cli
 import file_details
+import grants
 import io
 import ./arguments { Byte, ByteCount }
 import ./copying
@@ -36,7 +37,7 @@ fn Options.device(self) -> Device {
 }
 
 fn Options.survey(self, source: io.File) -> Survey {
-  Survey.read(source, @filler.value, @min_run.value, @device())
+  Survey.read(source, grants.readable(@file.path()), @filler.value, @min_run.value, @device())
 }
 
 fn survey_and_apply(options: Options, source: io.File, target_path: Path) -> Survey {
@@ -45,7 +46,14 @@ fn survey_and_apply(options: Options, source: io.File, target_path: Path) -> Sur
   survey = options.survey(source)
   count = survey.batch_count()
   if not options.trust_target {
-    target.check_prefilled(file, options.filler.value, count, index => survey.plan(index).gaps())
+    place = grants.readable(target_path)
+    target.check_prefilled(
+      file,
+      place,
+      options.filler.value,
+      count,
+      index => survey.plan(index).gaps(),
+    )
   }
 
   copying.apply(file, source, options.block_size.value, count, index => survey.plan(index).writes)

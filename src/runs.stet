@@ -1,5 +1,6 @@
 // Finds the runs of filler in a whole file, on all cores.
 import cores
+import grants
 import io
 import ./holes
 import ./reading { Division }
@@ -11,6 +12,7 @@ import ./span { Positive, Span }
 // `min_size` bytes may be missed, unless it's at either end of the file.
 pub fn fold_runs<T: Owned>(
   file: io.File,
+  place: grants.Readable,
   size: Size,
   filler: u8,
   min_size: Positive,
@@ -20,7 +22,7 @@ pub fn fold_runs<T: Owned>(
   division: Division = Division {},
 ) -> T {
   var joiner = cores.fold(
-    jobs(holes.in_file(file, size), size, division.job_size),
+    jobs(holes.in_file(file, place, size), size, division.job_size),
     :in_order,
     Joiner { total },
     job => match job {

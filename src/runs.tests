@@ -1,3 +1,4 @@
+import grants
 import sim
 import system { FakeDisk }
 import ./fake_holes { FakeHoles }
@@ -10,6 +11,7 @@ fn runs_in(bytes: [u8], filler: u8, min_size: Positive, division: Division) -> L
   file = io.open("file")
   fold_runs(
     file,
+    grants.readable("file"),
     bytes.size,
     filler,
     min_size,

@@ -2,6 +2,7 @@
 //
 // Only the runs are kept, packed in batches. A batch knows enough about those before it that its
 // rows and its writes can be worked out alone, on any core.
+import grants
 import io
 import ./packed { PackedSpans }
 import ./plan { Device }
@@ -24,6 +25,7 @@ pub type Survey {
 // Each batch but the last has `batch_size` runs.
 pub fn Survey.read(
   file: io.File,
+  place: grants.Readable,
   filler: u8,
   min_run: Positive,
   device: Device,
@@ -34,6 +36,7 @@ pub fn Survey.read(
   // A run that's too short for the map may still be worth skipping.
   builder = runs.fold_runs(
     file,
+    place,
     file_size,
     filler,
     device.shortest_needed_run(min_run),

@@ -1,3 +1,4 @@
+import grants
 import system { FakeDisk }
 import ./fake_holes { FakeHoles }
 import ./holes { Holes }
@@ -17,7 +18,7 @@ test "the batches add up to the map and the plan of the whole file" (
   bytes = file_of(stretches, '.')
   Fs.files["file"] = bytes
   device = Device { block_size, write_cost, byte_cost }
-  survey = Survey.read(io.open("file"), '.', min_run, device, batch_size)
+  survey = Survey.read(io.open("file"), grants.readable("file"), '.', min_run, device, batch_size)
 
   var long_runs = List<Span>(), writes = List<Span>(), gaps = List<Span>()
   for index in 0..survey.batch_count() by at_once {

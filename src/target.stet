@@ -1,5 +1,6 @@
 // Decides whether a file can become a copy of the original.
 import cores
+import grants
 import io
 import ./holes
 import ./loads { Load, Loader }
@@ -38,6 +39,7 @@ pub fn open(path: Path, source: io.File) -> io.File {
 // plan overwrites can hold anything, so a copy that was interrupted can be finished.
 pub fn check_prefilled(
   target: io.File,
+  place: grants.Readable,
   filler: u8,
   batch_count: Size,
   gaps_of: concurrent fn(Size) -> List<Span>,
@@ -45,7 +47,8 @@ pub fn check_prefilled(
 ) {
   // A hole is prefilled already if the filler is zero.
   size = target.size()
-  unknown = span.complement(if filler == 0 { holes.in_file(target, size) } else { [] }, 0, size)
+  known = if filler == 0 { holes.in_file(target, place, size) } else { [] }
+  unknown = span.complement(known, 0, size)
   _ = cores.fold_stream(
     Loader.new(batch_count, division.job_size),
     (edit loader) => loader.next(index => span.intersection(gaps_of(index), unknown)),

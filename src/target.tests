@@ -1,3 +1,4 @@
+import grants
 import system { FakeDisk }
 import ./fake_holes { FakeHoles }
 import ./holes { Holes }
@@ -13,7 +14,8 @@ test "another name for the original is refused" {
 fn refusal(gaps: [Span], filler: u8) -> Refusal? {
   division = each(Division { job_size: 5, buffer_size: 2 }, Division { buffer_size: 7 })
   with Holes = FakeHoles.of(io.read("out"), 3) {
-    check_prefilled(io.open("out"), filler, 1, _ => copy gaps, division) catch Refusal(why) {
+    (file, place) = (io.open("out"), grants.readable("out"))
+    check_prefilled(file, place, filler, 1, _ => copy gaps, division) catch Refusal(why) {
       return why
     }
   }

@@ -39,6 +39,19 @@ done
 expect_exit 0 "$PROGRAM" /dev/stdin < in
 expect_text out 'filler       4  100004  100000'
 
+# The sandbox around holes.c can't open these, and that mustn't get them refused.
+not_utf8=$(printf 'in\377')
+cp in "$not_utf8"
+cp in deleted
+exec 7< deleted
+rm deleted
+for name in "$not_utf8" /dev/fd/7; do
+  head -c 100008 /dev/zero > target
+  expect_exit 0 "$PROGRAM" "$name" --apply /dev/fd/8 8<> target
+  expect_text out 'filler       4  100004  100000'
+  cmp in target
+done
+
 head -c 100008 /dev/zero > target
 expect_exit 0 "$PROGRAM" in --apply target
 cmp in target
