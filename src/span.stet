@@ -7,6 +7,22 @@ pub data Span { start: Size, end: Size } where start < end
 
 pub fn Span.size(self) -> Positive { @end - @start }
 
+// Whether the byte at `at` is in one of `spans`.
+pub spec fn covers(spans: [Span], at: Int) -> Bool {
+  any span in spans { span.start <= at < span.end }
+}
+
+// Whether each span comes after those before it. They may touch.
+pub spec fn are_in_order(spans: [Span]) -> Bool {
+  every j in 0..spans.size {
+    every i in 0..j { spans[i].end <= spans[j].start }
+  }
+}
+
+pub spec fn are_within(spans: [Span], start: Int, end: Int) -> Bool {
+  every span in spans { start <= span.start and span.end <= end }
+}
+
 // Returns what `spans` leave out of the bytes from `start` up to `end`. They have to be in order.
 pub fn complement(spans: [Span], start: Size, end: Size) -> List<Span> {
   var rest = List<Span>(), at = start
