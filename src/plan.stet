@@ -2,7 +2,9 @@
 //
 // A plan is one write of the whole file, with gaps cut out of it. What a gap saves doesn't depend
 // on any other gap, so skipping each one that saves something gives the cheapest plan.
-import ./span { Positive, Span }
+import ./span { Positive, Span, are_in_order, are_within, covers }
+
+part proofs/plan
 
 pub type Cost = Int where it >= 0
 
@@ -11,6 +13,11 @@ pub data Device { block_size: Positive, write_cost: Cost, byte_cost: Cost }
 
 // Returns the part of a run of filler that's worth skipping, if any.
 pub fn Device.gap_in(self, run: Span, file_size: Size) -> Span? {
+  claim (result is not none) == @skips(run, file_size)
+  claim if result is some(gap) {
+    gap.start == run.start and gap.end == @gap_end(run, file_size)
+  }
+
   // The write after a gap has to back up to a block boundary.
   end = if run.end == file_size { run.end } else { run.end - run.end % @block_size }
   if end <= run.start { return none }
@@ -24,7 +31,13 @@ pub fn Device.gap_in(self, run: Span, file_size: Size) -> Span? {
 
 // Returns the end of the last gap that's worth skipping in `runs`, if there is one.
 pub fn Device.last_gap_end(self, runs: [Span], file_size: Size) -> Size? {
-  for run in reverse runs {
+  claim every start: Size { (result else start) == @planned_end(runs, file_size, start) }
+
+  for index, run in reverse runs {
+    invariant every start: Size {
+      @planned_end(runs, file_size, start) == @planned_end(runs[..index], file_size, start)
+    }
+
     if @gap_in(run, file_size) is some(gap) { return gap.end }
   }
 
@@ -43,7 +56,8 @@ pub fn Device.shortest_needed_run(self, min_run: Positive) -> Positive {
 }
 
 // The plan for the part of a file from `start` up to `end`, which may be empty.
-pub data Stage { start: Size, end: Size, writes: List<Span> }
+pub type Stage { pub readonly start: Size, pub readonly end: Size, pub readonly writes: List<Span> }
+  claim are_in_order(@writes) and are_within(@writes, @start, @end)
 
 // Returns the stage of a file's plan that begins at `start`, which is 0 or the end of the stage
 // before. `runs` are the file's next runs of filler, in order. A stage ends with the last gap that
@@ -58,6 +72,12 @@ pub fn Device.plan_writes(
   require start == file_size or (start < file_size and start % @block_size == 0)
   require every run in runs { run.end <= file_size and (start == 0 or start < run.start) }
   require every i in 1..runs.size { runs[i - 1].end < runs[i].start }
+
+  // It's a part of the plan that `plan_for` describes.
+  spec open_start = @planned_end(runs, file_size, start)
+  claim result.end == if is_last { file_size } else { open_start }
+  claim result.writes
+    == @closed_writes(runs, file_size, start) + write_between(open_start, result.end)
 
   // The stages follow one another to the end of the file.
   claim result.start == start and start <= result.end <= file_size
@@ -99,6 +119,9 @@ pub fn Device.plan_writes(
   var writes = List<Span>(), end = start
   writes.reserve(runs.size + 1)
   for index, run in runs {
+    invariant end == @planned_end(runs[..index], file_size, start)
+    invariant writes == @closed_writes(runs[..index], file_size, start)
+    invariant are_in_order(writes) and are_within(writes, start, end)
     invariant if index == 0 { end == start } else { start <= end <= runs[index - 1].end }
     invariant if writes.last() is some(last) and end < file_size {
       (end - last.end) * @byte_cost > @write_cost
@@ -120,8 +143,43 @@ pub fn Device.plan_writes(
 // Returns the parts of the stage that aren't written.
 pub fn Stage.gaps(self) -> List<Span> { span.complement(@writes, @start, @end) }
 
-spec fn covers(spans: [Span], at: Int) -> Bool {
-  any span in spans { span.start <= at < span.end }
+// The plan for a whole file that has these runs of filler.
+pub spec fn Device.plan_for(self, runs: [Span], file_size: Size) -> [Span] {
+  @closed_writes(runs, file_size, 0) + write_between(@planned_end(runs, file_size, 0), file_size)
+}
+
+// The writes from `start` up to the last gap that's skipped in `runs`.
+pub spec fn Device.closed_writes(self, runs: [Span], file_size: Size, start: Size) -> [Span] {
+  run = runs.last() else return []
+  earlier = runs[..runs.size - 1]
+  if not @skips(run, file_size) { return @closed_writes(earlier, file_size, start) }
+  @closed_writes(earlier, file_size, start)
+    + write_between(@planned_end(earlier, file_size, start), run.start)
+}
+
+// The end of the last gap that's skipped in `runs`, or else `start`.
+pub spec fn Device.planned_end(self, runs: [Span], file_size: Size, start: Size) -> Size {
+  run = runs.last() else return start
+  if @skips(run, file_size) { return @gap_end(run, file_size) }
+  @planned_end(runs[..runs.size - 1], file_size, start)
+}
+
+spec fn write_between(start: Size, end: Size) -> [Span] {
+  if start < end { [Span { start, end }] } else { [] }
+}
+
+// Whether skipping the filler in this run lowers the cost.
+pub spec fn Device.skips(self, run: Span, file_size: Size) -> Bool {
+  saving = (@gap_end(run, file_size) - run.start) * @byte_cost
+  run.start < @gap_end(run, file_size) and match (run.start > 0, run.end < file_size) {
+    (true, true) => saving > @write_cost
+    (false, false) => saving + @write_cost > 0
+    else => saving > 0
+  }
+}
+
+spec fn Device.gap_end(self, run: Span, file_size: Size) -> Size {
+  if run.end == file_size { run.end } else { @boundary_before(run.end) }
 }
 
 spec fn Device.boundary_before(self, at: Int) -> Int { at / @block_size * @block_size }

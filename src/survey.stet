@@ -21,6 +21,41 @@ pub type Survey {
   batches: List<Batch> = [],
   progress: Progress = Progress {},  // after the latest batch
 }
+  claim every index, batch in @batches { @is_progress(batch.before, runs_in(@batches[..index])) }
+  claim @is_progress(@progress, runs_in(@batches))
+
+spec fn runs_in(batches: [Batch]) -> [Span] { batches.flat_map(batch => batch.runs.spans) }
+
+spec fn Survey.is_progress(self, progress: Progress, runs: [Span]) -> Bool {
+  progress.mapped == (@long_ones(runs).last()?.end else 0)
+    and progress.planned == @device.planned_end(runs, @file_size, 0)
+}
+
+spec fn Survey.long_ones(self, runs: [Span]) -> [Span] {
+  runs.filter(run => run.size() >= @min_run)
+}
+
+// All the runs that have been kept.
+pub spec fn Survey.kept_runs(self) -> [Span] { runs_in(@batches) }
+
+// The long runs in the first `count` batches.
+pub spec fn Survey.mapped_runs(self, count: Int) -> [Span] {
+  @long_ones(runs_in(@batches[..count.clamp(0, @batches.size)]))
+}
+
+// The writes in the first `count` stages. All the stages together are the whole file's plan.
+pub spec fn Survey.planned_writes(self, count: Int) -> [Span] {
+  if count <= 0 { return [] }
+  if count >= @batches.size { return @device.plan_for(@kept_runs(), @file_size) }
+  @device.closed_writes(runs_in(@batches[..count]), @file_size, 0)
+}
+
+// Where the first `count` stages end.
+pub spec fn Survey.planned_end(self, count: Int) -> Size {
+  if count <= 0 { return 0 }
+  if count >= @batches.size { return @file_size }
+  @device.planned_end(runs_in(@batches[..count]), @file_size, 0)
+}
 
 // Each batch but the last has `batch_size` runs.
 pub fn Survey.read(
@@ -73,6 +108,9 @@ fn Builder.finish(take self) -> Survey {
 }
 
 fn Survey.add_batch(edit self, runs: [Span]) {
+  claim @kept_runs() == (old self).kept_runs() + runs
+
+  proof plan.stages_join(@device, @kept_runs(), runs, @file_size)
   @batches.push(Batch { runs: PackedSpans.of(runs), before: @progress })
   @progress = Progress {
     mapped: runs.last_where(run => run.size() >= @min_run)?.end else @progress.mapped,
@@ -84,16 +122,26 @@ pub fn Survey.batch_count(self) -> Size { @batches.size }
 
 // Returns the runs of up to `count` batches, from `first` on.
 fn Survey.runs(self, first: Size, count: Positive) -> List<Span> {
+  claim result == runs_in(@batches[first..min(first + count, @batches.size)])
+
   var runs = List<Span>()
   batches = @batches[first..].first_items(count)
   runs.reserve(batches.sum(batch => Int(batch.runs.count)))
-  for batch in batches { batch.runs.unpack_into(edit runs) }
+  for index, batch in batches {
+    invariant runs == runs_in(batches[..index])
+
+    batch.runs.unpack_into(edit runs)
+  }
+
   runs
 }
 
 // Returns the end of the last long run before batch `first`, or 0, and then the long runs of up to
 // `count` batches.
 pub fn Survey.long_runs(self, first: Size, count: Positive = 1) -> (Size, List<Span>) {
+  claim result.0 == (@mapped_runs(first).last()?.end else 0)
+  claim @mapped_runs(first) + result.1 == @mapped_runs(first + count)
+
   var runs = @runs(first, count)
   runs.retain(run => run.size() >= @min_run)
   (@batches[first].before.mapped, runs)
@@ -101,6 +149,10 @@ pub fn Survey.long_runs(self, first: Size, count: Positive = 1) -> (Size, List<S
 
 // Returns the data after the last long run, if there is any.
 pub fn Survey.last_data(self) -> Span? {
+  spec mapped = @mapped_runs(@batches.size).last()?.end else 0
+  claim (result is none) == (mapped >= @file_size)
+  claim if result is some(last) { last.start == mapped and last.end == @file_size }
+
   if @progress.mapped < @file_size {
     Span { start: @progress.mapped, end: @file_size }
   } else {
@@ -110,6 +162,20 @@ pub fn Survey.last_data(self) -> Span? {
 
 // Returns the stage of the plan that comes of up to `count` batches, from `first` on.
 pub fn Survey.plan(self, first: Size, count: Positive = 1) -> plan.Stage {
+  require first < @batches.size
+
+  // The stages join up, however many batches go into each.
+  claim result.start == @planned_end(first) and result.end == @planned_end(first + count)
+  claim @planned_writes(first) + result.writes == @planned_writes(first + count)
+
+  spec next = min(first + count, @batches.size)
+  prove runs_in(@batches[..next]) == runs_in(@batches[..first]) + runs_in(@batches[first..next])
+  proof plan.stages_join(
+    @device,
+    runs_in(@batches[..first]),
+    runs_in(@batches[first..next]),
+    @file_size,
+  )
   is_last = count >= @batches.size - first
   @device.plan_writes(@runs(first, count), @batches[first].before.planned, is_last, @file_size)
 }
