@@ -164,7 +164,7 @@ pub spec fn Device.planned_end(self, runs: [Span], file_size: Size, start: Size)
   @planned_end(runs[..runs.size - 1], file_size, start)
 }
 
-spec fn write_between(start: Size, end: Size) -> [Span] {
+pub spec fn write_between(start: Size, end: Size) -> [Span] {
   if start < end { [Span { start, end }] } else { [] }
 }
 
@@ -178,11 +178,11 @@ pub spec fn Device.skips(self, run: Span, file_size: Size) -> Bool {
   }
 }
 
-spec fn Device.gap_end(self, run: Span, file_size: Size) -> Size {
+pub spec fn Device.gap_end(self, run: Span, file_size: Size) -> Size {
   if run.end == file_size { run.end } else { @boundary_before(run.end) }
 }
 
-spec fn Device.boundary_before(self, at: Int) -> Int { at / @block_size * @block_size }
+pub spec fn Device.boundary_before(self, at: Int) -> Int { at / @block_size * @block_size }
 
 spec fn Device.pays_for_a_write(self, run: Span) -> Bool {
   (@boundary_before(run.end) - run.start) * @byte_cost > @write_cost
@@ -195,4 +195,8 @@ spec fn Device.passes_over(self, write: Span, run: Span) -> Bool {
 // An Int couldn't hold the largest costs, but an i128 can.
 pub fn Device.cost(self, write_count: Size, byte_count: Size) -> i128 {
   i128(write_count) * @write_cost + i128(byte_count) * @byte_cost
+}
+
+pub spec fn Device.cost_of(self, writes: [Span]) -> Int {
+  writes.size * @write_cost + writes.sum(write => write.end - write.start) * @byte_cost
 }
