@@ -6,33 +6,31 @@ import ./holes
 import ./reading { Division }
 import ./scan
 import ./span { Positive, Span }
+import ./wanted { Wanted }
 
-// Passes `add` the runs of filler in the first `size` bytes of `file` that `is_wanted` accepts,
-// some at a time and in order, and returns what it has made of `total`. A run of fewer than
-// `min_size` bytes may be missed, unless it's at either end of the file.
+// Passes `add` the wanted runs of filler in `file`, some at a time and in order, and returns what
+// it has made of `total`.
 pub fn fold_runs<T: Owned>(
   file: io.File,
   place: grants.Readable,
-  size: Size,
   filler: u8,
-  min_size: Positive,
-  is_wanted: concurrent fn(Span) -> Bool,
+  wanted: Wanted,
   take total: T,
   add: concurrent fn(edit T, [Span]),
   division: Division = Division {},
 ) -> T {
   var joiner = cores.fold(
-    jobs(holes.in_file(file, place, size), size, division.job_size),
+    jobs(holes.in_file(file, place, wanted.file_size), wanted.file_size, division.job_size),
     :in_order,
     Joiner { total },
     job => match job {
-      :stored(span) => read_fragments(file, span, filler, min_size, is_wanted, division.buffer_size)
+      :stored(span) => read_fragments(file, span, filler, wanted, division.buffer_size)
       :hole(span) => if filler == 0 { [span] } else { [] }
     },
-    (edit joiner, take fragments) => joiner.join(fragments, is_wanted, add),
+    (edit joiner, take fragments) => joiner.join(fragments, wanted, add),
   )
 
-  joiner.close(is_wanted, add)
+  joiner.close(wanted, add)
   take joiner.total
 }
 
@@ -61,12 +59,11 @@ fn read_fragments(
   file: io.File,
   job: Span,
   filler: u8,
-  min_size: Positive,
-  is_wanted: fn(Span) -> Bool,
+  wanted: Wanted,
   buffer_size: Positive,
 ) -> List<Span> {
-  var search = scan.Search.new(filler, min_size, job.start)
-  reading.each_chunk(file, job, buffer_size, (_, bytes) => search.add(bytes, is_wanted))
+  var search = scan.Search.new(filler, wanted, job.start)
+  reading.each_chunk(file, job, buffer_size, (_, bytes) => search.add(bytes))
   search.finish()
 }
 
@@ -74,22 +71,22 @@ fn read_fragments(
 type Joiner<T> { total: T, open: Span? = none }
 
 // Takes in a job's fragments. All but the first and the last are whole runs, and wanted.
-fn Joiner.join(edit self, fragments: [Span], is_wanted: fn(Span) -> Bool, add: fn(edit T, [Span])) {
+fn Joiner.join(edit self, fragments: [Span], wanted: Wanted, add: fn(edit T, [Span])) {
   first = fragments.first() else return
   if @open is some(run) and run.end == first.start {
     @open = Span { start: run.start, end: first.end }
   } else {
-    @close(is_wanted, add)
+    @close(wanted, add)
     @open = first
   }
 
   if fragments.size > 1 {
-    @close(is_wanted, add)
+    @close(wanted, add)
     add(edit @total, fragments[1..fragments.size - 1])
     @open = fragments[fragments.size - 1]
   }
 }
 
-fn Joiner.close(edit self, is_wanted: fn(Span) -> Bool, add: fn(edit T, [Span])) {
-  if @open.take() is some(run) and is_wanted(run) { add(edit @total, [run]) }
+fn Joiner.close(edit self, wanted: Wanted, add: fn(edit T, [Span])) {
+  if @open.take() is some(run) and wanted.has(run) { add(edit @total, [run]) }
 }

@@ -4,6 +4,7 @@ import system { FakeDisk }
 import ./fake_holes { FakeHoles }
 import ./holes { Holes }
 import ./model { ShortSize, Stretch, file_of, plain_runs }
+import ./samples { long_runs }
 
 with Fs, Disk, FileInfo, FileControl = FakeDisk.new(), Holes = FakeHoles {}
 
@@ -12,10 +13,8 @@ fn runs_in(bytes: [u8], filler: u8, min_size: Positive, division: Division) -> L
   fold_runs(
     file,
     grants.readable("file"),
-    bytes.size,
     filler,
-    min_size,
-    run => run.size() >= min_size,
+    long_runs(min_size, bytes.size),
     List<(Int, Int)>(),
     (edit runs, more) => for run in more { runs.push((run.start, run.end)) },
     division,

@@ -1,29 +1,31 @@
 // Finds the runs of filler in a part of a file, with vector comparisons.
 import masks
 import ./span { Positive, Span }
+import ./wanted { Wanted }
 
 const word_size = 64  // One comparison covers this many bytes, and gives a bit for each.
 const group_size = 64 * word_size  // One more word has a bit for each of a group's words.
 const longest_inner_run = word_size - 2  // A run within a word has a byte of data on each side.
 
-// Finds the runs of at least `min_size` bytes in a part of a file, which it's given in chunks. A
-// run that touches either end of the part is found whatever its size, since it may go on outside.
+// Finds the wanted runs in a part of a file, which it's given in chunks. A run that touches either
+// end of the part is found whatever its size, since it may go on outside.
 pub type Search {
   filler: u8,
-  min_size: Positive,
+  wanted: Wanted,
+  min_size: Positive,  // no shorter run between two bytes of data is wanted
   start: Size,
   end: Size,        // of the chunks so far
   run_start: Size,  // the position after the last byte of data that has been seen
   runs: List<Span> = [],
 }
 
-pub fn Search.new(filler: u8, min_size: Positive, start: Size) -> Search {
-  Search { filler, min_size, start, end: start, run_start: start }
+pub fn Search.new(filler: u8, wanted: Wanted, start: Size) -> Search {
+  Search { filler, wanted, min_size: wanted.min_inner_size(), start, end: start, run_start: start }
 }
 
-// Takes in the next chunk. A part can have millions of short runs, so those that `is_wanted`
-// rejects are dropped at once, unless they touch an end.
-pub simd fn Search.add(edit self, bytes: [u8], is_wanted: fn(Span) -> Bool) {
+// Takes in the next chunk. A part can have millions of short runs, so those that aren't wanted
+// are dropped at once, unless they touch an end.
+pub simd fn Search.add(edit self, bytes: [u8]) {
   filler = @filler
   var at: Size = 0, words = [u64(0); 64], starts = [0; 64]
   while at + group_size <= bytes.size {
@@ -32,18 +34,18 @@ pub simd fn Search.add(edit self, bytes: [u8], is_wanted: fn(Span) -> Bool) {
       words[index] = masks.bitmask_x64(k => group[index * word_size + k] != filler)
     }
 
-    @add_group(@end + at, words, edit starts, is_wanted)
+    @add_group(@end + at, words, edit starts)
     at += group_size
   }
 
   while at + word_size <= bytes.size {
-    @add_word(@end + at, masks.bitmask_x64(k => bytes[at + k] != filler), is_wanted)
+    @add_word(@end + at, masks.bitmask_x64(k => bytes[at + k] != filler))
     at += word_size
   }
 
   if at < bytes.size {
     last_bits = masks.bitmask_x64(k => at + k < bytes.size and bytes[at + k] != filler)
-    @add_word(@end + at, last_bits, is_wanted)
+    @add_word(@end + at, last_bits)
   }
 
   @end += bytes.size
@@ -71,16 +73,10 @@ pub simd fn find_data(bytes: [u8], filler: u8) -> Int? {
 //
 // No processor can guess where the runs in a file of records end. So this visits just the words
 // that have data, notes without a branch which of them end a long run, and then visits those.
-inline fn Search.add_group(
-  edit self,
-  at: Size,
-  words: [u64; 64],
-  edit starts: [Int; 64],
-  is_wanted: fn(Span) -> Bool,
-) {
+inline fn Search.add_group(edit self, at: Size, words: [u64; 64], edit starts: [Int; 64]) {
   with_data = masks.bitmask_x64(index => words[index] != 0)
   if @min_size <= longest_inner_run or @run_start == @start {
-    each_set_bit(with_data, index => @add_word(at + index * word_size, words[index], is_wanted))
+    each_set_bit(with_data, index => @add_word(at + index * word_size, words[index]))
     return
   }
 
@@ -96,7 +92,7 @@ inline fn Search.add_group(
   @run_start = run_start
   each_set_bit(with_run_end, index => {
     end = at + index * word_size + words[index].trailing_zeros()
-    @keep(Span { start: starts[index], end }, is_wanted)
+    @keep(Span { start: starts[index], end })
   })
 }
 
@@ -109,29 +105,29 @@ inline fn each_set_bit(bits: u64, visit: fn(masks.Lane64)) {
 }
 
 // Takes in the 64 bytes at `at`. `data_bits` has a bit set for each that isn't filler.
-inline fn Search.add_word(edit self, at: Size, data_bits: u64, is_wanted: fn(Span) -> Bool) {
+inline fn Search.add_word(edit self, at: Size, data_bits: u64) {
   if data_bits == 0 { return }
 
   // The first byte of data ends the run that came into this word.
   run_end = at + data_bits.trailing_zeros()
   if run_end - @run_start >= @min_size or (@run_start == @start and run_end > @start) {
-    @keep(Span { start: @run_start, end: run_end }, is_wanted)
+    @keep(Span { start: @run_start, end: run_end })
   }
 
-  if @min_size <= longest_inner_run { @add_inner_runs(at, data_bits, is_wanted) }
+  if @min_size <= longest_inner_run { @add_inner_runs(at, data_bits) }
   @run_start = at + data_bits.bit_width()
 }
 
-inline fn Search.add_inner_runs(edit self, at: Size, data_bits: u64, is_wanted: fn(Span) -> Bool) {
+inline fn Search.add_inner_runs(edit self, at: Size, data_bits: u64) {
   long_bits = long_run_bits(inner_filler_bits(data_bits), @min_size)
   each_set_bit(long_bits & ~(long_bits <<% 1), start => {
     size = (data_bits >> start).trailing_zeros()
-    @keep(Span { start: at + start, end: at + start + size }, is_wanted)
+    @keep(Span { start: at + start, end: at + start + size })
   })
 }
 
-inline fn Search.keep(edit self, run: Span, is_wanted: fn(Span) -> Bool) {
-  if is_wanted(run) or run.start == @start { @runs.push(run) }
+inline fn Search.keep(edit self, run: Span) {
+  if @wanted.has(run) or run.start == @start { @runs.push(run) }
 }
 
 // Returns the clear bits of `data_bits` that have a set bit somewhere on each side.

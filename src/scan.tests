@@ -1,9 +1,10 @@
 import random
 import ./model { Stretch, file_of, plain_runs }
+import ./samples { long_runs }
 
 fn found(bytes: [u8], filler: u8, min_size: Positive) -> List<(Int, Int)> {
-  var search = Search.new(filler, min_size, 0)
-  search.add(bytes, _ => true)
+  var search = Search.new(filler, long_runs(min_size, bytes.size), 0)
+  search.add(bytes)
   search.finish().map(run => (Int(run.start), Int(run.end)))
 }
 

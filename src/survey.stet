@@ -8,6 +8,7 @@ import ./packed { PackedSpans }
 import ./plan { Device }
 import ./runs
 import ./span { Positive, Span }
+import ./wanted { Wanted }
 
 // Where the map's rows and the plan's writes have got to.
 data Progress { mapped: Size = 0, planned: Size = 0 }
@@ -67,15 +68,11 @@ pub fn Survey.read(
   batch_size: Positive = 1024,
 ) -> Survey {
   file_size = file.size()
-
-  // A run that's too short for the map may still be worth skipping.
   builder = runs.fold_runs(
     file,
     place,
-    file_size,
     filler,
-    device.shortest_needed_run(min_run),
-    run => run.size() >= min_run or device.gap_in(run, file_size) is not none,
+    Wanted { min_run, device, file_size },
     Builder { survey: Survey { file_size, min_run, device }, batch_size },
     (edit builder, more) => builder.add(more),
   )
