@@ -4,34 +4,30 @@ import grants
 import io
 import ./holes
 import ./reading { Division }
-import ./scan
+import ./scan { Part }
 import ./span { Positive, Span }
 import ./wanted { Wanted }
 
-// Passes `add` the wanted runs of filler in `file`, some at a time and in order, and returns what
-// it has made of `total`.
-pub fn fold_runs<T: Owned>(
+// Scans `file` in parts, passes them to `add` in order, and returns what that has made of `total`.
+pub fn fold_parts<T: Owned>(
   file: io.File,
   place: grants.Readable,
   filler: u8,
   wanted: Wanted,
   take total: T,
-  add: concurrent fn(edit T, [Span]),
+  add: concurrent fn(edit T, Part),
   division: Division = Division {},
 ) -> T {
-  var joiner = cores.fold(
+  cores.fold(
     jobs(holes.in_file(file, place, wanted.file_size), wanted.file_size, division.job_size),
     :in_order,
-    Joiner { total },
+    total,
     job => match job {
-      :stored(span) => read_fragments(file, span, filler, wanted, division.buffer_size)
-      :hole(span) => if filler == 0 { [span] } else { [] }
+      :stored(span) => read_part(file, span, filler, wanted, division.buffer_size)
+      :hole(span) => Part.of_zeros(span, filler)
     },
-    (edit joiner, take fragments) => joiner.join(fragments, wanted, add),
+    (edit so_far, take part) => add(edit so_far, part),
   )
-
-  joiner.close(wanted, add)
-  take joiner.total
 }
 
 type Job = stored(Span) | hole(Span)
@@ -54,39 +50,37 @@ fn jobs(holes: [Span], file_size: Size, job_size: Positive) -> List<Job> {
   jobs
 }
 
-// A run that crosses from one job to the next comes out as a fragment from each.
-fn read_fragments(
-  file: io.File,
-  job: Span,
-  filler: u8,
-  wanted: Wanted,
-  buffer_size: Positive,
-) -> List<Span> {
+fn read_part(file: io.File, job: Span, filler: u8, wanted: Wanted, buffer_size: Positive) -> Part {
   var search = scan.Search.new(filler, wanted, job.start)
   reading.each_chunk(file, job, buffer_size, (_, bytes) => search.add(bytes))
   search.finish()
 }
 
-// Joins fragments that touch. The latest run stays open, since the next job may extend it.
-type Joiner<T> { total: T, open: Span? = none }
+// Finds the runs that reach the edge of a part, given all of a file's parts in order.
+pub type Joiner { wanted: Wanted, run_start: Size = 0, end: Size = 0 }
 
-// Takes in a job's fragments. All but the first and the last are whole runs, and wanted.
-fn Joiner.join(edit self, fragments: [Span], wanted: Wanted, add: fn(edit T, [Span])) {
-  first = fragments.first() else return
-  if @open is some(run) and run.end == first.start {
-    @open = Span { start: run.start, end: first.end }
-  } else {
-    @close(wanted, add)
-    @open = first
-  }
+pub fn Joiner.new(wanted: Wanted) -> Joiner { Joiner { wanted } }
 
-  if fragments.size > 1 {
-    @close(wanted, add)
-    add(edit @total, fragments[1..fragments.size - 1])
-    @open = fragments[fragments.size - 1]
-  }
+// Takes in the next part, and returns the run that comes just before its own, if that's wanted.
+pub fn Joiner.join(edit self, part: Part) -> Span? {
+  require part.start == @end
+
+  @end = part.end
+  data = try part.data
+  run = @run_before(data.start)
+  @run_start = data.end
+  run
 }
 
-fn Joiner.close(edit self, wanted: Wanted, add: fn(edit T, [Span])) {
-  if @open.take() is some(run) and wanted.has(run) { add(edit @total, [run]) }
+// Returns the run at the end of the file, if that's wanted.
+pub fn Joiner.last_run(self) -> Span? {
+  require @end == @wanted.file_size
+
+  @run_before(@end)
+}
+
+fn Joiner.run_before(self, end: Size) -> Span? {
+  if @run_start >= end { return none }
+  run = Span { start: @run_start, end }
+  if @wanted.has(run) { run } else { none }
 }

@@ -9,16 +9,26 @@ import ./samples { long_runs }
 with Fs, Disk, FileInfo, FileControl = FakeDisk.new(), Holes = FakeHoles {}
 
 fn runs_in(bytes: [u8], filler: u8, min_size: Positive, division: Division) -> List<(Int, Int)> {
-  file = io.open("file")
-  fold_runs(
+  wanted = long_runs(min_size, bytes.size)
+  (file, place) = (io.open("file"), grants.readable("file"))
+  parts = fold_parts(
     file,
-    grants.readable("file"),
+    place,
     filler,
-    long_runs(min_size, bytes.size),
-    List<(Int, Int)>(),
-    (edit runs, more) => for run in more { runs.push((run.start, run.end)) },
+    wanted,
+    List<Part>(),
+    (edit parts, part) => parts.push(part),
     division,
   )
+
+  var joiner = Joiner.new(wanted), runs = List<Span>()
+  for part in parts {
+    if joiner.join(part) is some(run) { runs.push(run) }
+    runs.extend(part.runs)
+  }
+
+  if joiner.last_run() is some(run) { runs.push(run) }
+  runs.map(run => (Int(run.start), Int(run.end)))
 }
 
 test "the runs match a plain scan, however the file is divided" (

@@ -7,26 +7,39 @@ const word_size = 64  // One comparison covers this many bytes, and gives a bit 
 const group_size = 64 * word_size  // One more word has a bit for each of a group's words.
 const longest_inner_run = word_size - 2  // A run within a word has a byte of data on each side.
 
-// Finds the wanted runs in a part of a file, which it's given in chunks. A run that touches either
-// end of the part is found whatever its size, since it may go on outside.
-pub type Search {
+// What a part of a file holds. The filler on either side of `data` may go on outside the part.
+pub type Part {
+  pub readonly start: Size,
+  pub readonly end: Size,
+  pub readonly data: Span?,       // from the first byte of data to the last
+  pub readonly runs: List<Span>,  // the wanted runs between those
+}
+
+// Returns a part that holds only zeros, with no need to scan them.
+pub fn Part.of_zeros(span: Span, filler: u8) -> Part {
+  Part { start: span.start, end: span.end, data: if filler == 0 { none } else { span }, runs: [] }
+}
+
+// Scans a part of a file, which it's given in chunks.
+pub type Search { start: Size, end: Size, finder: Finder }
+
+type Finder {
   filler: u8,
   wanted: Wanted,
-  min_size: Positive,  // no shorter run between two bytes of data is wanted
-  start: Size,
-  end: Size,        // of the chunks so far
-  run_start: Size,  // the position after the last byte of data that has been seen
+  min_size: Positive,    // no shorter run between two bytes of data is wanted
+  first_data: Size = 0,  // the position of the first byte of data, once there is one
+  run_start: Size = 0,   // the position after the latest, or else 0
   runs: List<Span> = [],
 }
 
 pub fn Search.new(filler: u8, wanted: Wanted, start: Size) -> Search {
-  Search { filler, wanted, min_size: wanted.min_inner_size(), start, end: start, run_start: start }
+  Search { start, end: start, finder: Finder { filler, wanted, min_size: wanted.min_inner_size() } }
 }
 
 // Takes in the next chunk. A part can have millions of short runs, so those that aren't wanted
-// are dropped at once, unless they touch an end.
+// are dropped at once.
 pub simd fn Search.add(edit self, bytes: [u8]) {
-  filler = @filler
+  filler = @finder.filler
   var at: Size = 0, words = [u64(0); 64], starts = [0; 64]
   while at + group_size <= bytes.size {
     group = bytes[at..at + group_size]
@@ -34,27 +47,27 @@ pub simd fn Search.add(edit self, bytes: [u8]) {
       words[index] = masks.bitmask_x64(k => group[index * word_size + k] != filler)
     }
 
-    @add_group(@end + at, words, edit starts)
+    @finder.add_group(@end + at, words, edit starts)
     at += group_size
   }
 
   while at + word_size <= bytes.size {
-    @add_word(@end + at, masks.bitmask_x64(k => bytes[at + k] != filler))
+    @finder.add_word(@end + at, masks.bitmask_x64(k => bytes[at + k] != filler))
     at += word_size
   }
 
   if at < bytes.size {
     last_bits = masks.bitmask_x64(k => at + k < bytes.size and bytes[at + k] != filler)
-    @add_word(@end + at, last_bits)
+    @finder.add_word(@end + at, last_bits)
   }
 
   @end += bytes.size
 }
 
-// Returns the runs, in order.
-pub fn Search.finish(take self) -> List<Span> {
-  if @run_start < @end { @runs.push(Span { start: @run_start, end: @end }) }
-  @runs
+pub fn Search.finish(take self) -> Part {
+  Finder { first_data, run_start, runs, .. } = take @finder
+  data = if run_start == 0 { none } else { Span { start: first_data, end: run_start } }
+  Part { start: @start, end: @end, data, runs }
 }
 
 // Returns the position of the first byte that isn't filler.
@@ -73,9 +86,9 @@ pub simd fn find_data(bytes: [u8], filler: u8) -> Int? {
 //
 // No processor can guess where the runs in a file of records end. So this visits just the words
 // that have data, notes without a branch which of them end a long run, and then visits those.
-inline fn Search.add_group(edit self, at: Size, words: [u64; 64], edit starts: [Int; 64]) {
+inline fn Finder.add_group(edit self, at: Size, words: [u64; 64], edit starts: [Int; 64]) {
   with_data = masks.bitmask_x64(index => words[index] != 0)
-  if @min_size <= longest_inner_run or @run_start == @start {
+  if @min_size <= longest_inner_run or @run_start == 0 {
     each_set_bit(with_data, index => @add_word(at + index * word_size, words[index]))
     return
   }
@@ -105,12 +118,14 @@ inline fn each_set_bit(bits: u64, visit: fn(masks.Lane64)) {
 }
 
 // Takes in the 64 bytes at `at`. `data_bits` has a bit set for each that isn't filler.
-inline fn Search.add_word(edit self, at: Size, data_bits: u64) {
+inline fn Finder.add_word(edit self, at: Size, data_bits: u64) {
   if data_bits == 0 { return }
 
   // The first byte of data ends the run that came into this word.
   run_end = at + data_bits.trailing_zeros()
-  if run_end - @run_start >= @min_size or (@run_start == @start and run_end > @start) {
+  if @run_start == 0 {
+    @first_data = run_end
+  } else if run_end - @run_start >= @min_size {
     @keep(Span { start: @run_start, end: run_end })
   }
 
@@ -118,7 +133,7 @@ inline fn Search.add_word(edit self, at: Size, data_bits: u64) {
   @run_start = at + data_bits.bit_width()
 }
 
-inline fn Search.add_inner_runs(edit self, at: Size, data_bits: u64) {
+inline fn Finder.add_inner_runs(edit self, at: Size, data_bits: u64) {
   long_bits = long_run_bits(inner_filler_bits(data_bits), @min_size)
   each_set_bit(long_bits & ~(long_bits <<% 1), start => {
     size = (data_bits >> start).trailing_zeros()
@@ -126,8 +141,8 @@ inline fn Search.add_inner_runs(edit self, at: Size, data_bits: u64) {
   })
 }
 
-inline fn Search.keep(edit self, run: Span) {
-  if @wanted.has(run) or run.start == @start { @runs.push(run) }
+inline fn Finder.keep(edit self, run: Span) {
+  if @wanted.has(run) { @runs.push(run) }
 }
 
 // Returns the clear bits of `data_bits` that have a set bit somewhere on each side.

@@ -5,7 +5,13 @@ import ./samples { long_runs }
 fn found(bytes: [u8], filler: u8, min_size: Positive) -> List<(Int, Int)> {
   var search = Search.new(filler, long_runs(min_size, bytes.size), 0)
   search.add(bytes)
-  search.finish().map(run => (Int(run.start), Int(run.end)))
+  part = search.finish()
+
+  // The filler on either side of the data is a run too.
+  var runs = part.runs.map(run => (Int(run.start), Int(run.end)))
+  runs.insert(0, (0, part.data?.start else bytes.size))
+  runs.push((part.data?.end else bytes.size, bytes.size))
+  runs.filter(((start, end)) => start < end)
 }
 
 fn expected(bytes: [u8], filler: u8, min_size: Int) -> List<(Int, Int)> {

@@ -6,7 +6,8 @@ import grants
 import io
 import ./packed { PackedSpans }
 import ./plan { Device }
-import ./runs
+import ./runs { Joiner }
+import ./scan { Part }
 import ./span { Positive, Span }
 import ./wanted { Wanted }
 
@@ -68,13 +69,17 @@ pub fn Survey.read(
   batch_size: Positive = 1024,
 ) -> Survey {
   file_size = file.size()
-  builder = runs.fold_runs(
+  wanted = Wanted { min_run, device, file_size }
+  builder = runs.fold_parts(
     file,
     place,
     filler,
-    Wanted { min_run, device, file_size },
-    Builder { survey: Survey { file_size, min_run, device }, batch_size },
-    (edit builder, more) => builder.add(more),
+    wanted,
+    Builder {
+      joiner: Joiner.new(wanted),
+      batcher: Batcher { survey: Survey { file_size, min_run, device }, batch_size },
+    },
+    (edit builder, part) => builder.add(part),
   )
 
   // The file has grown, or its size was never its length, as in /proc.
@@ -83,9 +88,22 @@ pub fn Survey.read(
   builder.finish()
 }
 
-type Builder { survey: Survey, batch_size: Positive, runs: List<Span> = [] }
+type Builder { joiner: Joiner, batcher: Batcher }
 
-fn Builder.add(edit self, runs: [Span]) {
+fn Builder.add(edit self, part: Part) {
+  if @joiner.join(part) is some(run) { @batcher.add([run]) }
+  @batcher.add(part.runs)
+}
+
+fn Builder.finish(take self) -> Survey {
+  if @joiner.last_run() is some(run) { @batcher.add([run]) }
+  @batcher.finish()
+}
+
+// Holds `runs` until there are enough for a batch.
+type Batcher { survey: Survey, batch_size: Positive, runs: List<Span> = [] }
+
+fn Batcher.add(edit self, runs: [Span]) {
   var at: Size = 0
   while at < runs.size {
     if @runs.size == @batch_size {
@@ -99,7 +117,7 @@ fn Builder.add(edit self, runs: [Span]) {
   }
 }
 
-fn Builder.finish(take self) -> Survey {
+fn Batcher.finish(take self) -> Survey {
   @survey.add_batch(@runs)
   @survey
 }
