@@ -24,7 +24,7 @@ pub fn fold_parts<T: Owned>(
     total,
     job => match job {
       :stored(span) => read_part(file, span, filler, wanted, division.buffer_size)
-      :hole(span) => Part.of_zeros(span, filler)
+      :hole(span) => Part.of_zeros(span, filler, wanted)
     },
     (edit so_far, take part) => add(edit so_far, part),
   )
