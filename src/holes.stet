@@ -2,7 +2,7 @@
 // Stet's library has no call for that, so holes.c makes it, in a sandbox where it can only read.
 import grants
 import io
-import ./span { Span }
+import ./span { Span, are_in_order, are_within }
 
 pub port Holes {
   // Returns holes in the first `size` bytes of the file at `place`, in order, if that's still the
@@ -13,15 +13,21 @@ pub port Holes {
 // Returns parts of the first `size` bytes of `file` that are known to hold zeros, in order.
 // `place` is where it was opened.
 pub fn in_file(file: io.File, place: grants.Readable, size: Size) -> List<Span> {
+  claim if succeeds { are_in_order(result) and are_within(result, 0, size) }
+
   stat = file.stat()
   holes = Holes.find(place, stat.device, stat.inode, size)
-  if not are_in_order(holes, size) { panic("the holes are in order, and inside the file") }
+  if not are_valid(holes, size) { panic("the holes are in order, and inside the file") }
   holes
 }
 
-fn are_in_order(holes: [Span], size: Size) -> Bool {
+fn are_valid(holes: [Span], size: Size) -> Bool {
+  claim if result { are_in_order(holes) and are_within(holes, 0, size) }
+
   var at: Size = 0
-  for hole in holes {
+  for index, hole in holes {
+    invariant are_in_order(holes[..index]) and are_within(holes[..index], 0, at)
+
     if hole.start < at { return false }
     at = hole.end
   }

@@ -17,8 +17,7 @@ pub spec fn ended_runs(bytes: [u8], filler: u8, count: Size) -> [Span] {
 
 // The filler just before `end`, if there is any.
 pub spec fn run_before(bytes: [u8], filler: u8, end: Size) -> [Span] {
-  start = run_start(bytes, filler, end)
-  if start < end { [Span { start, end }] } else { [] }
+  span.between(run_start(bytes, filler, end), end)
 }
 
 // The position after the last data before `end`, or else 0.

@@ -77,7 +77,7 @@ pub fn Device.plan_writes(
   spec open_start = @planned_end(runs, file_size, start)
   claim result.end == if is_last { file_size } else { open_start }
   claim result.writes
-    == @closed_writes(runs, file_size, start) + write_between(open_start, result.end)
+    == @closed_writes(runs, file_size, start) + span.between(open_start, result.end)
 
   // The stages follow one another to the end of the file.
   claim result.start == start and start <= result.end <= file_size
@@ -145,7 +145,7 @@ pub fn Stage.gaps(self) -> List<Span> { span.complement(@writes, @start, @end) }
 
 // The plan for a whole file that has these runs of filler.
 pub spec fn Device.plan_for(self, runs: [Span], file_size: Size) -> [Span] {
-  @closed_writes(runs, file_size, 0) + write_between(@planned_end(runs, file_size, 0), file_size)
+  @closed_writes(runs, file_size, 0) + span.between(@planned_end(runs, file_size, 0), file_size)
 }
 
 // The writes from `start` up to the last gap that's skipped in `runs`.
@@ -154,7 +154,7 @@ pub spec fn Device.closed_writes(self, runs: [Span], file_size: Size, start: Siz
   earlier = runs[..runs.size - 1]
   if not @skips(run, file_size) { return @closed_writes(earlier, file_size, start) }
   @closed_writes(earlier, file_size, start)
-    + write_between(@planned_end(earlier, file_size, start), run.start)
+    + span.between(@planned_end(earlier, file_size, start), run.start)
 }
 
 // The end of the last gap that's skipped in `runs`, or else `start`.
@@ -162,10 +162,6 @@ pub spec fn Device.planned_end(self, runs: [Span], file_size: Size, start: Size)
   run = runs.last() else return start
   if @skips(run, file_size) { return @gap_end(run, file_size) }
   @planned_end(runs[..runs.size - 1], file_size, start)
-}
-
-pub spec fn write_between(start: Size, end: Size) -> [Span] {
-  if start < end { [Span { start, end }] } else { [] }
 }
 
 // Whether skipping the filler in this run lowers the cost.

@@ -6,17 +6,12 @@ import ./span { Positive, Span }
 // small enough to still be in that core's cache when it's scanned.
 pub data Division { job_size: Positive = 4 << 20, buffer_size: Positive = 256 << 10 }
 
-// Passes `visit` each chunk of `span` in order, with its offset in the file.
-pub fn each_chunk<E>(
-  file: io.File,
-  span: Span,
-  buffer_size: Positive,
-  visit: fn(Size, [u8]) fails E | io.Error,
-) {
-  var buffer = List.filled(min(buffer_size, span.size()), u8(0))
-  for at in span.start..span.end by buffer_size {
-    size = min(buffer.size, span.end - at)
-    if file.read_at(at, edit buffer[..size]) < size { fail file.error(:changed) }
-    visit(at, buffer[..size])
-  }
+// Returns a buffer to read `span` through.
+pub fn buffer_for(span: Span, buffer_size: Positive) -> List<u8> {
+  List.filled(min(buffer_size, span.size()), u8(0))
+}
+
+// Fills `chunk` with the bytes at `at`.
+pub fn fill(file: io.File, at: Size, edit chunk: [u8]) {
+  if file.read_at(at, edit chunk) < chunk.size { fail file.error(:changed) }
 }

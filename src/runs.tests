@@ -21,7 +21,7 @@ fn runs_in(bytes: [u8], filler: u8, min_size: Positive, division: Division) -> L
     division,
   )
 
-  var joiner = Joiner.new(wanted), runs = List<Span>()
+  var joiner = Joiner.new(filler, wanted), runs = List<Span>()
   for part in parts {
     if joiner.join(part) is some(run) { runs.push(run) }
     runs.extend(part.runs)

@@ -7,6 +7,11 @@ pub data Span { start: Size, end: Size } where start < end
 
 pub fn Span.size(self) -> Positive { @end - @start }
 
+// The span from `start` up to `end`, or nothing if that would be empty.
+pub spec fn between(start: Size, end: Size) -> [Span] {
+  if start < end { [Span { start, end }] } else { [] }
+}
+
 // Whether the byte at `at` is in one of `spans`.
 pub spec fn covers(spans: [Span], at: Int) -> Bool {
   any span in spans { span.start <= at < span.end }

@@ -5,7 +5,9 @@
 import grants
 import io
 import ./packed { PackedSpans }
+import ./plain
 import ./plan { Device }
+import ./promises
 import ./runs { Joiner }
 import ./scan { Part }
 import ./span { Positive, Span }
@@ -20,6 +22,8 @@ pub type Survey {
   pub readonly file_size: Size,
   pub readonly min_run: Positive,  // the shortest run that the map shows
   pub readonly device: Device,
+  // the file, once it has all been scanned
+  pub readonly bytes: ProofOnly<List<u8>> = proof_only([]),
   batches: List<Batch> = [],
   progress: Progress = Progress {},  // after the latest batch
 }
@@ -59,6 +63,15 @@ pub spec fn Survey.planned_end(self, count: Int) -> Size {
   @device.planned_end(runs_in(@batches[..count]), @file_size, 0)
 }
 
+// Whether the batches add up to the plain scan's long runs, and the stages to the plan that
+// promises.stet is about.
+pub spec fn Survey.is_right(self, filler: u8) -> Bool {
+  @batches.size > 0
+    and @bytes.size == @file_size
+    and @mapped_runs(@batches.size) == @long_ones(plain.runs(@bytes, filler))
+    and @planned_writes(@batches.size) == promises.plan_of(@device, @bytes, filler)
+}
+
 // Each batch but the last has `batch_size` runs.
 pub fn Survey.read(
   file: io.File,
@@ -68,6 +81,10 @@ pub fn Survey.read(
   device: Device,
   batch_size: Positive = 1024,
 ) -> Survey {
+  claim if succeeds {
+    result.is_right(filler) and result.min_run == min_run and result.device == device
+  }
+
   file_size = file.size()
   wanted = Wanted { min_run, device, file_size }
   builder = runs.fold_parts(
@@ -76,7 +93,7 @@ pub fn Survey.read(
     filler,
     wanted,
     Builder {
-      joiner: Joiner.new(wanted),
+      joiner: Joiner.new(filler, wanted),
       batcher: Batcher { survey: Survey { file_size, min_run, device }, batch_size },
     },
     (edit builder, part) => builder.add(part),
@@ -89,6 +106,10 @@ pub fn Survey.read(
 }
 
 type Builder { joiner: Joiner, batcher: Batcher }
+  claim @batcher.all_runs() == @joiner.ended_runs()
+  claim @batcher.survey.min_run == @joiner.wanted.min_run
+  claim @batcher.survey.device == @joiner.wanted.device
+  claim @batcher.survey.file_size == @joiner.wanted.file_size
 
 fn Builder.add(edit self, part: Part) {
   if @joiner.join(part) is some(run) { @batcher.add([run]) }
@@ -96,16 +117,28 @@ fn Builder.add(edit self, part: Part) {
 }
 
 fn Builder.finish(take self) -> Survey {
-  if @joiner.last_run() is some(run) { @batcher.add([run]) }
-  @batcher.finish()
+  claim result.is_right(@joiner.filler)
+  claim result.min_run == @joiner.wanted.min_run and result.device == @joiner.wanted.device
+
+  Builder { joiner, batcher } = take self
+  var last_batcher = batcher
+  if joiner.last_run() is some(run) { last_batcher.add([run]) }
+  proof wanted.dropped_runs_change_nothing(joiner.wanted, plain.runs(joiner.bytes, joiner.filler))
+  Survey { ..last_batcher.finish(), bytes: joiner.bytes }
 }
 
 // Holds `runs` until there are enough for a batch.
 type Batcher { survey: Survey, batch_size: Positive, runs: List<Span> = [] }
 
+spec fn Batcher.all_runs(self) -> [Span] { @survey.kept_runs() + @runs }
+
 fn Batcher.add(edit self, runs: [Span]) {
+  claim @all_runs() == (old self).all_runs() + runs
+
   var at: Size = 0
   while at < runs.size {
+    invariant at <= runs.size and @all_runs() == (old self).all_runs() + runs[..at]
+
     if @runs.size == @batch_size {
       @survey.add_batch(@runs)
       @runs.clear()
@@ -118,6 +151,8 @@ fn Batcher.add(edit self, runs: [Span]) {
 }
 
 fn Batcher.finish(take self) -> Survey {
+  claim result.kept_runs() == @all_runs() and result.batches.size > 0
+
   @survey.add_batch(@runs)
   @survey
 }

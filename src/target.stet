@@ -61,17 +61,26 @@ pub fn check_prefilled(
 
 // Returns the offset of the first byte in the load's gaps that isn't filler.
 fn first_stray(target: io.File, load: Load, filler: u8, buffer_size: Positive) -> Size? {
-  var stray: Size? = none
-  reading.each_chunk(target, load.window, buffer_size, (at, bytes) => {
-    // A fresh target has no data between its gaps either, so they needn't be picked out.
-    if stray is not none or scan.find_data(bytes, filler) is none { return }
-    for gap in span.intersection([Span { start: at, end: at + bytes.size }], load.spans) {
-      if scan.find_data(bytes[gap.start - at..gap.end - at], filler) is some(index) {
-        stray = gap.start + index
-        return
-      }
-    }
-  })
+  var buffer = reading.buffer_for(load.window, buffer_size), at = load.window.start
+  while at < load.window.end {
+    size = min(buffer.size, load.window.end - at)
+    reading.fill(target, at, edit buffer[..size])
+    if stray_in_chunk(buffer[..size], at, load.spans, filler) is some(offset) { return offset }
+    at += size
+  }
 
-  stray
+  none
+}
+
+// The same, for the `bytes` that the target has at `start`.
+fn stray_in_chunk(bytes: [u8], start: Size, gaps: [Span], filler: u8) -> Size? {
+  // A fresh target has no data between its gaps either, so they needn't be picked out.
+  if scan.find_data(bytes, filler) is none { return none }
+  for gap in span.intersection([Span { start, end: start + bytes.size }], gaps) {
+    if scan.find_data(bytes[gap.start - start..gap.end - start], filler) is some(index) {
+      return gap.start + index
+    }
+  }
+
+  none
 }

@@ -56,11 +56,7 @@ proof fn one_more_run(device: Device, runs: [Span], run: Span, file_size: Size) 
   claim device.planned_end(runs + [run], file_size, 0)
     == if device.skips(run, file_size) { device.gap_end(run, file_size) } else { open }
   claim device.closed_writes(runs + [run], file_size, 0)
-    == if device.skips(run, file_size) {
-      closed + plan.write_between(open, run.start)
-    } else {
-      closed
-    }
+    == if device.skips(run, file_size) { closed + span.between(open, run.start) } else { closed }
 
   prove (runs + [run])[..runs.size] == runs
 }
@@ -73,7 +69,7 @@ proof fn last_run_is_planned(device: Device, bytes: List<u8>, filler: u8) {
   spec start = plain.run_start(bytes, filler, bytes.size)
   spec is_skipped = device.byte_cost > 0 or (start == 0 and device.write_cost > 0)
   claim plan_of(device, bytes, filler)
-    == device.closed_writes(ended, bytes.size, 0) + plan.write_between(
+    == device.closed_writes(ended, bytes.size, 0) + span.between(
       device.planned_end(ended, bytes.size, 0),
       if is_skipped { start } else { bytes.size },
     )
@@ -84,7 +80,7 @@ proof fn last_run_is_planned(device: Device, bytes: List<u8>, filler: u8) {
 }
 
 proof fn one_more_write(device: Device, writes: [Span], start: Size, end: Size) {
-  claim device.cost_of(writes + plan.write_between(start, end))
+  claim device.cost_of(writes + span.between(start, end))
     == device.cost_of(writes)
       + if start < end { device.write_cost + (end - start) * device.byte_cost } else { 0 }
 }
