@@ -1,34 +1,58 @@
-// Shares out the spans of a survey's batches among the cores, in loads that are each read at once.
-import ./span { Positive, Span }
+// Shares out spans among the cores, in loads that are each read at once.
+import ./span { Positive, Span, are_aligned, are_in_order, are_within, covers }
 
 // Reading through a shorter distance than this is quicker than starting another read.
 const near = 4096
 
 // Spans that are close together, in order, and the part of the file from the first to the last.
-pub data Load { window: Span, spans: List<Span> }
+pub type Load { pub readonly window: Span, pub readonly spans: List<Span> }
+  claim are_in_order(@spans) and are_within(@spans, @window.start, @window.end)
 
-// Divides the spans of `batch_count` batches into loads, whose windows have at most `size` bytes.
-// A longer span is cut at multiples of `size` from its start.
+// Divides spans into loads. A long span is cut at multiples of `size` from its start.
 pub type Loader {
-  batch_count: Size,
-  size: Positive,
-  next_batch: Size = 0,
-  spans: List<Span> = [],  // the latest batch's
+  spans: List<Span>,
   next_span: Size = 0,
+  pub readonly block_size: Positive,
+  pub readonly size: Positive,  // the most bytes in a load's window
+}
+  claim @next_span <= @spans.size and are_in_order(@spans)
+  claim @size % @block_size == 0 and are_aligned(@spans, @block_size)
+
+// The loads' windows have at most `size` bytes, or one block if that's larger.
+pub fn Loader.new(take spans: List<Span>, size: Positive, block_size: Positive = 1) -> Loader {
+  proved require are_in_order(spans) and are_aligned(spans, block_size)
+  claim result.left() == spans and result.size <= max(size, block_size)
+
+  Loader { spans, block_size, size: max(size - size % block_size, block_size) }
 }
 
-pub fn Loader.new(batch_count: Size, size: Positive) -> Loader { Loader { batch_count, size } }
+// What no load has taken yet.
+pub spec fn Loader.left(self) -> [Span] { @spans[@next_span..] }
 
-// Returns the next load, or none after the last. `spans_of` gives a batch's spans, in order.
-pub fn Loader.next(edit self, spans_of: fn(Size) -> List<Span>) -> Load? {
-  while @next_span == @spans.size {
-    if @next_batch == @batch_count { return none }
-    @spans = spans_of(@next_batch)
-    @next_batch += 1
-    @next_span = 0
+// Returns the next load, or none after the last.
+pub fn Loader.next(edit self) -> Load? {
+  claim (result is none) == (old self).left().is_empty()
+  claim if result is none { @left().is_empty() }
+
+  // No byte is lost, made up or loaded twice.
+  claim if result is some(load) {
+    every at: Size {
+      covers((old self).left(), at) == (covers(load.spans, at) or covers(@left(), at))
+    }
   }
 
-  first = @spans[@next_span]
+  claim if result is some(load) {
+    every span in @left() { span.start >= load.window.end }
+  }
+
+  // Each piece of a long span starts on a block boundary too.
+  claim if result is some(load) {
+    are_aligned(load.spans, @block_size)
+      and not load.spans.is_empty()
+      and load.window.size() <= @size
+  }
+
+  first = try @spans.get(@next_span)
   if first.size() > @size {
     window = Span { start: first.start, end: first.start + @size }
     @spans[@next_span] = Span { start: window.end, end: first.end }
@@ -36,7 +60,10 @@ pub fn Loader.next(edit self, spans_of: fn(Size) -> List<Span>) -> Load? {
   }
 
   var end = first.end, count = 1
-  for span in @spans[@next_span + 1..] {
+  for index, span in @spans[@next_span + 1..] {
+    invariant @next_span + count <= @spans.size and end == @spans[@next_span + count - 1].end
+    invariant count == index + 1 and end - first.start <= @size
+
     if span.start - end >= near or span.end - first.start > @size { break }
     end = span.end
     count += 1

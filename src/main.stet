@@ -44,19 +44,11 @@ fn survey_and_apply(options: Options, source: io.File, target_path: Path) -> Sur
   // The target is opened first, so that a wrong one is refused without waiting for the scan.
   file = target.open(target_path, source)
   survey = options.survey(source)
-  count = survey.batch_count()
   if not options.trust_target {
-    place = grants.readable(target_path)
-    target.check_prefilled(
-      file,
-      place,
-      options.filler.value,
-      count,
-      index => survey.plan(index).gaps(),
-    )
+    target.check_prefilled(file, grants.readable(target_path), options.filler.value, survey)
   }
 
-  copying.apply(file, source, options.block_size.value, count, index => survey.plan(index).writes)
+  copying.apply(file, source, survey)
   survey
 }
 

@@ -141,7 +141,12 @@ pub fn Device.plan_writes(
 }
 
 // Returns the parts of the stage that aren't written.
-pub fn Stage.gaps(self) -> List<Span> { span.complement(@writes, @start, @end) }
+pub fn Stage.gaps(self) -> List<Span> {
+  claim are_in_order(result) and are_within(result, @start, @end)
+  claim every at in @start..@end { covers(result, at) != covers(@writes, at) }
+
+  span.complement(@writes, @start, @end)
+}
 
 // The plan for a whole file that has these runs of filler.
 pub spec fn Device.plan_for(self, runs: [Span], file_size: Size) -> [Span] {

@@ -24,14 +24,26 @@ pub spec fn are_in_order(spans: [Span]) -> Bool {
   }
 }
 
+pub spec fn are_aligned(spans: [Span], block_size: Positive) -> Bool {
+  every span in spans { span.start % block_size == 0 }
+}
+
 pub spec fn are_within(spans: [Span], start: Int, end: Int) -> Bool {
   every span in spans { start <= span.start and span.end <= end }
 }
 
-// Returns what `spans` leave out of the bytes from `start` up to `end`. They have to be in order.
+// Returns what `spans` leave out of the bytes from `start` up to `end`.
 pub fn complement(spans: [Span], start: Size, end: Size) -> List<Span> {
+  proved require are_in_order(spans) and are_within(spans, start, end)
+  claim are_in_order(result) and are_within(result, start, end)
+  claim every at in start..end { covers(result, at) != covers(spans, at) }
+
   var rest = List<Span>(), at = start
-  for span in spans {
+  for index, span in spans {
+    invariant at == if index == 0 { start } else { spans[index - 1].end }
+    invariant are_in_order(rest) and are_within(rest, start, at)
+    invariant every byte in start..at { covers(rest, byte) != covers(spans, byte) }
+
     if at < span.start { rest.push(Span { start: at, end: span.start }) }
     at = span.end
   }
@@ -45,17 +57,49 @@ expect complement([Span { start: 0, end: 2 }], 0, 3) == [Span { start: 2, end: 3
 expect complement([Span { start: 1, end: 3 }], 0, 3) == [Span { start: 0, end: 1 }]
 expect complement([Span { start: 2, end: 3 }], 1, 3) == [Span { start: 1, end: 2 }]
 
-// Returns the parts of `spans` that `others` cover too. Both have to be in order.
+// Returns the parts of `spans` that `others` cover too.
 pub fn intersection(spans: [Span], others: [Span]) -> List<Span> {
+  proved require are_in_order(spans) and are_in_order(others)
+  claim are_in_order(result)
+  claim every at: Size {
+    covers(result, at) == (covers(spans, at) and covers(others, at))
+  }
+
   var shared = List<Span>()
-  for span in spans {
-    for other in others[others.partition_point(other => other.end <= span.start)..] {
-      if other.start >= span.end { break }
-      shared.push(Span { start: max(span.start, other.start), end: min(span.end, other.end) })
+  for index, span in spans {
+    invariant are_in_order(shared)
+    invariant are_within(shared, 0, if index == 0 { 0 } else { spans[index - 1].end })
+    invariant every at: Size {
+      covers(shared, at) == (covers(spans[..index], at) and covers(others, at))
     }
+
+    add_overlaps(edit shared, span, others)
   }
 
   shared
+}
+
+inline fn add_overlaps(edit shared: List<Span>, span: Span, others: [Span]) {
+  proved require are_in_order(others) and are_in_order(shared) and are_within(shared, 0, span.start)
+  claim are_in_order(shared) and are_within(shared, 0, span.end)
+  claim every at: Size {
+    covers(shared, at)
+      == (covers(old shared, at) or (span.start <= at < span.end and covers(others, at)))
+  }
+
+  first = others.partition_point(other => other.end <= span.start)
+  for index in first..others.size {
+    invariant are_in_order(shared) and are_within(shared, 0, span.end)
+    invariant are_within(shared, 0, if index == first { span.start } else { others[index - 1].end })
+    invariant every at: Size {
+      covers(shared, at)
+        == (covers(old shared, at) or (span.start <= at < span.end and covers(others[..index], at)))
+    }
+
+    other = others[index]
+    if other.start >= span.end { break }
+    shared.push(Span { start: max(span.start, other.start), end: min(span.end, other.end) })
+  }
 }
 
 expect intersection([Span { start: 2, end: 4 }], [Span { start: 0, end: 2 }]) == []

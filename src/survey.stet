@@ -217,6 +217,7 @@ pub fn Survey.plan(self, first: Size, count: Positive = 1) -> plan.Stage {
   // The stages join up, however many batches go into each.
   claim result.start == @planned_end(first) and result.end == @planned_end(first + count)
   claim @planned_writes(first) + result.writes == @planned_writes(first + count)
+  claim span.are_aligned(result.writes, @device.block_size)
 
   spec next = min(first + count, @batches.size)
   prove runs_in(@batches[..next]) == runs_in(@batches[..first]) + runs_in(@batches[first..next])

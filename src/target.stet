@@ -6,7 +6,8 @@ import ./holes
 import ./loads { Load, Loader }
 import ./reading { Division }
 import ./scan
-import ./span { Positive, Span }
+import ./span { Positive, Span, are_in_order, covers }
+import ./survey { Survey }
 
 // Why a target was left as it was.
 pub type Refusal = is_source | wrong_size(size: Size, needed: Size) | not_prefilled(offset: Size)
@@ -35,14 +36,13 @@ pub fn open(path: Path, source: io.File) -> io.File {
   target
 }
 
-// Fails unless `target` holds only filler in the gaps, which come in batches and in order. What the
-// plan overwrites can hold anything, so a copy that was interrupted can be finished.
+// Fails unless `target` holds only filler in the plan's gaps. What the plan overwrites can hold
+// anything, so a copy that was interrupted can be finished.
 pub fn check_prefilled(
   target: io.File,
   place: grants.Readable,
   filler: u8,
-  batch_count: Size,
-  gaps_of: concurrent fn(Size) -> List<Span>,
+  survey: Survey,
   division: Division = Division {},
 ) {
   // A hole is prefilled already if the filler is zero.
@@ -50,13 +50,26 @@ pub fn check_prefilled(
   known = if filler == 0 { holes.in_file(target, place, size) } else { [] }
   unknown = span.complement(known, 0, size)
   _ = cores.fold_stream(
-    Loader.new(batch_count, division.job_size),
-    (edit loader) => loader.next(index => span.intersection(gaps_of(index), unknown)),
+    Checklist { unknown, loader: Loader.new([], division.job_size) },
+    (edit checklist) => checklist.next(survey),
     :in_order,
     0,
     load => first_stray(target, load, filler, division.buffer_size),
     (edit _, take stray) => if stray is some(offset) { fail Refusal.not_prefilled(offset) },
   )
+}
+
+// Goes through the parts of the gaps that are `unknown`, and so have to be read.
+type Checklist { unknown: List<Span>, loader: Loader, next_batch: Size = 0 }
+  claim are_in_order(@unknown)
+
+fn Checklist.next(edit self, survey: Survey) -> Load? {
+  loop {
+    if @loader.next() is some(load) { return load }
+    if @next_batch == survey.batch_count() { return none }
+    @loader = Loader.new(span.intersection(survey.plan(@next_batch).gaps(), @unknown), @loader.size)
+    @next_batch += 1
+  }
 }
 
 // Returns the offset of the first byte in the load's gaps that isn't filler.
@@ -74,6 +87,8 @@ fn first_stray(target: io.File, load: Load, filler: u8, buffer_size: Positive) -
 
 // The same, for the `bytes` that the target has at `start`.
 fn stray_in_chunk(bytes: [u8], start: Size, gaps: [Span], filler: u8) -> Size? {
+  proved require are_in_order(gaps)
+
   // A fresh target has no data between its gaps either, so they needn't be picked out.
   if scan.find_data(bytes, filler) is none { return none }
   for gap in span.intersection([Span { start, end: start + bytes.size }], gaps) {

@@ -2,6 +2,7 @@ import grants
 import system { FakeDisk }
 import ./fake_holes { FakeHoles }
 import ./holes { Holes }
+import ./samples { survey_of_in }
 
 with Fs, Disk, FileInfo, FileControl = FakeDisk.new(), Holes = FakeHoles {}
 
@@ -10,14 +11,14 @@ test "another name for the original is refused" {
   expect open("./in", io.open("in")) fails Refusal.is_source
 }
 
-// Returns why the file "out" is refused, if it is.
-fn refusal(gaps: [Span], filler: u8) -> Refusal? {
+// Returns why the file "out" is refused as a target for `original`, if it is.
+fn refusal(original: [u8], filler: u8) -> Refusal? {
+  Fs.files["in"] = original
+  survey = survey_of_in(filler, 4)
   division = each(Division { job_size: 5, buffer_size: 2 }, Division { buffer_size: 7 })
   with Holes = FakeHoles.of(io.read("out"), 3) {
     (file, place) = (io.open("out"), grants.readable("out"))
-    check_prefilled(file, place, filler, 1, _ => copy gaps, division) catch Refusal(why) {
-      return why
-    }
+    check_prefilled(file, place, filler, survey, division) catch Refusal(why) { return why }
   }
 
   none
@@ -26,13 +27,16 @@ fn refusal(gaps: [Span], filler: u8) -> Refusal? {
 test "a stray byte is refused in a gap, and nowhere else" {
   (stray, filler) = (each(0..20), each(u8('.'), 0))
   var bytes = List.filled(20, filler)
+  var original = copy bytes
+  original[4..8].copy_from("ab?d")
+  original[6] = filler  // This run isn't skipped, so its stage has no gap.
   bytes[stray] = 'x'
   Fs.files["out"] = bytes
-  found = refusal([Span { start: 0, end: 4 }, Span { start: 8, end: 20 }], filler)
+  found = refusal(original, filler)
   if 4 <= stray < 8 { expect found is none } else { expect found == :not_prefilled(stray) }
 }
 
 test "a hole isn't prefilled with anything but zeros" {
   Fs.files["out"] = List.filled(6, u8(0))
-  expect refusal([Span { start: 1, end: 6 }], 0xff) == :not_prefilled(1)
+  expect refusal([u8('x'), 0xff, 0xff, 0xff, 0xff, 0xff], 0xff) == :not_prefilled(1)
 }
