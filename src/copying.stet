@@ -19,20 +19,51 @@ pub data Pace {
 
 // Copies the survey's writes from `source` to `target`, and syncs it.
 pub fn apply(target: io.File, source: io.File, survey: Survey, pace: Pace = Pace {}) {
-  // What reaches the disk is aligned too, and a success has been synced.
+  spec planned = survey.planned_writes(survey.batch_count())
+
+  // Every piece of a write is aligned, and has only bytes that the plan writes.
   claim before io.File.write_at(_, at, _) { at % survey.device.block_size == 0 }
-  claim if succeeds { io.File.sync returned _ }
+  claim before io.File.write_at(_, at, data) { is_planned(planned, at, at + data.size) }
+
+  // It goes to the target, and is what was read from the source at the same offset.
+  claim never uses files except [files.read, io.File.write_at, io.File.sync]
+  claim before io.File.write_at(file, at, data) {
+    file.name == target.name and any io.File.read_exact(from, start, _) returned some(bytes) {
+      from.name == source.name and appears_at(bytes, data, at - start)
+    }
+  }
+
+  // After a success, all of the plan has been written, and then synced.
+  claim if succeeds {
+    every at: Size { not covers(planned, at) or is_written(at) }
+  }
+
+  claim if succeeds {
+    after run returned _ { io.File.sync returned _ }
+  }
+
+  claim never uses io.File.write_at except [run]
 
   // A block may be huge, and then only one is held at a time.
   block_size = survey.device.block_size
   round_size = if block_size > pace.piece_size { 1 } else { pace.round_size }
   var jobs = List<Job>(), unsynced: Size = 0
   for batch in 0..survey.batch_count() {
-    invariant are_all_aligned(jobs, block_size)
+    invariant follow_plan(jobs, planned, block_size)
+    invariant every at: Size {
+      not covers(survey.planned_writes(batch), at) or is_written(at) or is_due(jobs, at)
+    }
 
     var loader = Loader.new(survey.plan(batch).writes, pace.piece_size, block_size)
     while loader.next() is some(load) {
-      invariant are_all_aligned(jobs, block_size) and loader.block_size == block_size
+      invariant follow_plan(jobs, planned, block_size) and loader.block_size == block_size
+      invariant every at: Size { not covers(loader.left(), at) or covers(planned, at) }
+      invariant every at: Size {
+        not covers(survey.planned_writes(batch + 1), at)
+          or is_written(at)
+          or is_due(jobs, at)
+          or covers(loader.left(), at)
+      }
 
       if unsynced >= pace.sync_size {
         jobs.push(:sync)
@@ -54,19 +85,22 @@ pub fn apply(target: io.File, source: io.File, survey: Survey, pace: Pace = Pace
 
 type Job = load(Load) | sync
 
-spec fn are_all_aligned(jobs: [Job], block_size: Positive) -> Bool {
-  every job in jobs {
-    job is not :load(load) or are_aligned(load.spans, block_size)
-  }
-}
-
 fn run(target: io.File, source: io.File, jobs: [Job]) {
+  claim if succeeds {
+    every job in jobs { job is not :load(load) or are_written(load.spans) }
+  }
+
   with Turns = Writer {} {
     _ = cores.map(jobs, job => match job {
-      :load(load) => Turns.write(target, load, read_load(source, load))
+      :load(load) => copy_load(target, source, load)
       :sync => target.sync()
     })
   }
+}
+
+fn copy_load(target: io.File, source: io.File, load: Load) {
+  bytes = source.read_exact(load.window.start, load.window.size()) else fail source.error(:changed)
+  Turns.write(target, load, bytes)
 }
 
 // A turn lasts for a whole load. Competing for the system's lock at each small write would take
@@ -84,6 +118,30 @@ fn Writer.write(edit self, target: io.File, load: Load, bytes: [u8]) fails io.Er
   }
 }
 
-fn read_load(source: io.File, load: Load) -> List<u8> {
-  source.read_exact(load.window.start, load.window.size()) else fail source.error(:changed)
+spec fn is_written(at: Int) -> Bool {
+  any io.File.write_at(_, start, data) returned _ { start <= at < start + data.size }
+}
+
+spec fn are_written(spans: [Span]) -> Bool {
+  every span in spans {
+    any io.File.write_at(_, start, data) returned _ {
+      start == span.start and start + data.size == span.end
+    }
+  }
+}
+
+spec fn is_planned(planned: [Span], start: Int, end: Int) -> Bool {
+  every at in start..end { covers(planned, at) }
+}
+
+spec fn is_due(jobs: [Job], at: Int) -> Bool {
+  any job in jobs { job is :load(load) and covers(load.spans, at) }
+}
+
+spec fn follow_plan(jobs: [Job], planned: [Span], block_size: Positive) -> Bool {
+  every job in jobs {
+    job is not :load(load)
+      or (are_aligned(load.spans, block_size)
+        and every span in load.spans { is_planned(planned, span.start, span.end) })
+  }
 }

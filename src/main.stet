@@ -41,6 +41,19 @@ fn Options.survey(self, source: io.File) -> Survey {
 }
 
 fn survey_and_apply(options: Options, source: io.File, target_path: Path) -> Survey {
+  // A target that's refused is left as it was, and the only file that's written is the one
+  // accepted.
+  claim never uses files except [files.read, target.open, copying.apply]
+  claim before copying.apply(to, _, _, _) {
+    (any target.open returned opened { opened.name == to.name })
+      and (options.trust_target or target.check_prefilled returned _)
+  }
+
+  // The plan that's carried out is the one that's returned, and so printed.
+  claim if succeeds {
+    any copying.apply(_, _, applied, _) returned _ { identical(applied, result) }
+  }
+
   // The target is opened first, so that a wrong one is refused without waiting for the scan.
   file = target.open(target_path, source)
   survey = options.survey(source)

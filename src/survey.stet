@@ -218,6 +218,7 @@ pub fn Survey.plan(self, first: Size, count: Positive = 1) -> plan.Stage {
   claim result.start == @planned_end(first) and result.end == @planned_end(first + count)
   claim @planned_writes(first) + result.writes == @planned_writes(first + count)
   claim span.are_aligned(result.writes, @device.block_size)
+  claim @planned_writes(first + count).is_prefix_of(@planned_writes(@batches.size))
 
   spec next = min(first + count, @batches.size)
   prove runs_in(@batches[..next]) == runs_in(@batches[..first]) + runs_in(@batches[first..next])
@@ -227,6 +228,8 @@ pub fn Survey.plan(self, first: Size, count: Positive = 1) -> plan.Stage {
     runs_in(@batches[first..next]),
     @file_size,
   )
+  prove @kept_runs() == runs_in(@batches[..next]) + runs_in(@batches[next..])
+  proof plan.stages_join(@device, runs_in(@batches[..next]), runs_in(@batches[next..]), @file_size)
   is_last = count >= @batches.size - first
   @device.plan_writes(@runs(first, count), @batches[first].before.planned, is_last, @file_size)
 }

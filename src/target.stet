@@ -4,6 +4,7 @@ import grants
 import io
 import ./holes
 import ./loads { Load, Loader }
+import ./plain { is_data }
 import ./reading { Division }
 import ./scan
 import ./span { Positive, Span, are_in_order, covers }
@@ -74,8 +75,21 @@ fn Checklist.next(edit self, survey: Survey) -> Load? {
 
 // Returns the offset of the first byte in the load's gaps that isn't filler.
 fn first_stray(target: io.File, load: Load, filler: u8, buffer_size: Positive) -> Size? {
+  claim never uses files except [files.read]
+  claim every contents: List<u8> {
+    if succeeds and io.holds(target.name, contents) {
+      are_blank(load.spans, contents, filler, result else load.window.end)
+        and (result is not some(at) or (covers(load.spans, at) and is_data(contents, filler, at)))
+    }
+  }
+
   var buffer = reading.buffer_for(load.window, buffer_size), at = load.window.start
   while at < load.window.end {
+    invariant load.window.start <= at <= load.window.end
+    invariant every contents: List<u8> {
+      if io.holds(target.name, contents) { are_blank(load.spans, contents, filler, at) }
+    }
+
     size = min(buffer.size, load.window.end - at)
     reading.fill(target, at, edit buffer[..size])
     if stray_in_chunk(buffer[..size], at, load.spans, filler) is some(offset) { return offset }
@@ -88,14 +102,29 @@ fn first_stray(target: io.File, load: Load, filler: u8, buffer_size: Positive) -
 // The same, for the `bytes` that the target has at `start`.
 fn stray_in_chunk(bytes: [u8], start: Size, gaps: [Span], filler: u8) -> Size? {
   proved require are_in_order(gaps)
+  claim every at in start..(result else start + bytes.size) {
+    not covers(gaps, at) or not is_data(bytes, filler, at - start)
+  }
+
+  claim if result is some(at) { covers(gaps, at) and is_data(bytes, filler, at - start) }
 
   // A fresh target has no data between its gaps either, so they needn't be picked out.
   if scan.find_data(bytes, filler) is none { return none }
-  for gap in span.intersection([Span { start, end: start + bytes.size }], gaps) {
+  here = span.intersection([Span { start, end: start + bytes.size }], gaps)
+  for done, gap in here {
+    invariant every at in start..start + bytes.size {
+      not covers(here[..done], at) or not is_data(bytes, filler, at - start)
+    }
+
     if scan.find_data(bytes[gap.start - start..gap.end - start], filler) is some(index) {
       return gap.start + index
     }
   }
 
   none
+}
+
+// Whether `contents` has only filler in the `gaps`, up to `end`.
+spec fn are_blank(gaps: [Span], contents: [u8], filler: u8, end: Int) -> Bool {
+  every at in 0..end { not covers(gaps, at) or not is_data(contents, filler, at) }
 }
