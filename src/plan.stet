@@ -199,5 +199,5 @@ pub fn Device.cost(self, write_count: Size, byte_count: Size) -> i128 {
 }
 
 pub spec fn Device.cost_of(self, writes: [Span]) -> Int {
-  writes.size * @write_cost + writes.sum(write => write.end - write.start) * @byte_cost
+  writes.size * @write_cost + span.size_of(writes) * @byte_cost
 }

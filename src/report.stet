@@ -18,28 +18,68 @@ pub fn print_map(survey: Survey, filler: Byte) {
   layout = Layout.new(file_size)
   print("# Map of {bytes(file_size)}, with runs of {filler} of at least {bytes(min_run)}\n")
   print(layout.heading())
-  tally = print_batches(survey.batch_count(), map_batches_at_once, first => {
+  tallies = print_batches(survey.batch_count(), map_batches_at_once, first => {
     (start, runs) = survey.long_runs(first, map_batches_at_once)
     (layout.map_rows(start, runs), Tally.of(runs))
   })
 
+  var total = Tally {}
+  for tally in tallies { total = total.plus(tally) }
   if survey.last_data() is some(last) { print(layout.rows("data  ", [last])) }
-  print("# {counted(tally.count, "run")}, {bytes(tally.bytes)}\n")
+  print("# {counted(total.count, "run")}, {bytes(total.bytes)}\n")
 }
 
 pub fn print_plan(survey: Survey) {
+  // The totals are those of the whole file's plan.
+  spec writes = survey.planned_writes(survey.batch_count())
+  claim before print_cost(tally, cost, whole_cost) {
+    tally.count == writes.size
+      and tally.bytes == span.size_of(writes)
+      and cost == survey.device.cost_of(writes)
+      and whole_cost == survey.device.cost_of(span.between(0, survey.file_size))
+  }
+
+  claim if succeeds { print_cost.calls.size == 1 }
+
   device = survey.device
   layout = Layout.new(survey.file_size)
   prices = "{device.write_cost} per write and {device.byte_cost} per byte"
   print("# Plan for blocks of {bytes(device.block_size)}, at {prices}\n")
   print(layout.heading())
-  tally = print_batches(survey.batch_count(), plan_batches_at_once, first => {
-    stage = survey.plan(first, plan_batches_at_once)
-    (layout.rows("write ", stage.writes), Tally.of(stage.writes))
-  })
+  tallies = print_batches(
+    survey.batch_count(),
+    plan_batches_at_once,
+    first => plan_rows(survey, layout, first),
+  )
+  prove every index, tally in tallies {
+    tally.is_between(
+      survey.planned_writes(index * plan_batches_at_once),
+      survey.planned_writes((index + 1) * plan_batches_at_once),
+    )
+  }
 
-  cost = device.cost(tally.count, tally.bytes)
+  var total = Tally {}
+  for index, tally in tallies {
+    invariant total.is_between([], survey.planned_writes(index * plan_batches_at_once))
+
+    total = total.plus(tally)
+  }
+
   whole_cost = device.cost(Int(survey.file_size > 0), survey.file_size)
+  print_cost(total, device.cost(total.count, total.bytes), whole_cost)
+}
+
+fn plan_rows(survey: Survey, layout: Layout, first: Size) -> (List<u8>, Tally) {
+  claim result.1.is_between(
+    survey.planned_writes(first),
+    survey.planned_writes(first + plan_batches_at_once),
+  )
+
+  stage = survey.plan(first, plan_batches_at_once)
+  (layout.rows("write ", stage.writes), Tally.of(stage.writes))
+}
+
+fn print_cost(tally: Tally, cost: i128, whole_cost: i128) {
   print("# {counted(tally.count, "write")}, {bytes(tally.bytes)}, ")
   print("cost {cost} (the whole file would cost {whole_cost})\n")
 }
@@ -53,23 +93,32 @@ fn Tally.of(spans: [Span]) -> Tally {
   Tally { count: spans.size, bytes: spans.sum(span => Int(span.size())) }
 }
 
-// Makes the rows of `count` batches on all cores, prints them in order, and adds up their tallies.
+fn Tally.plus(self, other: Tally) -> Tally {
+  Tally { count: @count + other.count, bytes: @bytes + other.bytes }
+}
+
+// Whether this tallies the spans that `after` has and `before` hasn't.
+spec fn Tally.is_between(self, before: [Span], after: [Span]) -> Bool {
+  @count == after.size - before.size and @bytes == span.size_of(after) - span.size_of(before)
+}
+
+// Makes the rows of `count` batches on all cores, prints them in order, and returns their tallies.
 // `rows_of` is given the first of every `at_once` batches.
-fn print_batches(
+inline fn print_batches(
   count: Size,
   at_once: Positive,
   rows_of: concurrent fn(Size) -> (List<u8>, Tally),
-) -> Tally {
+) -> List<Tally> {
   firsts = List.filled_by(count.ceil_div(at_once), index => index * at_once)
   cores.fold(
     firsts,
     :in_order,
-    Tally {},
+    List<Tally>(),
     first => rows_of(first),
-    (edit total, take batch) => {
+    (edit tallies, take batch) => {
       (rows, tally) = batch
       print(rows)
-      total = Tally { count: total.count + tally.count, bytes: total.bytes + tally.bytes }
+      tallies.push(tally)
     },
   )
 }

@@ -12,6 +12,8 @@ pub spec fn between(start: Size, end: Size) -> [Span] {
   if start < end { [Span { start, end }] } else { [] }
 }
 
+pub spec fn size_of(spans: [Span]) -> Int { spans.sum(span => span.end - span.start) }
+
 // Whether the byte at `at` is in one of `spans`.
 pub spec fn covers(spans: [Span], at: Int) -> Bool {
   any span in spans { span.start <= at < span.end }

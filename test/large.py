@@ -20,6 +20,10 @@ def blankmap(*arguments, timeout=None):
         total = sum(end - start for start, end in spans)
         assert re.search(rf"\n# {len(spans)} {noun}s?, {total} bytes?\b", output)
 
+    # The printed cost is that of the printed rows, at the printed prices.
+    per_write, per_byte = map(int, re.search(r"at (\d+) per write and (\d+) per", output).groups())
+    cost = sum(per_write + (end - start) * per_byte for start, end in found[1])
+    assert f" cost {cost} (" in output
     return found
 
 
