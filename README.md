@@ -63,31 +63,50 @@ On four cores, with the files in the page cache:
 
 A sparse file's holes aren't read. Memory grows by a few bytes for each run that's shown or skipped,
 and a file with a run every few bytes can take up to about 130 MB more on each core. `--apply` also
-holds 1 MiB on each core, or one block if that's larger.
+holds 1 MiB on each core, or one block if that's larger, and up to 4 MB of waiting writes.
 
 ## What's proved
 
-A plan is made in stages, each from a batch of the file's runs. Given those runs, and where the
-stage begins:
+The map and the plan, for the whole file, given the bytes that were scanned:
 
-- Every planned write starts on a block boundary and stays in the file. A long write is sent to the
-  target in pieces, and that each of those starts on a boundary is checked on every call.
-- Every byte in the stage is either written or in a run of filler. The last stage ends with the
-  file.
-- Writing through any gap in the plan would raise the cost.
-- If the filler in a run, up to the last block boundary in it, costs more than a write, then none of
-  that filler is written.
+- The long runs are the ones that a plain byte-by-byte scan finds (src/plain.stet). That covers the
+  vector scan, the joining of parts, the packing of runs and their batches. The jobs take in each
+  byte once, and a job that reads scans the bytes that the file has at that offset.
+- The plan is made in stages, which add up to the plan for all of the plain scan's runs. The short
+  runs that the scan drops make no difference to it.
+- Its writes start on block boundaries, are in order and inside the file, and cover all the data.
+- Writing through any gap would raise the cost, and no aligned writes that cover the data cost less.
+- If bytes cost anything, each write has data in its first block and ends with data, so the filler at
+  the file's ends is skipped. src/promises.stet states these last three.
+- The count, the bytes and the two costs that are passed to the plan's last line are right.
+
+Applying it:
+
+- Every piece of every write starts on a block boundary, has only bytes that the plan writes, and
+  has the bytes that were read from the original at that offset.
+- After a success, all of the plan has been written to the target, and a sync has followed.
+- Nothing is written until the target has been accepted and, unless it's trusted, checked.
+- For that check, a stage's gaps are exactly what it doesn't write, their overlap with what isn't a
+  hole is exact, and the loads cover exactly that. A load's first stray byte is found.
+
+The proofs are about calls that return, so they don't rule out a panic. They take it that Stet's
+library runs jobs on several cores as a plain loop would, and that a file isn't changed while it's
+read.
+
+## What's checked at run time
+
+That the holes are in order and inside the file, that each scanned part begins where the one before
+ended and the last ends with the file, and that a stage's runs are in order and inside the file.
 
 ## What's only tested
 
-- Finding the runs. The vector scan, the skipping of holes, and the joining of runs across buffers
-  and cores are compared with a plain scan. That a stage's runs are in order and inside the file is
-  checked on every call.
-- That the runs are unpacked as they were stored, and that each stage begins where the one before
-  ended. The stages are compared with a plan that's made all at once.
-- That no cheaper plan exists. Plans are compared with a search over every choice of writes.
-- The printed rows and costs, the refusals, and that the copy is exact. Copying is also tried with
-  crashes, power cuts, disk errors, two runs at once, and an original that changes meanwhile.
+- That what the system calls a hole holds zeros, and the few lines of `fold_parts` that send each job
+  to be read or skipped. Whole files are compared with a plain scan.
+- That the options reach the scan and the plan as they were given.
+- The printed text: the rows, the digits and the map's totals.
+- Which targets are refused, and that the check of a target goes through every stage.
+- Copying with crashes, power cuts, disk errors, two runs at once, and an original that changes
+  meanwhile.
 
 The limits in package.stet, which are enforced at run time, let the program write no file but the
 target. src/holes.c asks the system where the holes are, from a sandbox where it can write no file.

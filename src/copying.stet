@@ -9,8 +9,8 @@ import ./span { Positive, Span, are_aligned, covers }
 import ./survey { Survey }
 
 // A long write is made in pieces of about `piece_size` bytes. A sync begins after every
-// `sync_size` bytes, so that the last one has little left to do.
-// The cores are given up to `round_size` jobs at a time.
+// `sync_size` bytes, so that the last one has little left to do. The cores are given about
+// `round_size` jobs at a time, in a list, since a proof can't follow a job through a stream.
 pub data Pace {
   piece_size: Positive = 1 << 20,
   sync_size: Positive = 32 << 20,
