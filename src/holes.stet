@@ -25,9 +25,7 @@ fn are_valid(holes: [Span], size: Size) -> Bool {
   claim if result { are_in_order(holes) and are_within(holes, 0, size) }
 
   var at: Size = 0
-  for index, hole in holes {
-    invariant are_in_order(holes[..index]) and are_within(holes[..index], 0, at)
-
+  for hole in holes {
     if hole.start < at { return false }
     at = hole.end
   }

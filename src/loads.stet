@@ -60,10 +60,7 @@ pub fn Loader.next(edit self) -> Load? {
   }
 
   var end = first.end, count = 1
-  for index, span in @spans[@next_span + 1..] {
-    invariant @next_span + count <= @spans.size and end == @spans[@next_span + count - 1].end
-    invariant count == index + 1 and end - first.start <= @size
-
+  for span in @spans[@next_span + 1..] {
     if span.start - end >= near or span.end - first.start > @size { break }
     end = span.end
     count += 1

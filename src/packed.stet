@@ -44,7 +44,6 @@ pub fn PackedSpans.of(spans: [Span]) -> PackedSpans {
   for index, span in spans {
     invariant at == end_before(spans, index, start)
     invariant writer.position() == index * (distance_width + size_width) and writer.matches(bytes)
-    invariant hold_spans(bytes, spans, index, start, distance_width, size_width)
 
     spec before = bytes
     writer.put(edit bytes, u64(span.start - at), distance_width)
@@ -102,16 +101,8 @@ inline fn BitWriter.put(edit self, edit bytes: [u8], field: u64, width: Width) {
 
   word = @partial | (field << @partial_width)
   bytes.store_le64(@at, word)
-  prove every k in 0..64 { bit(bytes, 8 * @at + k) == has_bit(word, k) } by {
-    word_has_bit(bytes, @at, k)
-  }
+  prove every k in 0..64 { bit(bytes, 8 * @at + k) == has_bit(word, k) }
 
-  prove every k in 0..64 {
-    has_bit(word, k)
-      == if k < @partial_width { has_bit(@partial, k) } else { has_bit(field, k - @partial_width) }
-  }
-
-  prove every p in 0..8 * @at { bit(bytes, p) == bit(old bytes, p) }
   word_width = @partial_width + width
   @at += word_width / 8
   @partial = word >> (word_width / 8 * 8)

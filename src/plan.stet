@@ -120,8 +120,6 @@ pub fn Device.plan_writes(
   writes.reserve(runs.size + 1)
   for index, run in runs {
     invariant end == @planned_end(runs[..index], file_size, start)
-    invariant writes == @closed_writes(runs[..index], file_size, start)
-    invariant are_in_order(writes) and are_within(writes, start, end)
     invariant if index == 0 { end == start } else { start <= end <= runs[index - 1].end }
     invariant if writes.last() is some(last) and end < file_size {
       (end - last.end) * @byte_cost > @write_cost

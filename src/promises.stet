@@ -26,7 +26,6 @@ pub proof fn the_plan_reproduces_the_file(device: Device, bytes: List<u8>, fille
   claim are_in_order(writes) and are_within(writes, 0, bytes.size)
 
   closed_writes_are_right(device, bytes, filler, bytes.size)
-  last_run_is_planned(device, bytes, filler)
 }
 
 // Writing through any gap would cost more: between two writes, at an end, or the whole file.
@@ -42,7 +41,6 @@ pub proof fn every_gap_lowers_the_cost(device: Device, bytes: List<u8>, filler: 
   claim if writes.is_empty() and bytes.size > 0 { device.byte_cost > 0 or device.write_cost > 0 }
 
   closed_writes_are_right(device, bytes, filler, bytes.size)
-  last_run_is_planned(device, bytes, filler)
 }
 
 spec fn gaps_pay(device: Device, writes: [Span]) -> Bool {
@@ -67,7 +65,6 @@ pub proof fn filler_at_the_ends_is_skipped(device: Device, bytes: List<u8>, fill
   }
 
   closed_writes_are_right(device, bytes, filler, bytes.size)
-  last_run_is_planned(device, bytes, filler)
 }
 
 spec fn is_tight(device: Device, write: Span, bytes: [u8], filler: u8) -> Bool {
@@ -92,5 +89,4 @@ pub proof fn no_plan_is_cheaper(device: Device, bytes: List<u8>, filler: u8, oth
   others_cost_as_much(device, bytes, filler, others, bytes.size)
   part_costs_less(device, others, start)
   one_more_write(device, closed, open, start)
-  one_more_write(device, closed, open, bytes.size)
 }

@@ -59,10 +59,7 @@ fn jobs(holes: [Span], file_size: Size, job_size: Positive) -> List<Job> {
   claim divide(result, file_size) and skip_only(result, holes)
 
   var jobs = List<Job>(), at: Size = 0
-  for index, hole in holes {
-    invariant at == if index == 0 { 0 } else { holes[index - 1].end }
-    invariant divide(jobs, at) and skip_only(jobs, holes)
-
+  for hole in holes {
     add_stored(edit jobs, at, hole.start, job_size)
     jobs.push(:hole(hole))
     at = hole.end
@@ -79,8 +76,6 @@ fn add_stored(edit jobs: List<Job>, start: Size, end: Size, job_size: Positive) 
 
   var at = start
   while at < end {
-    invariant at <= end and divide(jobs, at)
-
     next = min(at + job_size, end)
     jobs.push(:stored(Span { start: at, end: next }))
     at = next

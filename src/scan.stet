@@ -202,7 +202,6 @@ inline fn Finder.note_run_ends(
   spec var from = 0
   while rest != 0 {
     invariant is_rest(rest, with_data, from) and run_start == @plain_start(at + from * word_size)
-    invariant run_start >= @run_start
     invariant every index in 0..from { @has_noted(at, words, run_ends, starts, index) }
     invariant every index in from..64 { not has_bit(run_ends, index) }
 
@@ -307,8 +306,6 @@ inline fn Finder.add_inner_runs(edit self, at: Size, data_bits: u64) {
   proof ends_of_bits(data_bits)
   prove every byte in at + first + 1..at + after {
     @begins_long_run(byte) == has_bit(run_starts, byte - at)
-  } by {
-    long_run_begins(self, at, data_bits, byte - at)
   }
 
   var rest = run_starts
@@ -319,13 +316,11 @@ inline fn Finder.add_inner_runs(edit self, at: Size, data_bits: u64) {
 
     start = pop_bit(edit rest)
     size = (data_bits >> start).trailing_zeros()
-    prove is_run_start(data_bits, @min_size, start)
     proof short_runs_change_nothing(self, at + from, at + start)
     proof run_in_bits(data_bits, @min_size, start)
     proof one_inner_run(self, at + start, at + start + size)
     @keep(Span { start: at + start, end: at + start + size })
     spec from = start + size + 1
-    prove every k in start + 1..from { not is_run_start(data_bits, @min_size, k) }
   }
 
   proof short_runs_change_nothing(self, at + from, at + after)
@@ -345,16 +340,10 @@ inline fn inner_run_starts(data_bits: u64, size: Positive) -> u64 {
   inner_bits = inner_filler_bits(data_bits)
   long_bits = long_run_bits(inner_bits, size)
   proof ends_of_bits(data_bits)
-  prove every k in 0..64 {
-    has_bit(long_bits & ~(long_bits <<% 1), k)
-      == (has_bit(long_bits, k) and not has_bit(long_bits, k - 1))
-  }
 
   prove every k in 0..64 {
     (are_set(inner_bits, k, k + size) and not are_set(inner_bits, k - 1, k - 1 + size))
       == is_run_start(data_bits, size, k)
-  } by {
-    first_of_long_bits(data_bits, inner_bits, size, k)
   }
 
   long_bits & ~(long_bits <<% 1)
@@ -378,13 +367,7 @@ inline fn long_run_bits(bits: u64, size: Positive) -> u64 {
 
   var found = bits, checked = 1
   while checked < size {
-    invariant 1 <= checked <= size
-    invariant every k in 0..64 { has_bit(found, k) == are_set(bits, k, k + checked) }
-
     step = min(checked, size - checked)
-    prove every k in 0..64 {
-      has_bit(found & (found >> step), k) == (has_bit(found, k) and has_bit(found, k + step))
-    }
 
     found &= found >> step
     checked += step

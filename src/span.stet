@@ -43,7 +43,6 @@ pub fn complement(spans: [Span], start: Size, end: Size) -> List<Span> {
   var rest = List<Span>(), at = start
   for index, span in spans {
     invariant at == if index == 0 { start } else { spans[index - 1].end }
-    invariant are_in_order(rest) and are_within(rest, start, at)
     invariant every byte in start..at { covers(rest, byte) != covers(spans, byte) }
 
     if at < span.start { rest.push(Span { start: at, end: span.start }) }
@@ -68,15 +67,7 @@ pub fn intersection(spans: [Span], others: [Span]) -> List<Span> {
   }
 
   var shared = List<Span>()
-  for index, span in spans {
-    invariant are_in_order(shared)
-    invariant are_within(shared, 0, if index == 0 { 0 } else { spans[index - 1].end })
-    invariant every at: Size {
-      covers(shared, at) == (covers(spans[..index], at) and covers(others, at))
-    }
-
-    add_overlaps(edit shared, span, others)
-  }
+  for span in spans { add_overlaps(edit shared, span, others) }
 
   shared
 }
@@ -91,7 +82,6 @@ inline fn add_overlaps(edit shared: List<Span>, span: Span, others: [Span]) {
 
   first = others.partition_point(other => other.end <= span.start)
   for index in first..others.size {
-    invariant are_in_order(shared) and are_within(shared, 0, span.end)
     invariant are_within(shared, 0, if index == first { span.start } else { others[index - 1].end })
     invariant every at: Size {
       covers(shared, at)

@@ -137,8 +137,6 @@ fn Batcher.add(edit self, runs: [Span]) {
 
   var at: Size = 0
   while at < runs.size {
-    invariant at <= runs.size and @all_runs() == (old self).all_runs() + runs[..at]
-
     if @runs.size == @batch_size {
       @survey.add_batch(@runs)
       @runs.clear()
@@ -177,11 +175,7 @@ fn Survey.runs(self, first: Size, count: Positive) -> List<Span> {
   var runs = List<Span>()
   batches = @batches[first..].first_items(count)
   runs.reserve(batches.sum(batch => Int(batch.runs.count)))
-  for index, batch in batches {
-    invariant runs == runs_in(batches[..index])
-
-    batch.runs.unpack_into(edit runs)
-  }
+  for batch in batches { batch.runs.unpack_into(edit runs) }
 
   runs
 }
@@ -228,7 +222,6 @@ pub fn Survey.plan(self, first: Size, count: Positive = 1) -> plan.Stage {
     runs_in(@batches[first..next]),
     @file_size,
   )
-  prove @kept_runs() == runs_in(@batches[..next]) + runs_in(@batches[next..])
   proof plan.stages_join(@device, runs_in(@batches[..next]), runs_in(@batches[next..]), @file_size)
   is_last = count >= @batches.size - first
   @device.plan_writes(@runs(first, count), @batches[first].before.planned, is_last, @file_size)

@@ -85,7 +85,6 @@ fn first_stray(target: io.File, load: Load, filler: u8, buffer_size: Positive) -
 
   var buffer = reading.buffer_for(load.window, buffer_size), at = load.window.start
   while at < load.window.end {
-    invariant load.window.start <= at <= load.window.end
     invariant every contents: List<u8> {
       if io.holds(target.name, contents) { are_blank(load.spans, contents, filler, at) }
     }

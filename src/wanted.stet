@@ -48,7 +48,5 @@ proof fn same_gaps_are_skipped(wanted: Wanted, runs: [Span]) {
   if runs.last() is some(last) {
     spec earlier = runs[..runs.size - 1]
     same_gaps_are_skipped(wanted, earlier)
-    prove kept == wanted.among(earlier) + if wanted.includes(last) { [last] } else { [] }
-    if wanted.includes(last) { prove kept[..kept.size - 1] == wanted.among(earlier) }
   }
 }

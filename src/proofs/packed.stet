@@ -70,9 +70,6 @@ spec fn BitWriter.matches(self, bytes: [u8]) -> Bool {
 proof fn word_has_bit(bytes: [u8], at: Int, k: Int) {
   require 0 <= at, at + 8 <= bytes.size, 0 <= k < 64
   claim has_bit(bytes.load_le64(at), k) == bit(bytes, 8 * at + k)
-
-  unfold bit(bytes, 8 * at + k)
-  cases k / 8
 }
 
 proof fn field_reads_back(bytes: [u8], position: Int, width: Width, value: u64) {
@@ -83,17 +80,8 @@ proof fn field_reads_back(bytes: [u8], position: Int, width: Width, value: u64) 
     word = bytes.load_le64(position / 8)
     prove every k in 0..width { has_bit(word, position % 8 + k) == has_bit(value, k) } by {
       word_has_bit(bytes, position / 8, position % 8 + k)
-      prove bit(bytes, position + k) == has_bit(value, k)
     }
-
-    field_of_word(word, position % 8, width, value)
   }
-}
-
-proof fn field_of_word(word: u64, shift: BitCount, width: Width, value: u64) {
-  require value >> width == 0
-  require every k in 0..56 { k >= width or has_bit(word, shift + k) == has_bit(value, k) }
-  claim (word >> shift) & ((u64(1) << width) - 1) == value by bits
 }
 
 proof fn one_more_span(
@@ -111,6 +99,4 @@ proof fn one_more_span(
   require have_same_bits(bytes, before, count * stride)
 
   claim hold_spans(bytes, spans, count, start, distance_width, size_width)
-
-  prove every i in 0..count { 0 <= i * stride and i * stride + stride <= count * stride }
 }

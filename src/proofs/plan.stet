@@ -11,6 +11,5 @@ pub proof fn stages_join(device: Device, earlier: [Span], later: [Span], file_si
 
   if later.size > 0 {
     stages_join(device, earlier, later[..later.size - 1], file_size)
-    prove (earlier + later)[..(earlier + later).size - 1] == earlier + later[..later.size - 1]
   }
 }

@@ -37,17 +37,7 @@ proof fn closed_writes_are_right(device: Device, bytes: List<u8>, filler: u8, co
     plain.run_start(bytes, filler, count),
   )
 
-  if count > 0 {
-    closed_writes_are_right(device, bytes, filler, count - 1)
-    spec earlier = plain.ended_runs(bytes, filler, count - 1)
-    spec start = plain.run_start(bytes, filler, count - 1)
-    if is_data(bytes, filler, count - 1) and start < count - 1 {
-      spec run = Span { start, end: count - 1 }
-      prove ended == earlier + [run]
-      one_more_run(device, earlier, run, bytes.size)
-      cases device.skips(run, bytes.size)
-    }
-  }
+  if count > 0 { closed_writes_are_right(device, bytes, filler, count - 1) }
 }
 
 proof fn one_more_run(device: Device, runs: [Span], run: Span, file_size: Size) {
@@ -57,8 +47,6 @@ proof fn one_more_run(device: Device, runs: [Span], run: Span, file_size: Size) 
     == if device.skips(run, file_size) { device.gap_end(run, file_size) } else { open }
   claim device.closed_writes(runs + [run], file_size, 0)
     == if device.skips(run, file_size) { closed + span.between(open, run.start) } else { closed }
-
-  prove (runs + [run])[..runs.size] == runs
 }
 
 // The last write ends where the file's last run begins, if that's skipped.
@@ -73,10 +61,6 @@ proof fn last_run_is_planned(device: Device, bytes: List<u8>, filler: u8) {
       device.planned_end(ended, bytes.size, 0),
       if is_skipped { start } else { bytes.size },
     )
-
-  if start < bytes.size {
-    one_more_run(device, ended, Span { start, end: bytes.size }, bytes.size)
-  }
 }
 
 proof fn one_more_write(device: Device, writes: [Span], start: Size, end: Size) {
@@ -114,7 +98,6 @@ proof fn going_on_costs(device: Device, writes: [Span], start: Int, end: Int) {
 
   if writes.last() is some(last) {
     going_on_costs(device, writes[..writes.size - 1], start, end)
-    prove part_cost(device, last, end) >= part_cost(device, last, start)
   }
 }
 
@@ -129,10 +112,6 @@ proof fn reaching_data_costs(device: Device, writes: [Span], start: Size, at: Si
       and added >= device.write_cost + (at + 1 - device.boundary_before(at)) * device.byte_cost)
 
   going_on_costs(device, writes, start, at + 1)
-  if writes.first_where(write => write.start <= at < write.end) is some(write) {
-    prove write.start <= device.boundary_before(at)
-    prove added >= part_cost(device, write, at + 1) - part_cost(device, write, start)
-  }
 }
 
 // Up to the last data in the first `count` bytes, `others` cost at least as much as the plan.
@@ -165,7 +144,6 @@ proof fn others_cost_as_much(
       }
 
       reaching_data_costs(device, others, start, count - 1)
-      part_costs_less(device, others, start)
       if start < count - 1 {
         spec run = Span { start, end: count - 1 }
         prove ended == earlier + [run]

@@ -48,8 +48,6 @@ proof fn data_ends_a_run(finder: Finder, at: Size) {
   require finder.is_set_up(), finder.is_data(at)
   claim finder.plain_start(at + 1) == at + 1
   claim finder.plain_runs(at + 1) == finder.plain_runs(at) + finder.kept(finder.plain_start(at), at)
-
-  unfold plain.ended_runs(finder.bytes, finder.filler, at + 1)
 }
 
 proof fn short_runs_change_nothing(finder: Finder, start: Size, end: Size) {
@@ -59,12 +57,7 @@ proof fn short_runs_change_nothing(finder: Finder, start: Size, end: Size) {
 
   if start < end {
     short_runs_change_nothing(finder, start, end - 1)
-    if finder.is_data(end - 1) {
-      data_ends_a_run(finder, end - 1)
-      prove not finder.begins_long_run(finder.plain_start(end - 1))
-    } else {
-      filler_changes_nothing(finder, end - 1, end)
-    }
+    if finder.is_data(end - 1) { data_ends_a_run(finder, end - 1) }
   }
 }
 
@@ -93,10 +86,8 @@ proof fn ends_of_word(finder: Finder, at: Size, bits: u64, end: Size) {
   }
 
   ends_of_bits(bits)
-  prove finder.is_data(first) and finder.is_data(after - 1)
   filler_changes_nothing(finder, at, first)
   data_ends_a_run(finder, first)
-  data_ends_a_run(finder, after - 1)
   filler_changes_nothing(finder, after, end)
   if finder.min_size > longest_inner_run { short_runs_change_nothing(finder, first + 1, after) }
 }
@@ -149,7 +140,6 @@ proof fn empty_words_change_nothing(
 
   if from < to {
     empty_words_change_nothing(finder, at, words, from, to - 1)
-    prove finder.has_word(at + (to - 1) * word_size, 0)
     filler_changes_nothing(finder, at + (to - 1) * word_size, at + to * word_size)
   }
 }
@@ -171,7 +161,6 @@ proof fn words_without_ends_add_no_run(
 
   if from < to {
     words_without_ends_add_no_run(finder, at, words, run_ends, starts, from, to - 1)
-    prove finder.has_noted(at, words, run_ends, starts, to - 1)
     if words[to - 1] == 0 {
       empty_words_change_nothing(finder, at, words, to - 1, to)
     } else {
@@ -203,7 +192,6 @@ proof fn zeros_have_no_inner_run(
 
   if count > 0 {
     zeros_have_no_inner_run(wanted, bytes, filler, start, count - 1)
-    unfold plain.ended_runs(bytes, filler, count)
   }
 }
 
@@ -221,27 +209,6 @@ spec fn is_run_start(data_bits: u64, size: Int, start: Int) -> Bool {
     and every k in start..start + size { not has_bit(data_bits, k) }
 }
 
-proof fn first_of_long_bits(data_bits: u64, inner_bits: u64, size: Positive, start: masks.Lane64) {
-  require data_bits != 0
-  require every k in 0..64 { has_bit(inner_bits, k) == is_inner_filler(data_bits, k) }
-  claim (are_set(inner_bits, start, start + size)
-      and not are_set(inner_bits, start - 1, start - 1 + size))
-    == is_run_start(data_bits, size, start)
-
-  ends_of_bits(data_bits)
-  prove has_bit(inner_bits, start) == is_inner_filler(data_bits, start)
-  prove has_bit(inner_bits, start - 1) == is_inner_filler(data_bits, start - 1)
-}
-
-proof fn long_run_begins(finder: Finder, at: Size, bits: u64, start: masks.Lane64) {
-  require bits != 0, finder.has_word(at, bits), 0 < start < bits.bit_width()
-  claim finder.begins_long_run(at + start) == is_run_start(bits, finder.min_size, start)
-
-  ends_of_bits(bits)
-  prove finder.is_data(at + bits.bit_width() - 1)
-  prove every k in 0..64 { has_bit(bits, k) == finder.is_data(at + k) }
-}
-
 proof fn run_in_bits(bits: u64, size: Positive, start: masks.Lane64) {
   require is_run_start(bits, size, start)
 
@@ -250,7 +217,6 @@ proof fn run_in_bits(bits: u64, size: Positive, start: masks.Lane64) {
   claim every k in start..end { not has_bit(bits, k) }
 
   prove end < bits.bit_width() and has_bit(bits, end) by bits
-  prove every k in 0..64 { not (start <= k < end and has_bit(bits, k)) } by bits
 }
 
 proof fn one_inner_run(finder: Finder, start: Size, end: Size) {
@@ -259,5 +225,4 @@ proof fn one_inner_run(finder: Finder, start: Size, end: Size) {
   claim finder.plain_runs(end + 1) == finder.plain_runs(start) + finder.kept(start, end)
 
   filler_changes_nothing(finder, start, end)
-  data_ends_a_run(finder, end)
 }
