@@ -1,7 +1,7 @@
 // These tests run the real main on a simulated machine.
 import sim
 import server/scenarios {
-  check_concurrent, power_loss, CommandResult, read_file, read_file_bytes, run_command,
+  check_concurrent, main_host, power_loss, CommandResult, read_file, read_file_bytes, run_command,
   start_command, wait, write_file,
 }
 import ./model { Stretch, file_of, lowest_cost, plain_runs }
@@ -219,5 +219,21 @@ test "an original that changes meanwhile never gives a mixed copy as a success" 
     } else {
       expect outcome == failure(`"./in": it has changed since it was read`)
     }
+  })
+}
+
+test "a target that's replaced while the run waits for it isn't a success" with scenarios {
+  with_tool(() => {
+    process = main_host().run_function(() => {
+      _lock = io.lock("out")
+      waiting = start_command(apply_sample)
+      wait(1s)
+      io.rename("out", "out.old")
+      io.save("out", blank)
+      waiting
+    })
+
+    expect process.wait_for_exit(1m) == 1
+    expect read_file("out") == blank and read_file("out.old") == blank
   })
 }

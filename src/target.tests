@@ -40,3 +40,8 @@ test "a hole isn't prefilled with anything but zeros" {
   Fs.files["out"] = List.filled(6, u8(0))
   expect refusal([u8('x'), 0xff, 0xff, 0xff, 0xff, 0xff], 0xff) == :not_prefilled(1)
 }
+
+test "a gap that the target has lost doesn't pass for filler" {
+  Fs.files["out"] = "....".bytes
+  expect refusal("a.......".bytes, '.') fails io.Error { reason: :changed, .. }
+}
