@@ -237,3 +237,42 @@ test "a target that's replaced while the run waits for it isn't a success" with 
     expect read_file("out") == blank and read_file("out.old") == blank
   })
 }
+
+// What another program may do to a file, without asking for its lock.
+type Mishap = emptied | shortened | lengthened | removed | moved | replaced
+
+fn Mishap.befall(self, path: Path) {
+  match self {
+    :emptied => io.open_to_write(path).resize(0)
+    :shortened => io.open_to_write(path).resize(blank.size - 1)
+    :lengthened => io.open_to_write(path).add(".")
+    :removed => io.remove(path)
+    :moved => io.rename(path, "aside")
+    :replaced => {
+      io.rename(path, "aside")
+      io.save(path, blank)
+    }
+  }
+}
+
+test "a target that loses its name or its size never gives a wrong copy as a success"
+    with scenarios {
+  with_tool(() => {
+    (mishap, trust, operation) = (each(Mishap.all), each("", " --trust-target"), each(1..=30))
+    (outcome, was_complete) = sim.pause_at_file_operation(
+      operation,
+      1m,
+      () => run_command("{apply_sample}{trust}"),
+      _ => {
+        is_complete = read_file("out") == sample
+        main_host().run_function(() => mishap.befall("out"))
+        is_complete
+      },
+    )
+
+    if operation == 30 { expect was_complete is none }  // So no operation was left out.
+    if was_complete is none { expect outcome.exit_code == 0 and read_file("out") == sample }
+    if was_complete == false { expect outcome.exit_code == 1 or read_file("out") == sample }
+    if outcome.exit_code != 0 { expect outcome.exit_code == 1 and outcome.stdout == "" }
+  })
+}
