@@ -31,6 +31,7 @@
 - The original and the target have to be regular files, and not pipes or devices.
 - If the original's size or modification time changes during a run, the command fails. The target
   may have been written by then, and may need to be prefilled again.
+- If the target is moved, replaced, removed or given another size during a run, the command fails.
 - A long write is carried out in pieces of about 1 MiB, or of one block if that's larger. The plan's
   cost counts it once.
 - The writes may reach the target in any order.

@@ -100,6 +100,9 @@ fn run(target: io.File, source: io.File, jobs: [Job]) {
 
 fn copy_load(target: io.File, source: io.File, load: Load) {
   bytes = source.read_exact(load.window.start, load.window.size()) else fail source.error(:changed)
+
+  // Writing past the end of a target that has been cut would hide that it has lost its filler.
+  if target.size() < load.window.end { fail target.error(:changed) }
   Turns.write(target, load, bytes)
 }
 

@@ -61,7 +61,9 @@ fn survey_and_apply(options: Options, source: io.File, target_path: Path) -> Sur
     target.check_prefilled(file, grants.readable(target_path), options.filler.value, survey)
   }
 
+  target.check_in_place(file, target_path, survey.file_size)
   copying.apply(file, source, survey)
+  target.check_in_place(file, target_path, survey.file_size)
   survey
 }
 

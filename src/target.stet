@@ -37,6 +37,13 @@ pub fn open(path: Path, source: io.File) -> io.File {
   target
 }
 
+// Fails unless `path` still leads to `target`, and that has `size` bytes. The lock only keeps out
+// programs that ask for it, so another may have moved the file, or changed its size.
+pub fn check_in_place(target: io.File, path: Path, size: Size) {
+  found = io.stat(path) else fail target.error(:missing)
+  if not found.is_same_file(target.stat()) or found.size != size { fail target.error(:changed) }
+}
+
 // Fails unless `target` holds only filler in the plan's gaps. What the plan overwrites can hold
 // anything, so a copy that was interrupted can be finished.
 pub fn check_prefilled(
@@ -47,7 +54,7 @@ pub fn check_prefilled(
   division: Division = Division {},
 ) {
   // A hole is prefilled already if the filler is zero.
-  size = target.size()
+  size = survey.file_size
   known = if filler == 0 { holes.in_file(target, place, size) } else { [] }
   unknown = span.complement(known, 0, size)
   _ = cores.fold_stream(
