@@ -193,6 +193,19 @@ test "whatever fails, a success is on disk, and running it again finishes the co
   })
 }
 
+test "a copy outlasts a power cut, though its target had only just been made" with scenarios {
+  with_tool(() => {
+    main_host().run_function(() => {
+      io.remove("out")
+      io.create_new("out", replacing: none).add(blank)  // Like truncate or dd, this syncs nothing.
+    })
+
+    expect run_command(apply_sample).exit_code == 0
+    main_host().edit_disk(disk => disk.restart(0))  // All that wasn't synced is lost.
+    expect read_file("out") == sample
+  })
+}
+
 test "two runs on one target act as if one ran after the other" with scenarios {
   with_tool(() => {
     // The first has the sample's writes with other data, and the second has data in its gaps.
