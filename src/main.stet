@@ -43,7 +43,7 @@ fn Options.survey(self, source: io.File) -> Survey {
 fn survey_and_apply(options: Options, source: io.File, target_path: Path) -> Survey {
   // A target that's refused is left as it was, and the only file that's written is the one
   // accepted.
-  claim never uses files except [files.read, target.open, copying.apply]
+  claim never uses files except [files.read, target.open, copying.apply, io.sync_parent]
   claim before copying.apply(to, _, _, _) {
     (any target.open returned opened { opened.name == to.name })
       and (options.trust_target or target.check_prefilled returned _)
@@ -63,6 +63,7 @@ fn survey_and_apply(options: Options, source: io.File, target_path: Path) -> Sur
 
   target.check_in_place(file, target_path, survey.file_size)
   copying.apply(file, source, survey)
+  io.sync_parent(target_path)  // Whoever made the target may not have synced its name.
   target.check_in_place(file, target_path, survey.file_size)
   survey
 }
