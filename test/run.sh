@@ -35,6 +35,10 @@ for name in hard_link soft_link; do
   expect_text err 'the target is the original itself'
 done
 
+# The report mustn't be printed over the copy.
+head -c 100008 /dev/zero > target
+expect_exit 1 sh -c '"$PROGRAM" in --apply /dev/stdout 1<> target'
+
 # A name that's only a link to an open file works too.
 expect_exit 0 "$PROGRAM" /dev/stdin < in
 expect_text out 'filler       4  100004  100000'
