@@ -39,6 +39,34 @@ done
 head -c 100008 /dev/zero > target
 expect_exit 1 sh -c '"$PROGRAM" in --apply /dev/stdout 1<> target'
 
+# Neither file may be standard output, under any name or in any mode, and a refusal changes neither.
+cp in in_before
+cp target target_before
+ln target hard_target
+ln -s target soft_target
+for mode in '>>' '1<>'; do
+  for name in in hard_link soft_link; do
+    for options in '' '--apply target' '--apply target --trust-target'; do
+      expect_exit 1 sh -c "\"\$PROGRAM\" in $options $mode $name"
+      expect_text err 'standard output is the original'
+    done
+  done
+
+  for name in target hard_target soft_target /dev/stdout; do
+    for options in '' --trust-target; do
+      expect_exit 1 sh -c "\"\$PROGRAM\" in --apply $name $options $mode target"
+      expect_text err 'standard output is the target'
+    done
+  done
+done
+
+cmp in in_before
+cmp target target_before
+
+# Any other output will do, even a device or a file that has no name.
+expect_exit 0 sh -c '"$PROGRAM" in --apply target > /dev/null'
+expect_exit 0 sh -c 'exec > nameless; rm nameless; "$PROGRAM" in --apply target'
+
 # A name that's only a link to an open file works too.
 expect_exit 0 "$PROGRAM" /dev/stdin < in
 expect_text out 'filler       4  100004  100000'
