@@ -49,7 +49,9 @@ through, since skipping it would save 8188 and add a write that costs 16384.
 | `--trust-target` | | Don't read the target's gaps to check that they hold the filler |
 
 A target is refused, and left as it was, if it's missing, is the original, has another size, or has
-anything but filler where the plan doesn't write. The exit code is 0 for success, 1 for a refusal or
+anything but filler where the plan doesn't write. Neither file may be standard output.
+
+The exit code is 0 for success, 1 for a refusal or
 a file error, and 2 for a bad command line. After a crash or a disk error, the target may be partly
 written, and running the command again finishes it.
 

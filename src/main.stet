@@ -1,5 +1,6 @@
 // The command line, the order of the work, and the exit codes.
 import cli
+import error
 import file_details
 import grants
 import io
@@ -68,7 +69,24 @@ fn survey_and_apply(options: Options, source: io.File, target_path: Path) -> Sur
   survey
 }
 
+// Fails if the report would be printed into the original or the target.
+fn Options.check_output(self) {
+  if is_stdout(@file.path()) {
+    fail error.other("standard output is the original, which the report would change")
+  }
+
+  if @apply is some(file) and is_stdout(file.path()) {
+    fail error.other("standard output is the target, which the report would spoil")
+  }
+}
+
+// An output that the limits don't let the program look at isn't a file on its command line.
+fn is_stdout(path: Path) -> Bool {
+  io.is_same_file("/dev/stdout", path) catch io.Error { reason: :denied, .. } { false }
+}
+
 fn run(options: Options) {
+  options.check_output()
   source = file_details.open_regular_file(options.file.path())
   survey = source.fail_if_changed(() => match options.apply {
     some(file) => survey_and_apply(options, source, file.path())

@@ -63,9 +63,18 @@ done
 cmp in in_before
 cmp target target_before
 
-# Any other output will do, even a device or a file that has no name.
+# Any other output will do, even a device, or a file that has no name or too long a one to look up.
 expect_exit 0 sh -c '"$PROGRAM" in --apply target > /dev/null'
 expect_exit 0 sh -c 'exec > nameless; rm nameless; "$PROGRAM" in --apply target'
+top=$PWD
+long=$(printf %0250d 0)
+(
+  for _ in $(seq 20); do mkdir "$long" && cd -P "$long"; done
+  exec > log
+  cd "$top"
+  "$PROGRAM" in --apply target
+)
+rm -r "$long"
 
 # A name that's only a link to an open file works too.
 expect_exit 0 "$PROGRAM" /dev/stdin < in
