@@ -33,13 +33,15 @@ pub fn apply(target: io.File, source: io.File, survey: Survey, pace: Pace = Pace
     }
   }
 
-  // After a success, all of the plan has been written, and then synced.
+  // After a success, all of the plan has been written, and then the target has been synced.
   claim if succeeds {
     every at: Size { not covers(planned, at) or is_written(at) }
   }
 
   claim if succeeds {
-    after run returned _ { io.File.sync returned _ }
+    after run returned _ {
+      any io.File.sync(file) returned _ { file.name == target.name }
+    }
   }
 
   claim never uses io.File.write_at except [run]

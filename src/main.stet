@@ -37,6 +37,14 @@ fn Options.device(self) -> Device {
   Device { block_size: @block_size.value, write_cost: @write_cost, byte_cost: @byte_cost }
 }
 
+spec fn Options.asks_for(self, survey: Survey) -> Bool {
+  survey.is_right(@filler.value)
+    and survey.min_run == @min_run.value
+    and survey.device.block_size == @block_size.value
+    and survey.device.write_cost == @write_cost
+    and survey.device.byte_cost == @byte_cost
+}
+
 fn Options.survey(self, source: io.File) -> Survey {
   Survey.read(source, grants.readable(@file.path()), @filler.value, @min_run.value, @device())
 }
@@ -45,15 +53,25 @@ fn survey_and_apply(options: Options, source: io.File, target_path: Path) -> Sur
   // A target that's refused is left as it was, and the only file that's written is the one
   // accepted.
   claim never uses files except [files.read, target.open, copying.apply, io.sync_parent]
-  claim before copying.apply(to, _, _, _) {
-    (any target.open returned opened { opened.name == to.name })
-      and (options.trust_target or target.check_prefilled returned _)
+  claim before copying.apply(to, from, _, _) {
+    from.name == source.name and any target.open(path, original) returned opened {
+      path == target_path and original.name == source.name and opened.name == to.name
+    }
+  }
+
+  // It's that file that was checked, for this filler and this plan.
+  claim before copying.apply(to, _, applied, _) {
+    options.trust_target or any target.check_prefilled(checked, _, filler, surveyed, _) returned _ {
+      checked.name == to.name and filler == options.filler.value and identical(surveyed, applied)
+    }
   }
 
   // The plan that's carried out is the one that's returned, and so printed.
   claim if succeeds {
     any copying.apply(_, _, applied, _) returned _ { identical(applied, result) }
   }
+
+  claim if succeeds { options.asks_for(result) }
 
   // The target is opened first, so that a wrong one is refused without waiting for the scan.
   file = target.open(target_path, source)
@@ -86,6 +104,18 @@ fn is_stdout(path: Path) -> Bool {
 }
 
 fn run(options: Options) {
+  // What's printed is the map and the plan for these options.
+  claim before report.print_map(mapped, filler) {
+    options.asks_for(mapped) and filler == options.filler
+  }
+
+  claim before report.print_plan(planned) { options.asks_for(planned) }
+
+  // No file is changed without --apply, and with it a success has made the copy.
+  claim never uses files except [files.read, survey_and_apply]
+  claim if options.apply is none { survey_and_apply never called }
+  claim if succeeds and options.apply is not none { survey_and_apply returned _ }
+
   options.check_output()
   source = file_details.open_regular_file(options.file.path())
   survey = source.fail_if_changed(() => match options.apply {
