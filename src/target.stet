@@ -100,8 +100,26 @@ pub fn check_prefilled(
 type Checklist { unknown: List<Span>, loader: Loader, next_batch: Size = 0 }
   claim are_in_order(@unknown)
 
+// Whether the byte at `at` has yet to be given out.
+spec fn Checklist.is_due(self, survey: Survey, at: Int) -> Bool {
+  count = survey.batch_count()
+  covers(@loader.left(), at)
+    or (survey.planned_end(@next_batch) <= at < survey.planned_end(count)
+      and not covers(survey.planned_writes(count), at)
+      and covers(@unknown, at))
+}
+
 fn Checklist.next(edit self, survey: Survey) -> Load? {
+  // No byte is passed over, in any stage, and the loads don't end while one is due.
+  claim every at: Size {
+    if (old self).is_due(survey, at) {
+      result is some(load) and (covers(load.spans, at) or @is_due(survey, at))
+    }
+  }
+
   loop {
+    invariant every at: Size { not (old self).is_due(survey, at) or @is_due(survey, at) }
+
     if @loader.next() is some(load) { return load }
     if @next_batch == survey.batch_count() { return none }
     @loader = Loader.new(span.intersection(survey.plan(@next_batch).gaps(), @unknown), @loader.size)

@@ -2,6 +2,7 @@ import grants
 import system { FakeDisk }
 import ./fake_holes { FakeHoles }
 import ./holes { Holes }
+import ./model { ShortSize, Stretch, file_of }
 import ./samples { survey_of_in }
 
 with Fs, Disk, FileInfo, FileControl = FakeDisk.new(), Holes = FakeHoles {}
@@ -34,6 +35,40 @@ test "a stray byte is refused in a gap, and nowhere else" {
   Fs.files["out"] = bytes
   found = refusal(original, filler)
   if 4 <= stray < 8 { expect found is none } else { expect found == :not_prefilled(stray) }
+}
+
+type Stretches = List<Stretch> where it.size <= 8
+
+test "a target is refused at the first byte that the plan would leave wrong, if there is one" (
+  stretches: Stretches,
+  strays: List<u16>,
+  is_zero_filled: Bool,
+) {
+  filler: u8 = if is_zero_filled { 0 } else { 0xff }
+  original = file_of(stretches, filler)
+  var bytes = List.filled(original.size, filler)
+  if not bytes.is_empty() {
+    for stray in strays { bytes[stray % bytes.size] = ~filler }
+  }
+
+  Fs.files["out"] = bytes
+  found = refusal(original, filler)
+
+  // This plan writes each block up to its last byte of data.
+  for at, byte in original {
+    if byte != filler {
+      bytes[at - at % 4..at + 1].copy_from(original[at - at % 4..at + 1])
+    }
+  }
+
+  for at, byte in bytes {
+    if byte != original[at] {
+      expect found == :not_prefilled(at)
+      return
+    }
+  }
+
+  expect found is none
 }
 
 test "a hole isn't prefilled with anything but zeros" {
