@@ -11,9 +11,20 @@
   sends to the disk anyway. Writing through those would about halve the time for a file of short
   records, but it wouldn't be the plan that was printed, so it isn't done.
 - Holes are found by a few lines of C, in a sandbox. No file is refused for that, but one that's
-  named under /dev or /proc, such as /dev/stdin, is read in full, holes and all. And on a kernel that
-  can't confine it, such as gVisor's, the program only starts with STET_SANDBOX=platform. Trusting
-  the C code would mend both, but then nothing would keep it from changing the original.
+  under /dev or /proc, such as /dev/stdin or a file in /dev/shm, is read in full, holes and all. And
+  on a kernel that can't confine it, such as gVisor's, the program only starts with
+  STET_SANDBOX=platform. Trusting the C code would mend both, but then nothing would keep it from
+  changing the original.
+- SPEC.md doesn't say whether other programs may be writing the files. Some such writes aren't
+  noticed, and give a wrong copy with exit code 0: one to the original that keeps its size and its
+  modification time, as a write through a memory mapping can, and one to the target that keeps its
+  name and its size. Comparing the two files at the end would find them, at the price of reading
+  both again. For now, nothing else may write either file during a run.
+- So that every piece of a write is aligned, `--apply` holds a whole block in memory, which is up to
+  4 GiB with `-b 4G`. Cutting a huge block into pieces would bound that, but they wouldn't be aligned.
+- The target and the folder that it's named in are synced. A folder above that isn't, nor is the one
+  that a link leads to, so if those are new, some file systems could lose the copy in a power cut.
+  Syncing them all would need the right to edit more than the target.
 
 ## Rules that must always hold
 1. Following the plan on a prefilled file gives me the original, byte for byte.
@@ -35,6 +46,8 @@
 - A long write is carried out in pieces of about 1 MiB, or of one block if that's larger. The plan's
   cost counts it once.
 - The writes may reach the target in any order.
-- A second run on the same target waits for the first.
+- A second run on the same target waits for the first, and for any other program that has an flock
+  on it.
+- If an option is given twice, the last one counts, even for `--apply`.
 - With `--apply`, nothing is printed until the copy is on disk.
 - With `--trust-target`, whatever the target has in the gaps stays there.

@@ -51,9 +51,10 @@ through, since skipping it would save 8188 and add a write that costs 16384.
 A target is refused, and left as it was, if it's missing, is the original, has another size, or has
 anything but filler where the plan doesn't write. Neither file may be standard output.
 
-The exit code is 0 for success, 1 for a refusal or
-a file error, and 2 for a bad command line. After a crash or a disk error, the target may be partly
-written, and running the command again finishes it.
+The exit code is 0 for success, 1 for a refusal or a file error, and 2 for a bad command line or a
+program that can't start. It's 141 if the output's reader has gone, and 101 for a panic, as when the
+process that finds holes is killed. After a crash or a disk error, the target may be partly written,
+and running the command again finishes it, as long as its filler had reached the disk.
 
 On four cores, with the files in the page cache:
 
@@ -63,9 +64,12 @@ On four cores, with the files in the page cache:
 | An 8 GiB flash image that's nine tenths 0xff | 0.47 s, 6 MB | 1.4 s, 12 MB |
 | 4 GiB of short records, for 13 million rows and 3 million writes | 0.53 s, 28 MB | 5.4 s, 29 MB |
 
-A sparse file's holes aren't read. Memory grows by a few bytes for each run that's shown or skipped,
-and a file with a run every few bytes can take up to about 130 MB more on each core. `--apply` also
-holds 1 MiB on each core, or one block if that's larger, and up to 4 MB of waiting writes.
+A sparse file's holes aren't read, except within 64 KiB of where data begins, or if the file is under
+/dev (even /dev/shm) or /proc, or its name isn't UTF-8.
+
+Memory grows by a few bytes for each run that's shown or skipped, and a file with a run every few
+bytes can take up to about 130 MB more on each core. `--apply` also holds 1 MiB on each core, or one
+block if that's larger, and up to 4 MB of waiting writes.
 
 ## What's proved
 
@@ -81,15 +85,22 @@ The map and the plan, for the whole file, given the bytes that were scanned:
 - If bytes cost anything, each write has data in its first block and ends with data, so the filler at
   the file's ends is skipped. src/promises.stet states these last three.
 - The count, the bytes and the two costs that are passed to the plan's last line are right.
+- The map and the plan that go to be printed are those for the filler, the sizes and the costs in
+  the options.
 
 Applying it:
 
 - Every piece of every write starts on a block boundary, has only bytes that the plan writes, and
   has the bytes that were read from the original at that offset.
-- After a success, all of the plan has been written to the target, and a sync has followed.
-- Nothing is written until the target has been accepted and, unless it's trusted, checked.
-- For that check, a stage's gaps are exactly what it doesn't write, their overlap with what isn't a
-  hole is exact, and the loads cover exactly that. A load's first stray byte is found.
+- After a success, all of the plan has been written to the target, and a sync of the target has
+  followed.
+- No file is written without `--apply`, nor until the target has been accepted and, unless it's
+  trusted, checked for that filler and that plan.
+- A target is only accepted if it's a regular file of the original's size, isn't the original, and
+  has been locked. Opening it makes no file and changes none.
+- For the check, a stage's gaps are exactly what it doesn't write, their overlap with what isn't a
+  hole is exact, and the loads cover exactly that. Taking the next load passes over no such byte, in
+  any stage. A load's first stray byte is found.
 
 The proofs are about calls that return, so they don't rule out a panic. They take it that Stet's
 library runs jobs on several cores as a plain loop would, and that a file isn't changed while it's
@@ -100,15 +111,19 @@ read.
 That the holes are in order and inside the file, that each scanned part begins where the one before
 ended and the last ends with the file, and that a stage's runs are in order and inside the file.
 
+That the target still has its name and its size, before the first write and after the last sync.
+
 ## What's only tested
 
 - That what the system calls a hole holds zeros, and the few lines of `fold_parts` that send each job
   to be read or skipped. Whole files are compared with a plain scan.
-- That the options reach the scan and the plan as they were given.
+- Reading the options from the command line, and that the file that's scanned is the one named there.
 - The printed text: the rows, the digits and the map's totals.
-- Which targets are refused, and that the check of a target goes through every stage.
-- Copying with crashes, power cuts, disk errors, two runs at once, and an original that changes
-  meanwhile.
+- That a good target is accepted, and the lines of `check_prefilled` that choose the holes, begin at
+  the first stage, have each load read and refuse a stray byte.
+- That neither file may be standard output, and that the target's name is synced.
+- Copying with crashes, power cuts, disk errors, two runs at once, an original that changes
+  meanwhile, and a target that loses its name or its size.
 
 The limits in package.stet, which are enforced at run time, let the program write no file but the
 target. src/holes.c asks the system where the holes are, from a sandbox where it can write no file.
