@@ -75,36 +75,36 @@ pub fn apply(target: io.File, source: io.File, survey: Survey, pace: Pace = Pace
       unsynced += load.window.size()
       jobs.push(:load(load))
       if jobs.size >= round_size {
-        run(target, source, jobs)
+        run(target, source, survey.file_size, jobs)
         jobs.clear()
       }
     }
   }
 
-  run(target, source, jobs)
+  run(target, source, survey.file_size, jobs)
   target.sync()
 }
 
 type Job = load(Load) | sync
 
-fn run(target: io.File, source: io.File, jobs: [Job]) {
+fn run(target: io.File, source: io.File, file_size: Size, jobs: [Job]) {
   claim if succeeds {
     every job in jobs { job is not :load(load) or are_written(load.spans) }
   }
 
   with Turns = Writer {} {
     _ = cores.map(jobs, job => match job {
-      :load(load) => copy_load(target, source, load)
+      :load(load) => copy_load(target, source, file_size, load)
       :sync => target.sync()
     })
   }
 }
 
-fn copy_load(target: io.File, source: io.File, load: Load) {
+fn copy_load(target: io.File, source: io.File, file_size: Size, load: Load) {
   bytes = source.read_exact(load.window.start, load.window.size()) else fail source.error(:changed)
 
-  // Writing past the end of a target that has been cut would hide that it has lost its filler.
-  if target.size() < load.window.end { fail target.error(:changed) }
+  // Writing the last byte would give a target that has been cut its size back, but not its filler.
+  if load.window.end == file_size and target.size() < file_size { fail target.error(:changed) }
   Turns.write(target, load, bytes)
 }
 

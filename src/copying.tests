@@ -39,13 +39,13 @@ test "an original that has become shorter is a failure" {
   expect copy_in_to_out(survey, pace) fails io.Error { reason: :changed, .. }
 }
 
-test "the writes don't lengthen a target that has been cut, which would hide the cut" {
+test "a target that has been cut doesn't get its size back, which would hide the cut" {
   Fs.files["in"] = "a.......bc".bytes
   size = each(0..10)
   Fs.files["out"] = ".".repeat(size).into_bytes()
   pace = Pace { piece_size: each(4, 99) }
   expect copy_in_to_out(survey_of_in('.', 4), pace) fails io.Error { reason: :changed, .. }
-  expect io.read("out").size == size
+  expect io.read("out").size < 10
 }
 
 test "a success is on disk, however the cores' writes and syncs overlap or fail" {
