@@ -21,7 +21,8 @@
   name and its size. Comparing the two files at the end would find them, at the price of reading
   both again. For now, nothing else may write either file during a run.
 - So that every piece of a write is aligned, `--apply` holds a whole block in memory, which is up to
-  4 GiB with `-b 4G`. Cutting a huge block into pieces would bound that, but they wouldn't be aligned.
+  4 GiB with `-b 4G`. Cutting a huge block into pieces would bound that, but they wouldn't be
+  aligned.
 - The target and the folder that it's named in are synced. A folder above that isn't, nor is the one
   that a link leads to, so if those are new, some file systems could lose the copy in a power cut.
   Syncing them all would need the right to edit more than the target.

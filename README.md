@@ -117,7 +117,8 @@ That the target still has its name and its size, before the first write and afte
 
 - That what the system calls a hole holds zeros, and the few lines of `fold_parts` that send each job
   to be read or skipped. Whole files are compared with a plain scan.
-- Reading the options from the command line, and that the file that's scanned is the one named there.
+- Reading the options from the command line, and that the file that's scanned is the one named
+  there.
 - The printed text: the rows, the digits and the map's totals.
 - That a good target is accepted, and the lines of `check_prefilled` that choose the holes, begin at
   the first stage, have each load read and refuse a stray byte.
