@@ -1,11 +1,13 @@
 // The command line, the order of the work, and the exit codes.
 import cli
 import error
+import file_changes
 import file_details
 import grants
 import io
 import ./arguments { Byte, ByteCount }
 import ./copying
+import ./packing
 import ./plan { Cost, Device }
 import ./report
 import ./survey { Survey }
@@ -21,7 +23,10 @@ data Options {
   byte_cost: Cost = 1,  // what each byte written costs, in the same unit
   apply: cli.File?,  // carry out the plan on this prefilled file, which has to be the same size
   trust_target: Bool,  // don't read the target's gaps to check that it's prefilled
-} where apply is not none or not trust_target, "--trust-target needs --apply"
+  pack: cli.File?,  // save the plan and its data in this file
+}
+  where apply is not none or not trust_target, "--trust-target needs --apply",
+    pack is none or apply is none, "--pack can't be used with --apply"
 
 Options is cli.Cli {
   file as "FILE",
@@ -30,7 +35,8 @@ Options is cli.Cli {
   block_size as "-b --block-size SIZE",
   write_cost as "-w --write-cost COST",
   byte_cost as "-c --byte-cost COST",
-  apply as "--apply TARGET"
+  apply as "--apply TARGET",
+  pack as "--pack PACK"
 }
 
 fn Options.device(self) -> Device {
@@ -87,7 +93,31 @@ fn survey_and_apply(options: Options, source: io.File, target_path: Path) -> Sur
   survey
 }
 
-// Fails if the report would be printed into the original or the target.
+fn survey_and_pack(options: Options, source: io.File, pack_path: Path) -> Survey {
+  // The only file that's written is the pack, once its place has been accepted.
+  claim never uses files except [files.read, file_changes.save_by_writer, packing.write]
+  claim before file_changes.save_by_writer(path, _, _) {
+    path == pack_path and any packing.check_place(checked, original) returned _ {
+      checked == path and original.name == source.name
+    }
+  }
+
+  claim if succeeds { options.asks_for(result) }
+
+  packing.check_place(pack_path, source)
+
+  // A change to the original has to be noticed before the pack gets its name.
+  var packed: Survey? = none
+  file_changes.save_by_writer(pack_path, out => source.fail_if_changed(() => {
+    survey = options.survey(source)
+    packing.write(edit out, source, survey, options.filler.value)
+    packed = survey
+  }))
+
+  packed else panic("a pack that's saved has been written")
+}
+
+// Fails if the report would be printed into one of the files.
 fn Options.check_output(self) {
   if is_stdout(@file.path()) {
     fail error.other("standard output is the original, which the report would change")
@@ -95,6 +125,10 @@ fn Options.check_output(self) {
 
   if @apply is some(file) and is_stdout(file.path()) {
     fail error.other("standard output is the target, which the report would spoil")
+  }
+
+  if @pack is some(file) and is_stdout(file.path()) {
+    fail error.other("standard output is the pack, which the report would spoil")
   }
 }
 
@@ -111,23 +145,30 @@ fn run(options: Options) {
 
   claim before report.print_plan(planned) { options.asks_for(planned) }
 
-  // No file is changed without --apply, and with it a success has made the copy.
-  claim never uses files except [files.read, survey_and_apply]
+  // No file is changed without --apply or --pack, and a success has made the copy or the pack.
+  claim never uses files except [files.read, survey_and_apply, survey_and_pack]
+  claim if options.pack is none { survey_and_pack never called }
+  claim if succeeds and options.pack is not none { survey_and_pack returned _ }
   claim if options.apply is none { survey_and_apply never called }
   claim if succeeds and options.apply is not none { survey_and_apply returned _ }
 
   options.check_output()
   source = file_details.open_regular_file(options.file.path())
-  survey = source.fail_if_changed(() => match options.apply {
-    some(file) => survey_and_apply(options, source, file.path())
-    none => options.survey(source)
-  })
+  survey = if options.pack is some(file) {
+    survey_and_pack(options, source, file.path())
+  } else {
+    source.fail_if_changed(() => match options.apply {
+      some(file) => survey_and_apply(options, source, file.path())
+      none => options.survey(source)
+    })
+  }
 
   // Printing comes last, so that a reader that goes away can't stop a copy halfway.
   report.print_map(survey, options.filler)
   report.print("\n")
   report.print_plan(survey)
   if options.apply is not none { report.print("# Applied\n") }
+  if options.pack is not none { report.print("# Packed\n") }
 }
 
 fn main() -> u8 {

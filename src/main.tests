@@ -1,10 +1,10 @@
 // These tests run the real main on a simulated machine.
 import sim
 import server/scenarios {
-  check_concurrent, main_host, power_loss, CommandResult, read_file, read_file_bytes, run_command,
-  start_command, wait, write_file,
+  check_all_or_nothing, check_concurrent, main_host, power_loss, CommandResult, read_file,
+  read_file_bytes, run_command, start_command, wait, write_file,
 }
-import ./model { Stretch, file_of, lowest_cost, plain_runs }
+import ./model { Stretch, file_of, lowest_cost, pack_of, plain_runs }
 
 const sample = "..ab.........c..d....."
 const blank = "......................"
@@ -122,6 +122,11 @@ test "the output agrees with a plain scan and the lowest cost, and the copy is e
     expect run_command("in {options} --apply out")
       == CommandResult { stdout: "{outcome.stdout}# Applied\n" }
     expect read_file_bytes("out") == bytes and read_file_bytes("in") == bytes
+
+    expect run_command("in {options} --pack pack")
+      == CommandResult { stdout: "{outcome.stdout}# Packed\n" }
+    settings = "{filler} {block_size + 1} {write_cost} {byte_cost}"
+    expect read_file_bytes("pack") == pack_of(bytes, settings, rows(outcome.stdout, ["write"]))
   })
 }
 
@@ -287,5 +292,120 @@ test "a target that loses its name or its size never gives a wrong copy as a suc
     if was_complete is none { expect outcome.exit_code == 0 and read_file("out") == sample }
     if was_complete == false { expect outcome.exit_code == 1 or read_file("out") == sample }
     if outcome.exit_code != 0 { expect outcome.exit_code == 1 and outcome.stdout == "" }
+  })
+}
+
+const image = "boot......index............................end 0\nlog..............xy............"
+const pack_image = "disk.img -f 46 -m 8 -b 8 -w 6 --pack disk.pack"
+const older_pack = "an older pack\n"
+const image_pack = "blankmap-pack 1 80 46 8 6 1\n0 15\nboot......index\n40 52\n...end 0\nlog\n64 68\n..xy\nend cc5d4125\n"
+
+const image_plan = """
+  # Plan for blocks of 8 bytes, at 6 per write and 1 per byte
+  #       start    end  bytes
+  write       0     15     15
+  write      40     52     12
+  write      64     68      4
+  # 3 writes, 31 bytes, cost 49 (the whole file would cost 86)
+
+  """
+
+// Runs a test's commands on a machine that has the image, its pack, and an older file to replace.
+fn with_image(scene: fn()) {
+  files = [("disk.img", image), ("good.pack", image_pack), ("disk.pack", older_pack)]
+  scenarios.run(
+    main,
+    autostart: false,
+    files: files.map(((name, text)) => (name, text.bytes)),
+    scene,
+  )
+}
+
+fn file_names() -> List<Text> { main_host().run_function(() => io.list_names(".")) }
+
+test "a pack replaces an older file, and the map and the plan are printed as usual" with scenarios {
+  map = """
+    # Map of 80 bytes, with runs of 0x2e of at least 8 bytes
+    #       start    end  bytes
+    data        0     15     15
+    filler     15     43     28
+    data       43     52      9
+    filler     52     66     14
+    data       66     68      2
+    filler     68     80     12
+    # 3 runs, 54 bytes
+
+    """
+
+  with_image(() => {
+    expect run_command(pack_image) == CommandResult { stdout: "{map}\n{image_plan}# Packed\n" }
+    expect read_file("disk.pack") == image_pack and read_file("disk.img") == image
+  })
+}
+
+test "a pack can't take the place of the original or a folder" with scenarios {
+  with_image(() => {
+    main_host().run_function(() => {
+      file_details.make_symlink("disk.img", "soft")
+      file_details.make_hard_link("disk.img", "hard")
+      io.make_folders("folder")
+    })
+
+    expect run_command("disk.img --pack {each("disk.img", "./disk.img", "soft", "hard")}")
+      == failure("the pack is the original itself")
+    expect run_command("disk.img --pack folder") == failure(`"folder": it's a folder`)
+    expect read_file("disk.img") == image
+    expect main_host().run_function(() => io.is_same_file("disk.img", "hard"))
+  })
+}
+
+test "a pack is saved whole or not at all, and running it again finishes it" with scenarios {
+  with_image(() => check_all_or_nothing(pack_image))
+}
+
+test "a pack that doesn't fit on the disk leaves nothing, and prints nothing" with scenarios {
+  with_image(() => {
+    (names, room) = (file_names(), each(0, 40, image_pack.size - 1))
+    main_host().edit_disk(disk => { disk.free_bytes = room })
+    outcome = run_command(pack_image)
+    expect outcome.exit_code == 1 and outcome.stdout == ""
+    expect read_file("disk.pack") == older_pack and file_names() == names
+  })
+}
+
+test "two runs that save one pack act as if one ran after the other" with scenarios {
+  with_image(() => check_concurrent(pack_image, "disk.img --pack disk.pack"))
+}
+
+test "an original that changes meanwhile never gives a mixed pack" with scenarios {
+  edited = each(image.upper_ascii().replace("......", "..!..."), image.first_bytes(45))
+  with_image(() => {
+    write_file("edited.img", edited)
+    expect run_command("edited.img -f 46 -b 8 -w 6 --pack edited.pack").exit_code == 0
+    wait(1s)  // The edit has to get a later modification time than the image has.
+    operation = each(1..=30)
+    (outcome, edit_made) = sim.pause_at_file_operation(
+      operation,
+      1m,
+      () => run_command(pack_image),
+      _ => write_file("disk.img", edited),
+    )
+
+    if operation == 30 { expect edit_made is none }  // So no operation was left out.
+    saved = read_file("disk.pack")
+    if outcome.exit_code == 0 {
+      expect saved == image_pack or saved == read_file("edited.pack")
+    } else {
+      expect outcome == failure(`"./disk.img": it has changed since it was read`)
+      expect saved == older_pack
+    }
+  })
+}
+
+test "options that don't go together exit with 2, and make no file" with scenarios {
+  with_image(() => {
+    names = file_names()
+    outcome = run_command("disk.img --pack new.pack --apply new.img")
+    expect outcome.exit_code == 2 and outcome.stdout == "" and file_names() == names
   })
 }

@@ -49,3 +49,29 @@ pub fn lowest_cost(bytes: [u8], filler: u8, block_size: Int, per_write: Int, per
 
   lowest[bytes.size]
 }
+
+// Returns the CRC-32 of `bytes`, a bit at a time.
+pub fn plain_crc(bytes: [u8]) -> u32 {
+  var sum: u32 = 0xffff_ffff
+  for byte in bytes {
+    sum ^= u32(byte)
+    for _ in 0..8 {
+      sum = if (sum & 1) == 1 { (sum >> 1) ^ 0xedb8_8320 } else { sum >> 1 }
+    }
+  }
+
+  ~sum
+}
+
+// Ends a pack with the right last line.
+pub fn sealed(body: [u8]) -> List<u8> { concat([body, "end {plain_crc(body).hex(8)}\n"]) }
+
+// Returns the pack of these writes. `settings` are the header's fields after the size.
+pub fn pack_of(original: [u8], settings: Str, writes: [(Int, Int)]) -> List<u8> {
+  var body = "blankmap-pack 1 {original.size} {settings}\n".into_bytes()
+  for (start, end) in writes {
+    body.extend(concat(["{start} {end}\n", original[start..end], "\n"]))
+  }
+
+  sealed(body)
+}

@@ -15,3 +15,11 @@ pub fn buffer_for(span: Span, buffer_size: Positive) -> List<u8> {
 pub fn fill(file: io.File, at: Size, edit chunk: [u8]) {
   if file.read_at(at, edit chunk) < chunk.size { fail file.error(:changed) }
 }
+
+// Buffers at least `size` bytes, unless the file ends first, and returns how many are buffered.
+pub fn buffer_more(edit input: io.Reader, size: Size) -> Size {
+  // A Reader calls a file busy if it has become shorter.
+  input.fill(size) catch io.Error { reason: :busy, .. } { fail changed(input) }
+}
+
+pub fn changed(input: io.Reader) -> io.Error { io.Error { path: input.name, reason: :changed } }

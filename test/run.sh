@@ -100,6 +100,28 @@ cmp in target
 expect_exit 1 "$PROGRAM" missing
 expect_text err 'no such file or folder'
 
+# A pack can't take the place of anything but a regular file, or be standard output.
+for name in pipe /dev/null; do
+  expect_exit 1 "$PROGRAM" in --pack "$name"
+  expect_text err 'a pipe, a socket or a device'
+done
+
+echo older > pack
+ln -s pack soft_pack
+for name in pack soft_pack /dev/stdout; do
+  expect_exit 1 sh -c "\"\$PROGRAM\" in --pack $name >> pack"
+  expect_text err 'standard output is the pack'
+done
+
+test -p pipe
+expect_text pack older
+
+# A link to a pack stays, and a name needn't be UTF-8.
+expect_exit 0 "$PROGRAM" in --pack soft_pack
+test -L soft_pack
+expect_exit 0 "$PROGRAM" in --pack "$not_utf8"
+cmp pack "$not_utf8"
+
 expect_exit 0 "$PROGRAM" --help
 expect_text out usage
 
