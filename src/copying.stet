@@ -5,8 +5,8 @@
 import cores
 import io
 import ./loads { Load, Loader }
+import ./planned { Planned }
 import ./span { Positive, Span, are_aligned, covers }
-import ./survey { Survey }
 
 // A long write is made in pieces of about `piece_size` bytes. A sync begins after every
 // `sync_size` bytes, so that the last one has little left to do. The cores are given about
@@ -17,13 +17,13 @@ pub data Pace {
   round_size: Positive = 256,
 }
 
-// Copies the survey's writes from `source` to `target`, and syncs it.
-pub fn apply(target: io.File, source: io.File, survey: Survey, pace: Pace = Pace {}) {
-  spec planned = survey.planned_writes(survey.batch_count())
+// Copies the plan's writes from `source` to `target`, and syncs it.
+pub fn apply(target: io.File, source: io.File, planned: any Planned, pace: Pace = Pace {}) {
+  spec writes = planned.planned_writes(planned.batch_count())
 
   // Every piece of a write is aligned, and has only bytes that the plan writes.
-  claim before io.File.write_at(_, at, _) { at % survey.device.block_size == 0 }
-  claim before io.File.write_at(_, at, data) { is_planned(planned, at, at + data.size) }
+  claim before io.File.write_at(_, at, _) { at % planned.device().block_size == 0 }
+  claim before io.File.write_at(_, at, data) { is_planned(writes, at, at + data.size) }
 
   // It goes to the target, and is what was read from the source at the same offset.
   claim never uses files except [files.read, io.File.write_at, io.File.sync]
@@ -35,7 +35,7 @@ pub fn apply(target: io.File, source: io.File, survey: Survey, pace: Pace = Pace
 
   // After a success, all of the plan has been written, and then the target has been synced.
   claim if succeeds {
-    every at: Size { not covers(planned, at) or is_written(at) }
+    every at: Size { not covers(writes, at) or is_written(at) }
   }
 
   claim if succeeds {
@@ -47,21 +47,21 @@ pub fn apply(target: io.File, source: io.File, survey: Survey, pace: Pace = Pace
   claim never uses io.File.write_at except [run]
 
   // A block may be huge, and then only one is held at a time.
-  block_size = survey.device.block_size
+  block_size = planned.device().block_size
   round_size = if block_size > pace.piece_size { 1 } else { pace.round_size }
   var jobs = List<Job>(), unsynced: Size = 0
-  for batch in 0..survey.batch_count() {
-    invariant follow_plan(jobs, planned, block_size)
+  for batch in 0..planned.batch_count() {
+    invariant follow_plan(jobs, writes, block_size)
     invariant every at: Size {
-      not covers(survey.planned_writes(batch), at) or is_written(at) or is_due(jobs, at)
+      not covers(planned.planned_writes(batch), at) or is_written(at) or is_due(jobs, at)
     }
 
-    var loader = Loader.new(survey.plan(batch).writes, pace.piece_size, block_size)
+    var loader = Loader.new(planned.plan(batch, 1).writes, pace.piece_size, block_size)
     while loader.next() is some(load) {
-      invariant follow_plan(jobs, planned, block_size) and loader.block_size == block_size
-      invariant every at: Size { not covers(loader.left(), at) or covers(planned, at) }
+      invariant follow_plan(jobs, writes, block_size) and loader.block_size == block_size
+      invariant every at: Size { not covers(loader.left(), at) or covers(writes, at) }
       invariant every at: Size {
-        not covers(survey.planned_writes(batch + 1), at)
+        not covers(planned.planned_writes(batch + 1), at)
           or is_written(at)
           or is_due(jobs, at)
           or covers(loader.left(), at)
@@ -75,13 +75,13 @@ pub fn apply(target: io.File, source: io.File, survey: Survey, pace: Pace = Pace
       unsynced += load.window.size()
       jobs.push(:load(load))
       if jobs.size >= round_size {
-        run(target, source, survey.file_size, jobs)
+        run(target, source, planned.file_size(), jobs)
         jobs.clear()
       }
     }
   }
 
-  run(target, source, survey.file_size, jobs)
+  run(target, source, planned.file_size(), jobs)
   target.sync()
 }
 

@@ -6,6 +6,7 @@ import ./holes { Holes }
 import ./model { ShortSize, Stretch, file_of }
 import ./plan
 import ./samples { survey_of_in }
+import ./survey { Survey }
 
 with Fs, Disk, FileInfo, FileControl = FakeDisk.new(), Holes = FakeHoles {}
 

@@ -66,15 +66,16 @@ fn survey_and_apply(options: Options, source: io.File, target_path: Path) -> Sur
   }
 
   // It's that file that was checked, for this filler and this plan.
-  claim before copying.apply(to, _, applied, _) {
-    options.trust_target or any target.check_prefilled(checked, _, filler, surveyed, _) returned _ {
-      checked.name == to.name and filler == options.filler.value and identical(surveyed, applied)
-    }
+  claim before copying.apply<Survey>(to, _, applied, _) {
+    options.trust_target
+      or any target.check_prefilled<Survey>(checked, _, filler, surveyed, _) returned _ {
+        checked.name == to.name and filler == options.filler.value and identical(surveyed, applied)
+      }
   }
 
   // The plan that's carried out is the one that's returned, and so printed.
   claim if succeeds {
-    any copying.apply(_, _, applied, _) returned _ { identical(applied, result) }
+    any copying.apply<Survey>(_, _, applied, _) returned _ { identical(applied, result) }
   }
 
   claim if succeeds { options.asks_for(result) }
@@ -143,7 +144,7 @@ fn run(options: Options) {
     options.asks_for(mapped) and filler == options.filler
   }
 
-  claim before report.print_plan(planned) { options.asks_for(planned) }
+  claim before report.print_plan<Survey>(planned) { options.asks_for(planned) }
 
   // No file is changed without --apply or --pack, and a success has made the copy or the pack.
   claim never uses files except [files.read, survey_and_apply, survey_and_pack]

@@ -4,6 +4,7 @@ import cores
 import io
 import ./arguments { Byte }
 import ./digits
+import ./planned { Planned }
 import ./span { Positive, Span }
 import ./survey { Survey }
 
@@ -29,53 +30,53 @@ pub fn print_map(survey: Survey, filler: Byte) {
   print("# {counted(total.count, "run")}, {bytes(total.bytes)}\n")
 }
 
-pub fn print_plan(survey: Survey) {
+pub fn print_plan(planned: any Planned) {
   // The totals are those of the whole file's plan.
-  spec writes = survey.planned_writes(survey.batch_count())
+  spec writes = planned.planned_writes(planned.batch_count())
   claim before print_cost(tally, cost, whole_cost) {
     tally.count == writes.size
       and tally.bytes == span.size_of(writes)
-      and cost == survey.device.cost_of(writes)
-      and whole_cost == survey.device.cost_of(span.between(0, survey.file_size))
+      and cost == planned.device().cost_of(writes)
+      and whole_cost == planned.device().cost_of(span.between(0, planned.file_size()))
   }
 
   claim if succeeds { print_cost.calls.size == 1 }
 
-  device = survey.device
-  layout = Layout.new(survey.file_size)
+  device = planned.device()
+  layout = Layout.new(planned.file_size())
   prices = "{device.write_cost} per write and {device.byte_cost} per byte"
   print("# Plan for blocks of {bytes(device.block_size)}, at {prices}\n")
   print(layout.heading())
   tallies = print_batches(
-    survey.batch_count(),
+    planned.batch_count(),
     plan_batches_at_once,
-    first => plan_rows(survey, layout, first),
+    first => plan_rows(planned, layout, first),
   )
   prove every index, tally in tallies {
     tally.is_between(
-      survey.planned_writes(index * plan_batches_at_once),
-      survey.planned_writes((index + 1) * plan_batches_at_once),
+      planned.planned_writes(index * plan_batches_at_once),
+      planned.planned_writes((index + 1) * plan_batches_at_once),
     )
   }
 
   var total = Tally {}
   for index, tally in tallies {
-    invariant total.is_between([], survey.planned_writes(index * plan_batches_at_once))
+    invariant total.is_between([], planned.planned_writes(index * plan_batches_at_once))
 
     total = total.plus(tally)
   }
 
-  whole_cost = device.cost(Int(survey.file_size > 0), survey.file_size)
+  whole_cost = device.cost(Int(planned.file_size() > 0), planned.file_size())
   print_cost(total, device.cost(total.count, total.bytes), whole_cost)
 }
 
-fn plan_rows(survey: Survey, layout: Layout, first: Size) -> (List<u8>, Tally) {
+fn plan_rows(planned: any Planned, layout: Layout, first: Size) -> (List<u8>, Tally) {
   claim result.1.is_between(
-    survey.planned_writes(first),
-    survey.planned_writes(first + plan_batches_at_once),
+    planned.planned_writes(first),
+    planned.planned_writes(first + plan_batches_at_once),
   )
 
-  stage = survey.plan(first, plan_batches_at_once)
+  stage = planned.plan(first, plan_batches_at_once)
   (layout.rows("write ", stage.writes), Tally.of(stage.writes))
 }
 

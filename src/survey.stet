@@ -7,6 +7,7 @@ import io
 import ./packed { PackedSpans }
 import ./plain
 import ./plan { Device }
+import ./planned { Planned }
 import ./promises
 import ./runs { Joiner }
 import ./scan { Part }
@@ -225,4 +226,13 @@ pub fn Survey.plan(self, first: Size, count: Positive = 1) -> plan.Stage {
   proof plan.stages_join(@device, runs_in(@batches[..next]), runs_in(@batches[next..]), @file_size)
   is_last = count >= @batches.size - first
   @device.plan_writes(@runs(first, count), @batches[first].before.planned, is_last, @file_size)
+}
+
+pub Survey is Planned {
+  fn device(self) -> Device { @device }
+  fn file_size(self) -> Size { @file_size }
+  fn batch_count(self) -> Size { @batch_count() }
+  spec fn planned_writes(self, count: Int) -> [Span] { @planned_writes(count) }
+  spec fn planned_end(self, count: Int) -> Size { @planned_end(count) }
+  fn plan(self, first: Size, count: Positive) -> plan.Stage { @plan(first, count) }
 }

@@ -5,10 +5,10 @@ import io
 import ./holes
 import ./loads { Load, Loader }
 import ./plain { is_data }
+import ./planned { Planned }
 import ./reading { Division }
 import ./scan
 import ./span { Positive, Span, are_in_order, covers }
-import ./survey { Survey }
 
 // Why a target was left as it was.
 pub type Refusal = is_source | wrong_size(size: Size, needed: Size) | not_prefilled(offset: Size)
@@ -79,16 +79,16 @@ pub fn check_prefilled(
   target: io.File,
   place: grants.Readable,
   filler: u8,
-  survey: Survey,
+  planned: any Planned,
   division: Division = Division {},
 ) {
   // A hole is prefilled already if the filler is zero.
-  size = survey.file_size
+  size = planned.file_size()
   known = if filler == 0 { holes.in_file(target, place, size) } else { [] }
   unknown = span.complement(known, 0, size)
   _ = cores.fold_stream(
     Checklist { unknown, loader: Loader.new([], division.job_size) },
-    (edit checklist) => checklist.next(survey),
+    (edit checklist) => checklist.next(planned),
     :in_order,
     0,
     load => first_stray(target, load, filler, division.buffer_size),
@@ -101,28 +101,29 @@ type Checklist { unknown: List<Span>, loader: Loader, next_batch: Size = 0 }
   claim are_in_order(@unknown)
 
 // Whether the byte at `at` has yet to be given out.
-spec fn Checklist.is_due(self, survey: Survey, at: Int) -> Bool {
-  count = survey.batch_count()
+spec fn Checklist.is_due(self, planned: any Planned, at: Int) -> Bool {
+  count = planned.batch_count()
   covers(@loader.left(), at)
-    or (survey.planned_end(@next_batch) <= at < survey.planned_end(count)
-      and not covers(survey.planned_writes(count), at)
+    or (planned.planned_end(@next_batch) <= at < planned.planned_end(count)
+      and not covers(planned.planned_writes(count), at)
       and covers(@unknown, at))
 }
 
-fn Checklist.next(edit self, survey: Survey) -> Load? {
+fn Checklist.next(edit self, planned: any Planned) -> Load? {
   // No byte is passed over, in any stage, and the loads don't end while one is due.
   claim every at: Size {
-    if (old self).is_due(survey, at) {
-      result is some(load) and (covers(load.spans, at) or @is_due(survey, at))
+    if (old self).is_due(planned, at) {
+      result is some(load) and (covers(load.spans, at) or @is_due(planned, at))
     }
   }
 
   loop {
-    invariant every at: Size { not (old self).is_due(survey, at) or @is_due(survey, at) }
+    invariant every at: Size { not (old self).is_due(planned, at) or @is_due(planned, at) }
 
     if @loader.next() is some(load) { return load }
-    if @next_batch == survey.batch_count() { return none }
-    @loader = Loader.new(span.intersection(survey.plan(@next_batch).gaps(), @unknown), @loader.size)
+    if @next_batch == planned.batch_count() { return none }
+    @loader =
+      Loader.new(span.intersection(planned.plan(@next_batch, 1).gaps(), @unknown), @loader.size)
     @next_batch += 1
   }
 }

@@ -1,0 +1,22 @@
+// What it takes to print a plan or carry it out, whether it comes of a survey or a pack.
+import ./plan { Device, Stage }
+import ./span { Positive, Span }
+
+// A whole file's plan, which is kept in batches, and given out in stages.
+pub trait Planned {
+  pure device(self) -> Device
+  pure file_size(self) -> Size
+  pure batch_count(self) -> Size
+
+  // The writes of the first `count` batches, and where their stages end.
+  spec planned_writes(self, count: Int) -> [Span]
+  spec planned_end(self, count: Int) -> Size
+
+  // Returns the stage that comes of up to `count` batches, from `first` on.
+  pure plan(self, first: Size, count: Positive) -> Stage
+    require first < @batch_count()
+    claim result.start == @planned_end(first) and result.end == @planned_end(first + count)
+    claim @planned_writes(first) + result.writes == @planned_writes(first + count)
+    claim span.are_aligned(result.writes, @device().block_size)
+    claim @planned_writes(first + count).is_prefix_of(@planned_writes(@batch_count()))
+}
