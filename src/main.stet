@@ -7,26 +7,37 @@ import grants
 import io
 import ./arguments { Byte, ByteCount }
 import ./copying
+import ./pack { Pack }
 import ./packing
 import ./plan { Cost, Device }
 import ./report
+import ./span { Positive }
 import ./survey { Survey }
 import ./target
 
 // Maps the long runs of filler in a file, and plans the cheapest writes that reproduce the rest.
 data Options {
   file: cli.File,
-  filler: Byte = Byte { value: 0 },  // the byte that blank regions hold
-  min_run: ByteCount = ByteCount { value: 4096 },  // the shortest run that the map shows
-  block_size: ByteCount = ByteCount { value: 4096 },  // every write starts at a multiple of this
-  write_cost: Cost = 16_384,  // what each write costs, in any unit
-  byte_cost: Cost = 1,  // what each byte written costs, in the same unit
+  filler: Byte?,  // the byte that blank regions hold (0x00 by default)
+  min_run: ByteCount?,  // the shortest run that the map shows (4096 by default)
+  block_size: ByteCount?,  // every write starts at a multiple of this (4096 by default)
+  write_cost: Cost?,  // what each write costs, in any unit (16384 by default)
+  byte_cost: Cost?,  // what each byte written costs, in the same unit (1 by default)
   apply: cli.File?,  // carry out the plan on this prefilled file, which has to be the same size
   trust_target: Bool,  // don't read the target's gaps to check that it's prefilled
   pack: cli.File?,  // save the plan and its data in this file
+  from_pack: Bool,  // FILE is a pack: check it, and take its plan
 }
   where apply is not none or not trust_target, "--trust-target needs --apply",
-    pack is none or apply is none, "--pack can't be used with --apply"
+    pack is none or apply is none, "--pack can't be used with --apply",
+    pack is none or not from_pack, "--pack can't be used with --from-pack",
+    not from_pack
+      or (filler is none
+        and min_run is none
+        and block_size is none
+        and write_cost is none
+        and byte_cost is none),
+    "--from-pack can't be used with -f, -m, -b, -w or -c, since a pack has its own plan"
 
 Options is cli.Cli {
   file as "FILE",
@@ -39,20 +50,29 @@ Options is cli.Cli {
   pack as "--pack PACK"
 }
 
+// The defaults aren't in Options, since --from-pack has to know whether an option was given.
+fn Options.filler_byte(self) -> u8 { @filler?.value else 0 }
+
+fn Options.shortest_run(self) -> Positive { @min_run?.value else 4096 }
+
 fn Options.device(self) -> Device {
-  Device { block_size: @block_size.value, write_cost: @write_cost, byte_cost: @byte_cost }
+  Device {
+    block_size: @block_size?.value else 4096,
+    write_cost: @write_cost else 16_384,
+    byte_cost: @byte_cost else 1,
+  }
 }
 
 spec fn Options.asks_for(self, survey: Survey) -> Bool {
-  survey.is_right(@filler.value)
-    and survey.min_run == @min_run.value
-    and survey.device.block_size == @block_size.value
-    and survey.device.write_cost == @write_cost
-    and survey.device.byte_cost == @byte_cost
+  survey.is_right(@filler?.value else 0)
+    and survey.min_run == (@min_run?.value else 4096)
+    and survey.device.block_size == (@block_size?.value else 4096)
+    and survey.device.write_cost == (@write_cost else 16_384)
+    and survey.device.byte_cost == (@byte_cost else 1)
 }
 
 fn Options.survey(self, source: io.File) -> Survey {
-  Survey.read(source, grants.readable(@file.path()), @filler.value, @min_run.value, @device())
+  Survey.read(source, grants.readable(@file.path()), @filler_byte(), @shortest_run(), @device())
 }
 
 fn survey_and_apply(options: Options, source: io.File, target_path: Path) -> Survey {
@@ -69,7 +89,7 @@ fn survey_and_apply(options: Options, source: io.File, target_path: Path) -> Sur
   claim before copying.apply<Survey>(to, _, applied, _) {
     options.trust_target
       or any target.check_prefilled<Survey>(checked, _, filler, surveyed, _) returned _ {
-        checked.name == to.name and filler == options.filler.value and identical(surveyed, applied)
+        checked.name == to.name and filler == options.filler_byte() and identical(surveyed, applied)
       }
   }
 
@@ -84,7 +104,7 @@ fn survey_and_apply(options: Options, source: io.File, target_path: Path) -> Sur
   file = target.open(target_path, source)
   survey = options.survey(source)
   if not options.trust_target {
-    target.check_prefilled(file, grants.readable(target_path), options.filler.value, survey)
+    target.check_prefilled(file, grants.readable(target_path), options.filler_byte(), survey)
   }
 
   target.check_in_place(file, target_path, survey.file_size)
@@ -111,7 +131,7 @@ fn survey_and_pack(options: Options, source: io.File, pack_path: Path) -> Survey
   var packed: Survey? = none
   file_changes.save_by_writer(pack_path, out => source.fail_if_changed(() => {
     survey = options.survey(source)
-    packing.write(edit out, source, survey, options.filler.value)
+    packing.write(edit out, source, survey, options.filler_byte())
     packed = survey
   }))
 
@@ -121,7 +141,8 @@ fn survey_and_pack(options: Options, source: io.File, pack_path: Path) -> Survey
 // Fails if the report would be printed into one of the files.
 fn Options.check_output(self) {
   if is_stdout(@file.path()) {
-    fail error.other("standard output is the original, which the report would change")
+    role: Literal = if @from_pack { "pack" } else { "original" }
+    fail error.other("standard output is the {role}, which the report would change")
   }
 
   if @apply is some(file) and is_stdout(file.path()) {
@@ -138,10 +159,10 @@ fn is_stdout(path: Path) -> Bool {
   io.is_same_file("/dev/stdout", path) catch io.Error { reason: :denied, .. } { false }
 }
 
-fn run(options: Options) {
+fn run_on_original(options: Options, source: io.File) {
   // What's printed is the map and the plan for these options.
   claim before report.print_map(mapped, filler) {
-    options.asks_for(mapped) and filler == options.filler
+    options.asks_for(mapped) and filler.value == (options.filler?.value else 0)
   }
 
   claim before report.print_plan<Survey>(planned) { options.asks_for(planned) }
@@ -153,8 +174,6 @@ fn run(options: Options) {
   claim if options.apply is none { survey_and_apply never called }
   claim if succeeds and options.apply is not none { survey_and_apply returned _ }
 
-  options.check_output()
-  source = file_details.open_regular_file(options.file.path())
   survey = if options.pack is some(file) {
     survey_and_pack(options, source, file.path())
   } else {
@@ -165,11 +184,26 @@ fn run(options: Options) {
   }
 
   // Printing comes last, so that a reader that goes away can't stop a copy halfway.
-  report.print_map(survey, options.filler)
+  report.print_map(survey, Byte { value: options.filler_byte() })
   report.print("\n")
   report.print_plan(survey)
   if options.apply is not none { report.print("# Applied\n") }
   if options.pack is not none { report.print("# Packed\n") }
+}
+
+fn run_on_pack(source: io.File) {
+  pack = source.fail_if_changed(() => Pack.read(source))
+  report.print_header(pack.header)
+  report.print("\n")
+  report.print_plan(pack)
+}
+
+fn run(options: Options) {
+  claim never uses files except [files.read, run_on_original, run_on_pack]
+
+  options.check_output()
+  source = file_details.open_regular_file(options.file.path())
+  if options.from_pack { run_on_pack(source) } else { run_on_original(options, source) }
 }
 
 fn main() -> u8 {

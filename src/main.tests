@@ -127,6 +127,10 @@ test "the output agrees with a plain scan and the lowest cost, and the copy is e
       == CommandResult { stdout: "{outcome.stdout}# Packed\n" }
     settings = "{filler} {block_size + 1} {write_cost} {byte_cost}"
     expect read_file_bytes("pack") == pack_of(bytes, settings, rows(outcome.stdout, ["write"]))
+
+    heading = "# Pack for {bytes.size.with_noun("byte", "bytes").replace(",", "")}, with filler 0x{filler.hex(2)}"
+    plan = outcome.stdout.cut_text("\n\n").1 else panic("an empty line follows the map")
+    expect run_command("pack --from-pack") == CommandResult { stdout: "{heading}\n\n{plan}" }
   })
 }
 
@@ -405,7 +409,43 @@ test "an original that changes meanwhile never gives a mixed pack" with scenario
 test "options that don't go together exit with 2, and make no file" with scenarios {
   with_image(() => {
     names = file_names()
-    outcome = run_command("disk.img --pack new.pack --apply new.img")
+    planning = each(
+      "-f 0",
+      "-m 4K",
+      "-b 4K",
+      "-w 16384",
+      "-c 1",
+      "--filler=46",
+      "--min-run=8",
+      "--block-size=8",
+      "--write-cost=6",
+      "--byte-cost=1",
+    )
+    outcome = run_command(
+      each(
+        "disk.img --pack new.pack --apply new.img",
+        "good.pack --from-pack --pack new.pack",
+        "good.pack --from-pack {planning}",
+      )
+    )
     expect outcome.exit_code == 2 and outcome.stdout == "" and file_names() == names
+  })
+}
+
+const image_heading = "# Pack for 80 bytes, with filler 0x2e\n\n"
+
+test "a pack's plan is printed" with scenarios {
+  with_image(() => {
+    expect run_command("good.pack --from-pack")
+      == CommandResult { stdout: "{image_heading}{image_plan}" }
+  })
+}
+
+test "a pack with a write that's off a block boundary is damaged" with scenarios {
+  with_image(() => {
+    writes = "0 15\nboot......index\n43 52\nend 0\nlog\n64 68\n..xy\n"
+    write_file("unaligned.pack", "blankmap-pack 1 80 46 8 6 1\n{writes}end a96eb396\n")
+    problem = "a write is out of order, off a block boundary or past the original's end"
+    expect run_command("unaligned.pack --from-pack") == failure("the pack is damaged: {problem}")
   })
 }

@@ -59,6 +59,12 @@ pub fn Device.shortest_needed_run(self, min_run: Positive) -> Positive {
 pub type Stage { pub readonly start: Size, pub readonly end: Size, pub readonly writes: List<Span> }
   claim are_in_order(@writes) and are_within(@writes, @start, @end)
 
+pub fn Stage.of(start: Size, end: Size, take writes: List<Span>) -> Stage {
+  proved require are_in_order(writes) and are_within(writes, start, end)
+
+  Stage { start, end, writes }
+}
+
 // Returns the stage of a file's plan that begins at `start`, which is 0 or the end of the stage
 // before. `runs` are the file's next runs of filler, in order. A stage ends with the last gap that
 // it skips, since the write after that may go on past these runs. The last one ends with the file.

@@ -4,6 +4,7 @@ import cores
 import io
 import ./arguments { Byte }
 import ./digits
+import ./pack_format { Header }
 import ./planned { Planned }
 import ./span { Positive, Span }
 import ./survey { Survey }
@@ -28,6 +29,10 @@ pub fn print_map(survey: Survey, filler: Byte) {
   for tally in tallies { total = total.plus(tally) }
   if survey.last_data() is some(last) { print(layout.rows("data  ", [last])) }
   print("# {counted(total.count, "run")}, {bytes(total.bytes)}\n")
+}
+
+pub fn print_header(header: Header) {
+  print("# Pack for {bytes(header.file_size)}, with filler {Byte { value: header.filler }}\n")
 }
 
 pub fn print_plan(planned: any Planned) {

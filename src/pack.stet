@@ -1,0 +1,126 @@
+// Checks a whole pack, and keeps its plan. The data stays in the file.
+import crc
+import io
+import ./pack_format { Header }
+import ./packed { PackedSpans }
+import ./plan { Device, Stage }
+import ./planned { Planned }
+import ./reading
+import ./span { Positive, Span, are_aligned, are_in_order, are_within }
+
+pub table Damage  | problem: LogLine {
+  bad_header      | "its first line isn't a valid header"
+  bad_write       | "a write isn't in the right form"
+  misplaced_write | "a write is out of order, off a block boundary or past the original's end"
+  cut_short       | "it ends too soon"
+  bad_last_line   | "its last line doesn't have the right CRC"
+  added_to        | "it goes on after its last line"
+}
+
+pub Damage is Shown {
+  fn text(self) -> LogLine { "the pack is damaged: {@problem}" }
+}
+
+// `start` is where the write before these ends, or 0.
+type Batch { start: Size, writes: PackedSpans }
+
+pub type Pack { pub readonly header: Header, batches: List<Batch> }
+  claim @header.allows(writes_in(@batches))
+  claim every index, batch in @batches { batch.start == end_of(writes_in(@batches[..index])) }
+
+spec fn writes_in(batches: [Batch]) -> [Span] { batches.flat_map(batch => batch.writes.spans) }
+
+spec fn end_of(writes: [Span]) -> Size { writes.last()?.end else 0 }
+
+// Fails with the Damage unless all of `file` is a pack. Each batch but the last has `batch_size`
+// writes.
+pub fn Pack.read(file: io.File, batch_size: Positive = 1024) -> Pack {
+  var input = Input { reader: file.reader() }
+  input.buffer_line()
+  header = pack_format.parse_header(input.line()) else fail Damage.bad_header
+  input.pass_line(header.line(), :bad_header)
+
+  var batches = List<Batch>(), end: Size = 0
+  loop {
+    writes = input.read_writes(header, end, batch_size)
+    batches.push(Batch { start: end, writes: PackedSpans.of(writes) })
+    end = writes.last()?.end else end
+    if writes.size < batch_size { break }
+  }
+
+  input.pass_line(pack_format.last_line(input.checksum), :bad_last_line)
+  if reading.buffer_more(edit input.reader, 1) > 0 { fail Damage.added_to }
+  Pack { header, batches }
+}
+
+// `checksum` is the CRC-32 of all that has been passed.
+type Input { reader: io.Reader, checksum: u32 = 0 }
+
+// Passes `count` writes, or as many as come before the last line. The one before ended at `start`.
+fn Input.read_writes(edit self, header: Header, start: Size, count: Positive) -> List<Span> {
+  var writes = List<Span>(), end = start
+  while writes.size < count {
+    @buffer_line()
+    if @reader.buffered().starts_with("end") { break }
+    write = pack_format.parse_write(@line()) else fail Damage.bad_write
+    is_aligned = write.start % header.device.block_size == 0
+    if write.start < end or not is_aligned or write.end > header.file_size {
+      fail Damage.misplaced_write
+    }
+
+    @pass_line(pack_format.write_line(write), :bad_write)
+    @pass(write.size())
+    @pass_line("\n", :bad_write)
+    writes.push(write)
+    end = write.end
+  }
+
+  writes
+}
+
+// Buffers all of the next line, unless it's too long to be valid.
+fn Input.buffer_line(edit self) {
+  if reading.buffer_more(edit @reader, pack_format.max_line_size) == 0 { fail Damage.cut_short }
+}
+
+fn Input.line(self) -> [u8] { @reader.buffered().cut('\n').0 }
+
+// Fails with `damage` unless exactly this line is next.
+fn Input.pass_line(edit self, line: [u8], damage: Damage) {
+  if reading.buffer_more(edit @reader, line.size) < line.size { fail Damage.cut_short }
+  if not @reader.buffered().starts_with(line) { fail damage }
+  @pass(line.size)
+}
+
+fn Input.pass(edit self, count: Size) {
+  var left = count
+  while left > 0 {
+    size = min(reading.buffer_more(edit @reader, 1), left)
+    if size == 0 { fail Damage.cut_short }
+    @checksum = crc.crc32(@checksum, @reader.buffered()[..size])
+    @reader.skip(size)
+    left -= size
+  }
+}
+
+pub Pack is Planned {
+  fn device(self) -> Device { @header.device }
+  fn file_size(self) -> Size { @header.file_size }
+  fn batch_count(self) -> Size { @batches.size }
+
+  spec fn planned_writes(self, count: Int) -> [Span] {
+    writes_in(@batches[..count.clamp(0, @batches.size)])
+  }
+
+  spec fn planned_end(self, count: Int) -> Size {
+    if count <= 0 { return 0 }
+    if count >= @batches.size { @header.file_size } else { @batches[count].start }
+  }
+
+  fn plan(self, first: Size, count: Positive) -> Stage {
+    var writes = List<Span>()
+    for batch in @batches[first..].first_items(count) { batch.writes.unpack_into(edit writes) }
+    end = @batches.get(first + count)?.start else @header.file_size
+    Stage.of(@batches[first].start, end, writes)
+  }
+}
