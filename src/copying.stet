@@ -5,7 +5,7 @@
 import cores
 import io
 import ./loads { Load, Loader }
-import ./planned { Planned }
+import ./planned { Planned, are_shifted }
 import ./span { Positive, Span, are_aligned, covers }
 
 // A long write is made in pieces of about `piece_size` bytes. A sync begins after every
@@ -17,7 +17,8 @@ pub data Pace {
   round_size: Positive = 256,
 }
 
-// Copies the plan's writes from `source` to `target`, and syncs it.
+// Copies the plan's writes to `target`, and syncs it. `source` is the original or the pack that the
+// plan came from.
 pub fn apply(target: io.File, source: io.File, planned: any Planned, pace: Pace = Pace {}) {
   spec writes = planned.planned_writes(planned.batch_count())
 
@@ -25,11 +26,12 @@ pub fn apply(target: io.File, source: io.File, planned: any Planned, pace: Pace 
   claim before io.File.write_at(_, at, _) { at % planned.device().block_size == 0 }
   claim before io.File.write_at(_, at, data) { is_planned(writes, at, at + data.size) }
 
-  // It goes to the target, and is what was read from the source at the same offset.
+  // It goes to the target, and is what was read from where the source has those bytes.
   claim never uses files except [files.read, io.File.write_at, io.File.sync]
   claim before io.File.write_at(file, at, data) {
     file.name == target.name and any io.File.read_exact(from, start, _) returned some(bytes) {
-      from.name == source.name and appears_at(bytes, data, at - start)
+      from.name == source.name
+        and every index, byte in data { bytes.get(planned.offset_of(at + index) - start) == byte }
     }
   }
 
@@ -56,7 +58,9 @@ pub fn apply(target: io.File, source: io.File, planned: any Planned, pace: Pace 
       not covers(planned.planned_writes(batch), at) or is_written(at) or is_due(jobs, at)
     }
 
-    var loader = Loader.new(planned.plan(batch, 1).writes, pace.piece_size, block_size)
+    stage = planned.plan(batch, 1)
+    shifts = planned.shifts(batch, stage.writes)
+    var loader = Loader.new(stage.writes, pace.piece_size, block_size)
     while loader.next() is some(load) {
       invariant follow_plan(jobs, writes, block_size) and loader.block_size == block_size
       invariant every at: Size { not covers(loader.left(), at) or covers(writes, at) }
@@ -73,7 +77,8 @@ pub fn apply(target: io.File, source: io.File, planned: any Planned, pace: Pace 
       }
 
       unsynced += load.window.size()
-      jobs.push(:load(load))
+      load_shifts = copy shifts[load.first_index..load.first_index + load.spans.size]
+      jobs.push(:load(load, load_shifts))
       if jobs.size >= round_size {
         run(target, source, planned.file_size(), jobs)
         jobs.clear()
@@ -85,27 +90,29 @@ pub fn apply(target: io.File, source: io.File, planned: any Planned, pace: Pace 
   target.sync()
 }
 
-type Job = load(Load) | sync
+// A load's `shifts` say how much further on the source has each of its spans.
+type Job = load(Load, shifts: List<Int>) | sync
 
 fn run(target: io.File, source: io.File, file_size: Size, jobs: [Job]) {
   claim if succeeds {
-    every job in jobs { job is not :load(load) or are_written(load.spans) }
+    every job in jobs { job is not :load(load, _) or are_written(load.spans) }
   }
 
   with Turns = Writer {} {
     _ = cores.map(jobs, job => match job {
-      :load(load) => copy_load(target, source, file_size, load)
+      :load(load, shifts) => copy_load(target, source, file_size, load, shifts)
       :sync => target.sync()
     })
   }
 }
 
-fn copy_load(target: io.File, source: io.File, file_size: Size, load: Load) {
-  bytes = source.read_exact(load.window.start, load.window.size()) else fail source.error(:changed)
+fn copy_load(target: io.File, source: io.File, file_size: Size, load: Load, shifts: [Int]) {
+  (start, end) = (load.window.start + shifts[0], load.window.end + shifts[shifts.size - 1])
+  bytes = source.read_exact(start, end - start) else fail source.error(:changed)
 
   // Writing the last byte would give a target that has been cut its size back, but not its filler.
   if load.window.end == file_size and target.size() < file_size { fail target.error(:changed) }
-  Turns.write(target, load, bytes)
+  Turns.write(target, load, shifts, start, bytes)
 }
 
 // A turn lasts for a whole load. Competing for the system's lock at each small write would take
@@ -115,11 +122,12 @@ locked port Turns = Writer { write }
 type Writer {}
 
 // This takes `edit self` so that it has the lock to itself.
-// `bytes` are what the original has in the load's window.
-fn Writer.write(edit self, target: io.File, load: Load, bytes: [u8]) fails io.Error {
-  at = load.window.start
-  for write in load.spans {
-    target.write_at(write.start, bytes[write.start - at..write.end - at])
+// `bytes` are what the source has at `start`.
+fn Writer.write(edit self, target: io.File, load: Load, shifts: [Int], start: Int, bytes: [u8])
+    fails io.Error {
+  for index, write in load.spans {
+    at = write.start + shifts[index] - start
+    target.write_at(write.start, bytes[at..at + write.size()])
   }
 }
 
@@ -140,12 +148,12 @@ spec fn is_planned(planned: [Span], start: Int, end: Int) -> Bool {
 }
 
 spec fn is_due(jobs: [Job], at: Int) -> Bool {
-  any job in jobs { job is :load(load) and covers(load.spans, at) }
+  any job in jobs { job is :load(load, _) and covers(load.spans, at) }
 }
 
 spec fn follow_plan(jobs: [Job], planned: [Span], block_size: Positive) -> Bool {
   every job in jobs {
-    job is not :load(load)
+    job is not :load(load, _)
       or (are_aligned(load.spans, block_size)
         and every span in load.spans { is_planned(planned, span.start, span.end) })
   }

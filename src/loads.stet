@@ -5,7 +5,12 @@ import ./span { Positive, Span, are_aligned, are_in_order, are_within, covers }
 const near = 4096
 
 // Spans that are close together, in order, and the part of the file from the first to the last.
-pub type Load { pub readonly window: Span, pub readonly spans: List<Span> }
+// `first_index` says which of the Loader's spans the first one is, or was cut from.
+pub type Load {
+  pub readonly window: Span,
+  pub readonly spans: List<Span>,
+  pub readonly first_index: Size,
+}
   claim are_in_order(@spans) and are_within(@spans, @window.start, @window.end)
 
 // Divides spans into loads. A long span is cut at multiples of `size` from its start.
@@ -52,11 +57,12 @@ pub fn Loader.next(edit self) -> Load? {
       and load.window.size() <= @size
   }
 
-  first = try @spans.get(@next_span)
+  first_index = @next_span
+  first = try @spans.get(first_index)
   if first.size() > @size {
     window = Span { start: first.start, end: first.start + @size }
     @spans[@next_span] = Span { start: window.end, end: first.end }
-    return Load { window, spans: [window] }
+    return Load { window, spans: [window], first_index }
   }
 
   var end = first.end, count = 1
@@ -68,5 +74,5 @@ pub fn Loader.next(edit self) -> Load? {
 
   spans = copy @spans[@next_span..@next_span + count]
   @next_span += count
-  Load { window: Span { start: first.start, end }, spans }
+  Load { window: Span { start: first.start, end }, spans, first_index }
 }

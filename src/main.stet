@@ -10,6 +10,7 @@ import ./copying
 import ./pack { Pack }
 import ./packing
 import ./plan { Cost, Device }
+import ./planned { Planned }
 import ./report
 import ./span { Positive }
 import ./survey { Survey }
@@ -77,41 +78,93 @@ fn Options.survey(self, source: io.File) -> Survey {
 
 fn survey_and_apply(options: Options, source: io.File, target_path: Path) -> Survey {
   // A target that's refused is left as it was, and the only file that's written is the one
-  // accepted.
-  claim never uses files except [files.read, target.open, copying.apply, io.sync_parent]
-  claim before copying.apply(to, from, _, _) {
-    from.name == source.name and any target.open(path, original) returned opened {
-      path == target_path and original.name == source.name and opened.name == to.name
-    }
-  }
-
-  // It's that file that was checked, for this filler and this plan.
-  claim before copying.apply<Survey>(to, _, applied, _) {
-    options.trust_target
-      or any target.check_prefilled<Survey>(checked, _, filler, surveyed, _) returned _ {
-        checked.name == to.name and filler == options.filler_byte() and identical(surveyed, applied)
+  // accepted, for this original's size.
+  claim never uses files except [files.read, target.open, carry_out]
+  claim before carry_out(to, path, from, _, filler, is_trusted) {
+    path == target_path
+      and from.name == source.name
+      and filler == options.filler_byte()
+      and is_trusted == options.trust_target
+      and any io.File.size(sized) returned size {
+        sized.name == source.name and was_accepted(to, path, source, size)
       }
   }
 
   // The plan that's carried out is the one that's returned, and so printed.
   claim if succeeds {
-    any copying.apply<Survey>(_, _, applied, _) returned _ { identical(applied, result) }
+    any carry_out<Survey>(_, _, _, applied, _, _) returned _ { identical(applied, result) }
   }
 
   claim if succeeds { options.asks_for(result) }
 
   // The target is opened first, so that a wrong one is refused without waiting for the scan.
-  file = target.open(target_path, source)
+  file = target.open(target_path, source, source.size())
   survey = options.survey(source)
-  if not options.trust_target {
-    target.check_prefilled(file, grants.readable(target_path), options.filler_byte(), survey)
+  carry_out(file, target_path, source, survey, options.filler_byte(), options.trust_target)
+  survey
+}
+
+// `source` is the file that `pack` was read from.
+fn apply_pack(options: Options, source: io.File, pack: Pack, target_path: Path) {
+  // The only file that's written is the one accepted, for the size and the filler in the pack.
+  claim never uses files except [files.read, target.open, carry_out]
+  claim before carry_out(to, path, from, _, filler, is_trusted) {
+    path == target_path
+      and from.name == source.name
+      and filler == pack.header.filler
+      and is_trusted == options.trust_target
+      and was_accepted(to, path, source, pack.header.file_size)
   }
 
-  target.check_in_place(file, target_path, survey.file_size)
-  copying.apply(file, source, survey)
-  io.sync_parent(target_path)  // Whoever made the target may not have synced its name.
-  target.check_in_place(file, target_path, survey.file_size)
-  survey
+  claim if succeeds {
+    any carry_out<Pack>(_, _, _, applied, _, _) returned _ { identical(applied, pack) }
+  }
+
+  file = target.open(target_path, source, pack.header.file_size) catch target.Refusal(refusal) {
+    if refusal is :is_source { fail error.other("the target is the pack itself") }
+    fail refusal
+  }
+
+  carry_out(file, target_path, source, pack, pack.header.filler, options.trust_target)
+}
+
+spec fn was_accepted(file: io.File, path: Path, source: io.File, size: Size) -> Bool {
+  any target.open(asked, from, needed) returned opened {
+    asked == path and from.name == source.name and needed == size and opened.name == file.name
+  }
+}
+
+// Makes a copy in `file`, which was opened at `path`.
+fn carry_out<P: Planned>(
+  file: io.File,
+  path: Path,
+  source: io.File,
+  planned: P,
+  filler: u8,
+  is_trusted: Bool,
+) {
+  // Only that file is written, and only once it has been checked for this filler and this plan.
+  claim never uses files except [files.read, copying.apply, io.sync_parent]
+  claim before copying.apply<P>(to, from, applied, _) {
+    to.name == file.name and from.name == source.name and identical(applied, planned)
+  }
+
+  claim before copying.apply(_, _, _, _) {
+    is_trusted or any target.check_prefilled<P>(checked, _, byte, wanted, _) returned _ {
+      checked.name == file.name and byte == filler and identical(wanted, planned)
+    }
+  }
+
+  claim if succeeds { copying.apply returned _ }
+
+  if not is_trusted {
+    target.check_prefilled(file, grants.readable(path), filler, planned)
+  }
+
+  target.check_in_place(file, path, planned.file_size())
+  copying.apply(file, source, planned)
+  io.sync_parent(path)  // Whoever made the target may not have synced its name.
+  target.check_in_place(file, path, planned.file_size())
 }
 
 fn survey_and_pack(options: Options, source: io.File, pack_path: Path) -> Survey {
@@ -191,11 +244,30 @@ fn run_on_original(options: Options, source: io.File) {
   if options.pack is not none { report.print("# Packed\n") }
 }
 
-fn run_on_pack(source: io.File) {
-  pack = source.fail_if_changed(() => Pack.read(source))
+fn run_on_pack(options: Options, source: io.File) {
+  // No file is made or changed without --apply, nor until the whole pack has been checked.
+  claim never uses files except [files.read, apply_pack]
+  claim before apply_pack(_, from, applied, path) {
+    options.apply is some(file)
+      and path == file.path()
+      and from.name == source.name
+      and any Pack.read(checked, _) returned pack {
+        checked.name == source.name and identical(pack, applied)
+      }
+  }
+
+  claim if succeeds and options.apply is not none { apply_pack returned _ }
+
+  pack = source.fail_if_changed(() => {
+    checked = Pack.read(source)
+    if options.apply is some(file) { apply_pack(options, source, checked, file.path()) }
+    checked
+  })
+
   report.print_header(pack.header)
   report.print("\n")
   report.print_plan(pack)
+  if options.apply is not none { report.print("# Applied\n") }
 }
 
 fn run(options: Options) {
@@ -203,7 +275,7 @@ fn run(options: Options) {
 
   options.check_output()
   source = file_details.open_regular_file(options.file.path())
-  if options.from_pack { run_on_pack(source) } else { run_on_original(options, source) }
+  if options.from_pack { run_on_pack(options, source) } else { run_on_original(options, source) }
 }
 
 fn main() -> u8 {

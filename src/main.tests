@@ -131,6 +131,11 @@ test "the output agrees with a plain scan and the lowest cost, and the copy is e
     heading = "# Pack for {bytes.size.with_noun("byte", "bytes").replace(",", "")}, with filler 0x{filler.hex(2)}"
     plan = outcome.stdout.cut_text("\n\n").1 else panic("an empty line follows the map")
     expect run_command("pack --from-pack") == CommandResult { stdout: "{heading}\n\n{plan}" }
+
+    write_file("out", List.filled(bytes.size, filler))
+    expect run_command("pack --from-pack --apply out")
+      == CommandResult { stdout: "{heading}\n\n{plan}# Applied\n" }
+    expect read_file_bytes("out") == bytes
   })
 }
 
@@ -447,5 +452,84 @@ test "a pack with a write that's off a block boundary is damaged" with scenarios
     write_file("unaligned.pack", "blankmap-pack 1 80 46 8 6 1\n{writes}end a96eb396\n")
     problem = "a write is out of order, off a block boundary or past the original's end"
     expect run_command("unaligned.pack --from-pack") == failure("the pack is damaged: {problem}")
+  })
+}
+
+const apply_image = "good.pack --from-pack --apply copy.img"
+
+test "a pack's plan is carried out as it is, though its writes touch and cost more" with scenarios {
+  expected = """
+    # Plan for blocks of 8 bytes, at 6 per write and 1 per byte
+    #       start    end  bytes
+    write       0      8      8
+    write       8     15      7
+    write      40     72     32
+    # 3 writes, 47 bytes, cost 65 (the whole file would cost 86)
+    # Applied
+
+    """
+
+  with_image(() => {
+    writes = "0 8\nboot....\n8 15\n..index\n40 72\n...end 0\nlog..............xy....\n"
+    write_file("other.pack", "blankmap-pack 1 80 46 8 6 1\n{writes}end fdcf95f0\n")
+    write_file("half.img", "..????{".".repeat(50)}?{".".repeat(23)}")
+    expect run_command("other.pack --from-pack --apply half.img")
+      == CommandResult { stdout: "{image_heading}{expected}" }
+    expect read_file("half.img") == image
+  })
+}
+
+test "a pack's target is refused as an original's is, and can't be the pack" with scenarios {
+  with_image(() => {
+    expect run_command(apply_image) == failure(`"copy.img": no such file or folder`)
+    expect read_file("copy.img") is none
+    expect run_command("good.pack --from-pack --apply ./good.pack")
+      == failure("the target is the pack itself")
+    expect read_file("good.pack") == image_pack
+
+    wrong = ".".repeat(each(79, 81, image_pack.size))
+    write_file("copy.img", wrong)
+    expect run_command(apply_image)
+      == failure("the target has {wrong.size} bytes, but the original has 80")
+    expect read_file("copy.img") == wrong
+
+    used = "{".".repeat(79)}!"
+    write_file("copy.img", used)
+    expect run_command(apply_image)
+      == failure("the target isn't prefilled: offset 79 doesn't hold the filler")
+    expect read_file("copy.img") == used
+    expect run_command("{apply_image} --trust-target").exit_code == 0
+    expect read_file("copy.img") == "{image.first_bytes(79)}!"
+  })
+}
+
+test "a pack that's damaged at its very end is refused before any write" with scenarios {
+  with_image(() => {
+    write_file("copy.img", ".".repeat(80))
+    write_file("good.pack", "{image_pack}\n")
+    expect run_command(apply_image)
+      == failure("the pack is damaged: it goes on after its last line")
+    expect read_file("copy.img") == ".".repeat(80)
+  })
+}
+
+test "a pack that changes meanwhile never gives a wrong copy as a success" with scenarios {
+  with_image(() => {
+    write_file("copy.img", ".".repeat(80))
+    wait(1s)  // The edit has to get a later modification time than the pack has.
+    (edited, operation) = (each(image_pack.replace("xy", "XY"), ""), each(1..=30))
+    (outcome, edit_made) = sim.pause_at_file_operation(
+      operation,
+      1m,
+      () => run_command(apply_image),
+      _ => write_file("good.pack", edited),
+    )
+
+    if operation == 30 { expect edit_made is none }  // So no operation was left out.
+    if outcome.exit_code == 0 {
+      expect read_file("copy.img") == image
+    } else {
+      expect edit_made is not none and outcome.exit_code == 1 and outcome.stdout == ""
+    }
   })
 }

@@ -21,14 +21,16 @@ pub Damage is Shown {
   fn text(self) -> LogLine { "the pack is damaged: {@problem}" }
 }
 
-// `start` is where the write before these ends, or 0.
-type Batch { start: Size, writes: PackedSpans }
+// `start` is where the write before these ends, or 0. `places` are where the pack has their bytes.
+type Batch { start: Size, writes: PackedSpans, places: PackedSpans }
 
 pub type Pack { pub readonly header: Header, batches: List<Batch> }
   claim @header.allows(writes_in(@batches))
   claim every index, batch in @batches { batch.start == end_of(writes_in(@batches[..index])) }
 
 spec fn writes_in(batches: [Batch]) -> [Span] { batches.flat_map(batch => batch.writes.spans) }
+
+spec fn places_in(batches: [Batch]) -> [Span] { batches.flat_map(batch => batch.places.spans) }
 
 spec fn end_of(writes: [Span]) -> Size { writes.last()?.end else 0 }
 
@@ -42,8 +44,13 @@ pub fn Pack.read(file: io.File, batch_size: Positive = 1024) -> Pack {
 
   var batches = List<Batch>(), end: Size = 0
   loop {
-    writes = input.read_writes(header, end, batch_size)
-    batches.push(Batch { start: end, writes: PackedSpans.of(writes) })
+    (writes, places) = input.read_writes(header, end, batch_size)
+    batches.push(Batch {
+      start: end,
+      writes: PackedSpans.of(writes),
+      places: PackedSpans.of(places),
+    })
+
     end = writes.last()?.end else end
     if writes.size < batch_size { break }
   }
@@ -57,8 +64,14 @@ pub fn Pack.read(file: io.File, batch_size: Positive = 1024) -> Pack {
 type Input { reader: io.Reader, checksum: u32 = 0 }
 
 // Passes `count` writes, or as many as come before the last line. The one before ended at `start`.
-fn Input.read_writes(edit self, header: Header, start: Size, count: Positive) -> List<Span> {
-  var writes = List<Span>(), end = start
+// Returns them, and the places of their bytes.
+fn Input.read_writes(
+  edit self,
+  header: Header,
+  start: Size,
+  count: Positive,
+) -> (List<Span>, List<Span>) {
+  var writes = List<Span>(), places = List<Span>(), end = start
   while writes.size < count {
     @buffer_line()
     if @reader.buffered().starts_with("end") { break }
@@ -70,12 +83,13 @@ fn Input.read_writes(edit self, header: Header, start: Size, count: Positive) ->
 
     @pass_line(pack_format.write_line(write), :bad_write)
     @pass(write.size())
+    places.push(Span { start: @reader.position() - write.size(), end: @reader.position() })
     @pass_line("\n", :bad_write)
     writes.push(write)
     end = write.end
   }
 
-  writes
+  (writes, places)
 }
 
 // Buffers all of the next line, unless it's too long to be valid.
@@ -122,5 +136,17 @@ pub Pack is Planned {
     for batch in @batches[first..].first_items(count) { batch.writes.unpack_into(edit writes) }
     end = @batches.get(first + count)?.start else @header.file_size
     Stage.of(@batches[first].start, end, writes)
+  }
+
+  spec fn offset_of(self, at: Int) -> Int {
+    (writes, places) = (writes_in(@batches), places_in(@batches))
+    index = writes.find_where(write => at < write.end) else return 0
+    (places.get(index)?.start else 0) + at - writes[index].start
+  }
+
+  fn shifts(self, batch: Size, writes: [Span]) -> List<Int> {
+    var places = List<Span>()
+    @batches[batch].places.unpack_into(edit places)
+    List.filled_by(writes.size, index => places[index].start - writes[index].start)
   }
 }

@@ -1,4 +1,5 @@
 import system { FakeDisk }
+import ./copying { Pace }
 import ./model { ShortSize, pack_of, sealed }
 
 with Fs, Disk, FileInfo, FileControl = FakeDisk.new()
@@ -107,11 +108,12 @@ test "a write that says it's huge takes no memory" {
 data Step { skipped_blocks: Blocks, size: ShortSize }
 type Blocks = Int where 0 <= it <= 2
 
-test "the stages have just the pack's writes, however they're batched" (
+test "just the pack's writes are staged and made, however the work is divided" (
   steps: List<Step>,
   block_size: ShortSize,
   batch_size: ShortSize,
   at_once: ShortSize,
+  piece_size: ShortSize,
   tail: Blocks,
 ) {
   var writes = List<(Int, Int)>(), end = 0
@@ -132,4 +134,11 @@ test "the stages have just the pack's writes, however they're batched" (
   }
 
   expect found == writes and staged == original.size
+
+  var expected = original.map(byte => ~byte)
+  Fs.files["out"] = expected
+  for (start, stop) in writes { expected[start..stop].copy_from(original[start..stop]) }
+  copying.apply(io.open_to_write("out"), io.open("pack"), pack, Pace { piece_size })
+  expect io.read("out") == expected
+  expect Disk.write_at.calls.all(call => call.args.at % block_size == 0)
 }

@@ -19,4 +19,19 @@ pub trait Planned {
     claim @planned_writes(first) + result.writes == @planned_writes(first + count)
     claim span.are_aligned(result.writes, @device().block_size)
     claim @planned_writes(first + count).is_prefix_of(@planned_writes(@batch_count()))
+
+  // Where the file that the plan came from has the original's byte at `at`, which the plan writes.
+  spec offset_of(self, at: Int) -> Int
+
+  // For each of a batch's `writes`, returns how much further on that file has its bytes.
+  pure shifts(self, batch: Size, writes: [Span]) -> List<Int>
+    proved require batch < @batch_count()
+    proved require @planned_writes(batch) + writes == @planned_writes(batch + 1)
+    claim are_shifted(self, writes, result)
+}
+
+pub spec fn are_shifted(planned: any Planned, spans: [Span], shifts: [Int]) -> Bool {
+  shifts.size == spans.size and every index, span in spans {
+    every at in span.start..span.end { planned.offset_of(at) == at + shifts[index] }
+  }
 }

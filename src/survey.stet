@@ -235,4 +235,6 @@ pub Survey is Planned {
   spec fn planned_writes(self, count: Int) -> [Span] { @planned_writes(count) }
   spec fn planned_end(self, count: Int) -> Size { @planned_end(count) }
   fn plan(self, first: Size, count: Positive) -> plan.Stage { @plan(first, count) }
+  spec fn offset_of(self, at: Int) -> Int { at }
+  fn shifts(self, _batch: Size, writes: [Span]) -> List<Int> { List.filled(writes.size, 0) }
 }

@@ -24,18 +24,22 @@ pub Refusal is Shown {
   }
 }
 
-// Opens a file that can become a copy of `source`, and waits for any other run that's writing it.
-pub fn open(path: Path, source: io.File) -> io.File {
+// Opens a file that can become a copy of an original of `needed` bytes, and waits for any other run
+// that's writing it. `source` is that original, or its pack.
+pub fn open(path: Path, source: io.File, needed: Size) -> io.File {
   // It makes no file, and changes none.
   claim never uses files except [files.read, io.open_to_write, io.File.lock]
   claim before io.open_to_write(_, create, _) { not create }
 
-  // What it accepts is a regular file of the original's size, isn't the original, and is locked.
+  // What it accepts is a regular file of the original's size, isn't the source, and is locked.
   claim if succeeds {
     result.name == path.display() and are_two_files(result, source)
   }
 
-  claim if succeeds { have_one_size(result, source) }
+  claim if succeeds {
+    any io.File.size(file) returned size { file.name == result.name and size == needed }
+  }
+
   claim if succeeds {
     any io.File.lock(file, _, shared) returned _ { file.name == result.name and not shared }
   }
@@ -46,7 +50,7 @@ pub fn open(path: Path, source: io.File) -> io.File {
   if stat.is_same_file(source.stat()) { fail Refusal.is_source }
 
   target.lock()
-  (size, needed) = (target.size(), source.size())
+  size = target.size()
   if size != needed { fail Refusal.wrong_size(size, needed) }
   target
 }
@@ -56,13 +60,6 @@ spec fn are_two_files(target: io.File, source: io.File) -> Bool {
     first.name == target.name and stat.kind is :file and any io.File.stat(second) returned other {
       second.name == source.name and not stat.is_same_file(other)
     }
-  }
-}
-
-spec fn have_one_size(target: io.File, source: io.File) -> Bool {
-  any io.File.size(first) returned size {
-    first.name == target.name
-      and any io.File.size(second) returned other { second.name == source.name and size == other }
   }
 }
 

@@ -122,6 +122,20 @@ test -L soft_pack
 expect_exit 0 "$PROGRAM" in --pack "$not_utf8"
 cmp pack "$not_utf8"
 
+# A pack is protected as an original is.
+cp pack pack_before
+ln pack hard_pack
+for name in pack soft_pack hard_pack; do
+  expect_exit 1 "$PROGRAM" pack --from-pack --apply "$name"
+  expect_text err 'the target is the pack itself'
+  expect_exit 1 sh -c "\"\$PROGRAM\" pack --from-pack >> $name"
+  expect_text err 'standard output is the pack'
+done
+
+expect_exit 1 sh -c '"$PROGRAM" pack --from-pack --apply target 1<> target'
+expect_exit 1 "$PROGRAM" pipe --from-pack
+cmp pack pack_before
+
 expect_exit 0 "$PROGRAM" --help
 expect_text out usage
 
