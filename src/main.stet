@@ -7,6 +7,7 @@ import grants
 import io
 import ./arguments { Byte, ByteCount }
 import ./copying
+import ./creating
 import ./pack { Pack }
 import ./packing
 import ./plan { Cost, Device }
@@ -26,10 +27,12 @@ data Options {
   byte_cost: Cost?,  // what each byte written costs, in the same unit (1 by default)
   apply: cli.File?,  // carry out the plan on this prefilled file, which has to be the same size
   trust_target: Bool,  // don't read the target's gaps to check that it's prefilled
+  create: Bool,  // if the target is missing, make it and fill it with the filler
   pack: cli.File?,  // save the plan and its data in this file
   from_pack: Bool,  // FILE is a pack: check it, and take its plan
 }
   where apply is not none or not trust_target, "--trust-target needs --apply",
+    apply is not none or not create, "--create needs --apply",
     pack is none or apply is none, "--pack can't be used with --apply",
     pack is none or not from_pack, "--pack can't be used with --from-pack",
     not from_pack
@@ -77,17 +80,22 @@ fn Options.survey(self, source: io.File) -> Survey {
 }
 
 fn survey_and_apply(options: Options, source: io.File, target_path: Path) -> Survey {
-  // A target that's refused is left as it was, and the only file that's written is the one
-  // accepted, for this original's size.
-  claim never uses files except [files.read, target.open, carry_out]
+  // A target that's refused is left as it was, and the only file that's written is the one that was
+  // accepted or made, for this original's size and this filler.
+  claim never uses files except [files.read, open_target, carry_out]
+  claim before open_target(given, path, from, size, filler) {
+    identical(given, options)
+      and path == target_path
+      and from.name == source.name
+      and filler == options.filler_byte()
+      and any io.File.size(sized) returned found { sized.name == source.name and found == size }
+  }
+
   claim before carry_out(to, path, from, _, filler, is_trusted) {
     path == target_path
       and from.name == source.name
       and filler == options.filler_byte()
-      and is_trusted == options.trust_target
-      and any io.File.size(sized) returned size {
-        sized.name == source.name and was_accepted(to, path, source, size)
-      }
+      and was_opened(to, is_trusted)
   }
 
   // The plan that's carried out is the one that's returned, and so printed.
@@ -98,40 +106,79 @@ fn survey_and_apply(options: Options, source: io.File, target_path: Path) -> Sur
   claim if succeeds { options.asks_for(result) }
 
   // The target is opened first, so that a wrong one is refused without waiting for the scan.
-  file = target.open(target_path, source, source.size())
+  filler = options.filler_byte()
+  (file, is_trusted) = open_target(options, target_path, source, source.size(), filler)
   survey = options.survey(source)
-  carry_out(file, target_path, source, survey, options.filler_byte(), options.trust_target)
+  carry_out(file, target_path, source, survey, filler, is_trusted)
   survey
 }
 
 // `source` is the file that `pack` was read from.
 fn apply_pack(options: Options, source: io.File, pack: Pack, target_path: Path) {
-  // The only file that's written is the one accepted, for the size and the filler in the pack.
-  claim never uses files except [files.read, target.open, carry_out]
+  // The same holds, for the size and the filler in the pack.
+  claim never uses files except [files.read, open_target, carry_out]
+  claim before open_target(given, path, from, size, filler) {
+    identical(given, options)
+      and path == target_path
+      and from.name == source.name
+      and filler == pack.header.filler
+      and size == pack.header.file_size
+  }
+
   claim before carry_out(to, path, from, _, filler, is_trusted) {
     path == target_path
       and from.name == source.name
       and filler == pack.header.filler
-      and is_trusted == options.trust_target
-      and was_accepted(to, path, source, pack.header.file_size)
+      and was_opened(to, is_trusted)
   }
 
   claim if succeeds {
     any carry_out<Pack>(_, _, _, applied, _, _) returned _ { identical(applied, pack) }
   }
 
-  file = target.open(target_path, source, pack.header.file_size) catch target.Refusal(refusal) {
-    if refusal is :is_source { fail error.other("the target is the pack itself") }
+  (size, filler) = (pack.header.file_size, pack.header.filler)
+  (file, is_trusted) = open_target(options, target_path, source, size, filler)
+  carry_out(file, target_path, source, pack, filler, is_trusted)
+}
+
+// Returns the target, and whether its gaps can be taken to hold the filler.
+fn open_target(
+  options: Options,
+  path: Path,
+  source: io.File,
+  size: Size,
+  filler: u8,
+) -> (io.File, Bool) {
+  // Nothing is made without --create.
+  claim never uses files except [creating.create, target.open]
+  claim before creating.create(at, new_size, byte, _) {
+    options.create and at == path and new_size == size and byte == filler
+  }
+
+  // A target has either just been made, or has been accepted, and then only the user can trust it.
+  claim if succeeds {
+    (any creating.create returned some(made) { made.name == result.0.name })
+      or (result.1 == options.trust_target and any target.open(at, from, needed) returned opened {
+        at == path and from.name == source.name and needed == size and opened.name == result.0.name
+      })
+  }
+
+  // Checking a new target would read all of its holes, since holes.c can't open a file so new.
+  if options.create and creating.create(path, size, filler) is some(made) { return (made, true) }
+
+  file = target.open(path, source, size) catch target.Refusal(refusal) {
+    if refusal is :is_source and options.from_pack {
+      fail error.other("the target is the pack itself")
+    }
+
     fail refusal
   }
 
-  carry_out(file, target_path, source, pack, pack.header.filler, options.trust_target)
+  (file, options.trust_target)
 }
 
-spec fn was_accepted(file: io.File, path: Path, source: io.File, size: Size) -> Bool {
-  any target.open(asked, from, needed) returned opened {
-    asked == path and from.name == source.name and needed == size and opened.name == file.name
-  }
+spec fn was_opened(file: io.File, is_trusted: Bool) -> Bool {
+  any open_target returned opened { opened.0.name == file.name and opened.1 == is_trusted }
 }
 
 // Makes a copy in `file`, which was opened at `path`.

@@ -136,6 +136,10 @@ test "the output agrees with a plain scan and the lowest cost, and the copy is e
     expect run_command("pack --from-pack --apply out")
       == CommandResult { stdout: "{heading}\n\n{plan}# Applied\n" }
     expect read_file_bytes("out") == bytes
+
+    expect run_command("pack --from-pack --apply unpacked --create").exit_code == 0
+    expect run_command("in {options} --apply made --create").exit_code == 0
+    expect read_file_bytes("unpacked") == bytes and read_file_bytes("made") == bytes
   })
 }
 
@@ -430,6 +434,9 @@ test "options that don't go together exit with 2, and make no file" with scenari
       each(
         "disk.img --pack new.pack --apply new.img",
         "good.pack --from-pack --pack new.pack",
+        "disk.img --create",
+        "disk.img --create --pack new.pack",
+        "good.pack --from-pack --create",
         "good.pack --from-pack {planning}",
       )
     )
@@ -531,5 +538,124 @@ test "a pack that changes meanwhile never gives a wrong copy as a success" with 
     } else {
       expect edit_made is not none and outcome.exit_code == 1 and outcome.stdout == ""
     }
+  })
+}
+
+// Makes copy.img from the pack, or from the image.
+fn each_creation() -> Text {
+  "{each("good.pack --from-pack", "disk.img -f 46 -b 8 -w 6")} --apply copy.img --create"
+}
+
+test "a pack is restored with one command, and the copy can be mapped" with scenarios {
+  expected = """
+    # Map of 80 bytes, with runs of 0x2e of at least 1 byte
+    #       start    end  bytes
+    data        0      4      4
+    filler      4     10      6
+    data       10     15      5
+    filler     15     43     28
+    data       43     52      9
+    filler     52     66     14
+    data       66     68      2
+    filler     68     80     12
+    # 4 runs, 60 bytes
+
+    # Plan for blocks of 1 byte, at 0 per write and 1 per byte
+    #       start    end  bytes
+    write       0      4      4
+    write      10     15      5
+    write      43     52      9
+    write      66     68      2
+    # 4 writes, 20 bytes, cost 20 (the whole file would cost 80)
+
+    """
+
+  with_image(() => {
+    expect run_command(pack_image).exit_code == 0
+    expect run_command("disk.pack --from-pack --apply copy.img --create")
+      == CommandResult { stdout: "{image_heading}{image_plan}# Applied\n" }
+    expect read_file("copy.img") == image
+    expect run_command("copy.img -f 46 -m 1 -b 1 -w 0") == CommandResult { stdout: expected }
+  })
+}
+
+test "a target that exists is never resized or refilled" with scenarios {
+  with_image(() => {
+    (contents, message) = each(
+      (
+        "{".".repeat(20)}!{".".repeat(59)}",
+        "the target isn't prefilled: offset 20 doesn't hold the filler",
+      ),
+      ("", "the target has 0 bytes, but the original has 80"),
+    )
+    write_file("copy.img", contents)
+    expect run_command(each_creation()) == failure(message)
+    expect read_file("copy.img") == contents
+  })
+}
+
+test "a damaged pack makes no target" with scenarios {
+  with_image(() => {
+    write_file("changed.pack", image_pack.replace("index", "indeX"))
+    names = file_names()
+    expect run_command("changed.pack --from-pack --apply new.img --create")
+      == failure("the pack is damaged: its last line doesn't have the right CRC")
+    expect file_names() == names
+  })
+}
+
+test "a target that doesn't fit on the disk leaves nothing" with scenarios {
+  with_image(() => {
+    names = file_names()
+    main_host().edit_disk(disk => { disk.free_bytes = 79 })
+    outcome = run_command(each_creation())
+    expect outcome.exit_code == 1 and outcome.stdout == "" and file_names() == names
+  })
+}
+
+test "whatever fails while a target is made, the same command finishes the job" with scenarios {
+  command = "{each_creation()}{each("", " --trust-target")}"
+  with_image(() => {
+    names = (file_names() + ["copy.img"]).sorted()
+    outcome = simulate(() => run_command(command))
+    if outcome.exit_code != 0 { expect run_command(command).exit_code == 0 }
+    power_loss()
+    expect read_file("copy.img") == image and file_names() == names
+    expect read_file("good.pack") == image_pack and read_file("disk.img") == image
+  })
+}
+
+test "two runs that make one target act as if one ran after the other" with scenarios {
+  with_image(() => {
+    // These have the image's writes with other data, data in its gaps, and another size.
+    write_file("other.img", each(image.upper_ascii(), "{".".repeat(79)}!", "short"))
+    check_concurrent(each_creation(), "other.img -f 46 -b 8 -w 6 --apply copy.img --create")
+  })
+}
+
+test "a file that appears while the target is being made isn't replaced" with scenarios {
+  with_image(() => {
+    (command, operation) = (each_creation(), each(1..=40))
+    names = (file_names() + ["copy.img"]).sorted()
+    (outcome, has_appeared) = sim.pause_at_file_operation(
+      operation,
+      1m,
+      () => run_command(command),
+      _ => {
+        is_free = read_file("copy.img") is none
+        if is_free { write_file("copy.img", "mine") }
+        is_free
+      },
+    )
+
+    if operation == 40 { expect has_appeared is none }  // So no operation was left out.
+    if has_appeared == true {
+      expect outcome == failure("the target has 4 bytes, but the original has 80")
+      expect read_file("copy.img") == "mine"
+    } else {
+      expect outcome.exit_code == 0 and read_file("copy.img") == image
+    }
+
+    expect file_names() == names
   })
 }

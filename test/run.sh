@@ -136,6 +136,26 @@ expect_exit 1 sh -c '"$PROGRAM" pack --from-pack --apply target 1<> target'
 expect_exit 1 "$PROGRAM" pipe --from-pack
 cmp pack pack_before
 
+# A new target gets the usual mode, under any name.
+mkdir folder
+for name in made folder/made "$PWD/folder/../absolute" "$not_utf8.made"; do
+  (umask 027; expect_exit 0 "$PROGRAM" pack --from-pack --apply "$name" --create)
+  cmp in "$name"
+  test "$(stat -c %a "$name")" = 640
+done
+
+# Nothing is made for a missing folder or a link that leads nowhere, or left if the filling fails.
+ln -s nowhere dangling
+names=$(ls -A)
+for name in no_folder/made no_folder/ dangling pipe folder; do
+  expect_exit 1 "$PROGRAM" pack --from-pack --apply "$name" --create
+done
+
+head -c 9000000 /dev/zero | tr '\0' x > folder/large
+expect_exit 1 sh -c 'ulimit -f 8000; "$PROGRAM" folder/large -f 120 --apply too_large --create'
+expect_exit 1 sh -c 'ulimit -f 8000; "$PROGRAM" folder/large --pack too_large'
+test "$(ls -A)" = "$names"
+
 expect_exit 0 "$PROGRAM" --help
 expect_text out usage
 
