@@ -53,7 +53,7 @@ pub fn apply(target: io.File, source: io.File, planned: any Planned, pace: Pace 
   round_size = if block_size > pace.piece_size { 1 } else { pace.round_size }
   var jobs = List<Job>(), unsynced: Size = 0
   for batch in 0..planned.batch_count() {
-    invariant follow_plan(jobs, writes, block_size)
+    invariant follow_plan(jobs, writes, block_size) and are_located(jobs, planned)
     invariant every at: Size {
       not covers(planned.planned_writes(batch), at) or is_written(at) or is_due(jobs, at)
     }
@@ -63,6 +63,7 @@ pub fn apply(target: io.File, source: io.File, planned: any Planned, pace: Pace 
     var loader = Loader.new(stage.writes, pace.piece_size, block_size)
     while loader.next() is some(load) {
       invariant follow_plan(jobs, writes, block_size) and loader.block_size == block_size
+      invariant are_located(jobs, planned) and are_shifted(planned, loader.uncut, shifts)
       invariant every at: Size { not covers(loader.left(), at) or covers(writes, at) }
       invariant every at: Size {
         not covers(planned.planned_writes(batch + 1), at)
@@ -78,6 +79,7 @@ pub fn apply(target: io.File, source: io.File, planned: any Planned, pace: Pace 
 
       unsynced += load.window.size()
       load_shifts = copy shifts[load.first_index..load.first_index + load.spans.size]
+      prove are_shifted(planned, load.spans, load_shifts)
       jobs.push(:load(load, load_shifts))
       if jobs.size >= round_size {
         run(target, source, planned.file_size(), jobs)
@@ -149,6 +151,12 @@ spec fn is_planned(planned: [Span], start: Int, end: Int) -> Bool {
 
 spec fn is_due(jobs: [Job], at: Int) -> Bool {
   any job in jobs { job is :load(load, _) and covers(load.spans, at) }
+}
+
+spec fn are_located(jobs: [Job], planned: any Planned) -> Bool {
+  every job in jobs {
+    job is not :load(load, shifts) or are_shifted(planned, load.spans, shifts)
+  }
 }
 
 spec fn follow_plan(jobs: [Job], planned: [Span], block_size: Positive) -> Bool {

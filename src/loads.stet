@@ -18,8 +18,10 @@ pub type Loader {
   spans: List<Span>,
   next_span: Size = 0,
   pub readonly block_size: Positive,
-  pub readonly size: Positive,  // the most bytes in a load's window
+  pub readonly size: Positive,                // the most bytes in a load's window
+  pub readonly uncut: ProofOnly<List<Span>>,  // the spans that it was given
 }
+  claim @spans.size == @uncut.size and are_cut_from(@spans, @uncut, 0)
   claim @next_span <= @spans.size and are_in_order(@spans)
   claim @size % @block_size == 0 and are_aligned(@spans, @block_size)
 
@@ -27,8 +29,22 @@ pub type Loader {
 pub fn Loader.new(take spans: List<Span>, size: Positive, block_size: Positive = 1) -> Loader {
   proved require are_in_order(spans) and are_aligned(spans, block_size)
   claim result.left() == spans and result.size <= max(size, block_size)
+  claim result.uncut == spans
 
-  Loader { spans, block_size, size: max(size - size % block_size, block_size) }
+  spec given = spans
+  Loader {
+    spans,
+    block_size,
+    size: max(size - size % block_size, block_size),
+    uncut: proof_only(given),
+  }
+}
+
+// Whether each piece is part of one of the `spans`, from `first` on.
+pub spec fn are_cut_from(pieces: [Span], spans: [Span], first: Size) -> Bool {
+  first + pieces.size <= spans.size and every index, piece in pieces {
+    spans[first + index].start <= piece.start and piece.end <= spans[first + index].end
+  }
 }
 
 // What no load has taken yet.
@@ -56,6 +72,9 @@ pub fn Loader.next(edit self) -> Load? {
       and not load.spans.is_empty()
       and load.window.size() <= @size
   }
+
+  claim @uncut == old @uncut
+  claim if result is some(load) { are_cut_from(load.spans, @uncut, load.first_index) }
 
   first_index = @next_span
   first = try @spans.get(first_index)

@@ -8,6 +8,8 @@ import ./planned { Planned }
 import ./reading
 import ./span { Positive, Span, are_aligned, are_in_order, are_within }
 
+part proofs/pack
+
 pub table Damage  | problem: LogLine {
   bad_header      | "its first line isn't a valid header"
   bad_write       | "a write isn't in the right form"
@@ -23,6 +25,7 @@ pub Damage is Shown {
 
 // `start` is where the write before these ends, or 0. `places` are where the pack has their bytes.
 type Batch { start: Size, writes: PackedSpans, places: PackedSpans }
+  claim @writes.spans.size == @places.spans.size
 
 pub type Pack { pub readonly header: Header, batches: List<Batch> }
   claim @header.allows(writes_in(@batches))
@@ -44,6 +47,9 @@ pub fn Pack.read(file: io.File, batch_size: Positive = 1024) -> Pack {
 
   var batches = List<Batch>(), end: Size = 0
   loop {
+    invariant header.allows(writes_in(batches)) and end == end_of(writes_in(batches))
+    invariant every index, batch in batches { batch.start == end_of(writes_in(batches[..index])) }
+
     (writes, places) = input.read_writes(header, end, batch_size)
     batches.push(Batch {
       start: end,
@@ -71,8 +77,17 @@ fn Input.read_writes(
   start: Size,
   count: Positive,
 ) -> (List<Span>, List<Span>) {
+  claim if succeeds {
+    header.allows(result.0)
+      and are_within(result.0, start, header.file_size)
+      and result.1.size == result.0.size
+  }
+
   var writes = List<Span>(), places = List<Span>(), end = start
   while writes.size < count {
+    invariant header.allows(writes) and are_within(writes, start, end) and start <= end
+    invariant places.size == writes.size
+
     @buffer_line()
     if @reader.buffered().starts_with("end") { break }
     write = pack_format.parse_write(@line()) else fail Damage.bad_write
@@ -145,6 +160,7 @@ pub Pack is Planned {
   }
 
   fn shifts(self, batch: Size, writes: [Span]) -> List<Int> {
+    proof batch_is_located(self, batch)
     var places = List<Span>()
     @batches[batch].places.unpack_into(edit places)
     List.filled_by(writes.size, index => places[index].start - writes[index].start)
