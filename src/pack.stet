@@ -1,7 +1,9 @@
 // Checks a whole pack, and keeps its plan. The data stays in the file.
 import crc
 import io
+import system
 import ./pack_format { Header }
+import ./pack_promises { has_writes, header_line_of, is_pack, position_after }
 import ./packed { PackedSpans }
 import ./plan { Device, Stage }
 import ./planned { Planned }
@@ -40,6 +42,13 @@ spec fn end_of(writes: [Span]) -> Size { writes.last()?.end else 0 }
 // Fails with the Damage unless all of `file` is a pack. Each batch but the last has `batch_size`
 // writes.
 pub fn Pack.read(file: io.File, batch_size: Positive = 1024) -> Pack {
+  claim never uses files except [files.read]
+  claim every contents: List<u8> {
+    if succeeds and io.holds(file.name, contents) {
+      is_pack(contents, result.header, writes_in(result.batches), places_in(result.batches))
+    }
+  }
+
   var input = Input { reader: file.reader() }
   input.buffer_line()
   header = pack_format.parse_header(input.line()) else fail Damage.bad_header
@@ -49,6 +58,21 @@ pub fn Pack.read(file: io.File, batch_size: Positive = 1024) -> Pack {
   loop {
     invariant header.allows(writes_in(batches)) and end == end_of(writes_in(batches))
     invariant every index, batch in batches { batch.start == end_of(writes_in(batches[..index])) }
+    invariant input.reader.name == file.name and input.reader.end == system.no_limit
+    invariant input.reader.position()
+      == position_after(header_line_of(header).size, places_in(batches), places_in(batches).size)
+    invariant every contents: List<u8> {
+      if io.holds(file.name, contents) {
+        input.is_in(contents)
+          and appears_at(contents, header_line_of(header), 0)
+          and has_writes(
+            contents,
+            header_line_of(header).size,
+            writes_in(batches),
+            places_in(batches),
+          )
+      }
+    }
 
     (writes, places) = input.read_writes(header, end, batch_size)
     batches.push(Batch {
@@ -69,6 +93,23 @@ pub fn Pack.read(file: io.File, batch_size: Positive = 1024) -> Pack {
 // `checksum` is the CRC-32 of all that has been passed.
 type Input { reader: io.Reader, checksum: u32 = 0 }
 
+spec fn Input.is_in(self, contents: [u8]) -> Bool {
+  @reader.end == system.no_limit
+    and @reader.position() <= contents.size
+    and @checksum == crc.crc32_of(0, contents[..@reader.position()])
+}
+
+// Whether a call that began at `before` has read from a file that holds `contents`.
+spec fn was_reading(before: Input, contents: [u8]) -> Bool {
+  before.is_in(contents) and io.holds(before.reader.name, contents)
+}
+
+spec fn Input.has_moved(self, before: Input, count: Int) -> Bool {
+  @reader.name == before.reader.name
+    and @reader.end == before.reader.end
+    and @reader.position() == before.reader.position() + count
+}
+
 // Passes `count` writes, or as many as come before the last line. The one before ended at `start`.
 // Returns them, and the places of their bytes.
 fn Input.read_writes(
@@ -83,10 +124,27 @@ fn Input.read_writes(
       and result.1.size == result.0.size
   }
 
+  spec first = (old self).reader.position()
+  claim if succeeds {
+    @has_moved(old self, position_after(first, result.1, result.1.size) - first)
+  }
+
+  claim every contents: List<u8> {
+    if succeeds and was_reading(old self, contents) {
+      @is_in(contents) and has_writes(contents, first, result.0, result.1)
+    }
+  }
+
   var writes = List<Span>(), places = List<Span>(), end = start
   while writes.size < count {
     invariant header.allows(writes) and are_within(writes, start, end) and start <= end
     invariant places.size == writes.size
+    invariant @has_moved(old self, position_after(first, places, places.size) - first)
+    invariant every contents: List<u8> {
+      if was_reading(old self, contents) {
+        @is_in(contents) and has_writes(contents, first, writes, places)
+      }
+    }
 
     @buffer_line()
     if @reader.buffered().starts_with("end") { break }
@@ -116,16 +174,46 @@ fn Input.line(self) -> [u8] { @reader.buffered().cut('\n').0 }
 
 // Fails with `damage` unless exactly this line is next.
 fn Input.pass_line(edit self, line: [u8], damage: Damage) {
+  claim if succeeds { @has_moved(old self, line.size) }
+  claim every contents: List<u8> {
+    if succeeds and was_reading(old self, contents) {
+      @is_in(contents) and appears_at(contents, line, (old self).reader.position())
+    }
+  }
+
   if reading.buffer_more(edit @reader, line.size) < line.size { fail Damage.cut_short }
   if not @reader.buffered().starts_with(line) { fail damage }
   @pass(line.size)
 }
 
 fn Input.pass(edit self, count: Size) {
+  claim if succeeds { @has_moved(old self, count) }
+  claim every contents: List<u8> {
+    if succeeds and was_reading(old self, contents) { @is_in(contents) }
+  }
+
   var left = count
   while left > 0 {
+    invariant @has_moved(old self, count - left)
+    invariant every contents: List<u8> {
+      if was_reading(old self, contents) { @is_in(contents) }
+    }
+
     size = min(reading.buffer_more(edit @reader, 1), left)
     if size == 0 { fail Damage.cut_short }
+    spec (at, piece) = (@reader.position(), @reader.buffered()[..size])
+    prove every contents: List<u8> {
+      if was_reading(old self, contents) {
+        at + size <= contents.size
+          and crc.crc32_of(@checksum, piece) == crc.crc32_of(0, contents[..at + size])
+      }
+    } by {
+      if was_reading(old self, contents) {
+        prove contents[..at] + piece == contents[..at + size]
+        crc.crc32_of_concatenation(0, contents[..at], piece)
+      }
+    }
+
     @checksum = crc.crc32(@checksum, @reader.buffered()[..size])
     @reader.skip(size)
     left -= size

@@ -1,5 +1,6 @@
 // The lines of a pack: a header, then each write's line, bytes and newline, and then a last line.
 import codec
+import ./pack_promises { header_line_of, last_line_of, write_line_of }
 import ./plan { Device }
 import ./span { Positive, Span, are_aligned, are_in_order, are_within }
 
@@ -10,6 +11,8 @@ pub const max_line_size = 96
 pub data Header { file_size: Size, filler: u8, device: Device }
 
 pub fn Header.line(self) -> Text {
+  claim result.bytes == header_line_of(self)
+
   costs = "{@device.write_cost} {@device.byte_cost}"
   "blankmap-pack 1 {@file_size} {@filler} {@device.block_size} {costs}\n"
 }
@@ -21,10 +24,18 @@ pub spec fn Header.allows(self, writes: [Span]) -> Bool {
     and are_within(writes, 0, @file_size)
 }
 
-pub fn write_line(write: Span) -> Text { "{write.start} {write.end}\n" }
+pub fn write_line(write: Span) -> Text {
+  claim result.bytes == write_line_of(write)
+
+  "{write.start} {write.end}\n"
+}
 
 // `checksum` is the CRC-32 of all that comes before this line.
-pub fn last_line(checksum: u32) -> Text { "end {codec.hex(checksum.be_bytes())}\n" }
+pub fn last_line(checksum: u32) -> Text {
+  claim result.bytes == last_line_of(checksum)
+
+  "end {codec.hex(checksum.be_bytes())}\n"
+}
 
 expect last_line(0xab_cdef) == "end 00abcdef\n"
 
