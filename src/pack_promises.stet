@@ -4,6 +4,18 @@ import crc
 import ./pack_format { Header }
 import ./span { Span }
 
+// The pack that has these writes of `original`.
+pub spec fn pack_of(header: Header, writes: [Span], original: [u8]) -> [u8] {
+  body = body_of(header, writes, original)
+  body + last_line_of(crc.crc32_of(0, body))
+}
+
+pub spec fn body_of(header: Header, writes: [Span], original: [u8]) -> [u8] {
+  write = writes.last() else return header_line_of(header)
+  data = original[min(write.start, original.size)..min(write.end, original.size)]
+  body_of(header, writes[..writes.size - 1], original) + write_line_of(write) + data + "\n"
+}
+
 pub spec fn header_line_of(header: Header) -> [u8] {
   "blankmap-pack 1 "
     + signed_decimal(header.file_size)

@@ -3,7 +3,9 @@ import crc
 import error
 import file_changes { Writer }
 import io
+import system
 import ./pack_format { Header }
+import ./pack_promises { body_of, pack_of }
 import ./reading
 import ./span { Span }
 import ./survey { Survey }
@@ -16,35 +18,92 @@ pub fn check_place(path: Path, source: io.File) {
   if found.is_same_file(source.stat()) { fail error.other("the pack is the original itself") }
 }
 
-// Adds the whole pack to `out`. The survey is that of `source`, for this filler.
-pub fn write(edit out: Writer, source: io.File, survey: Survey, filler: u8) {
-  var input = source.reader(), checksum = Checksum {}
-  header = Header { file_size: survey.file_size, filler, device: survey.device }
-  checksum.add(edit out, header.line())
-  for batch in 0..survey.batch_count() {
-    for span in survey.plan(batch).writes { add_write(edit out, edit checksum, edit input, span) }
-  }
-
-  out.add(pack_format.last_line(checksum.value))
+// Adds the whole pack to `writer`. The survey is that of `source`, for this filler.
+pub fn write(edit writer: Writer, source: io.File, survey: Survey, filler: u8) {
+  var out = Output { writer: writer.take() }
+  out.add_pack(source, survey, filler)
+  writer = take out.writer
 }
 
-fn add_write(edit out: Writer, edit checksum: Checksum, edit input: io.Reader, write: Span) {
-  checksum.add(edit out, pack_format.write_line(write))
-  if not input.seek(write.start) { fail reading.changed(input) }
-  while input.position() < write.end {
-    size = min(reading.buffer_more(edit input, 1), write.end - input.position())
+type Output { writer: Writer, checksum: u32 = 0, added: ProofOnly<List<u8>> = proof_only([]) }
+  claim @checksum == crc.crc32_of(0, @added)
+
+fn Output.add_pack(edit self, source: io.File, survey: Survey, filler: u8) {
+  proved require @added.is_empty()
+  claim never uses files except [files.read, Output.add]
+  claim every original: List<u8> {
+    if succeeds and io.holds(source.name, original) {
+      @added == pack_of(
+        Header { file_size: survey.file_size, filler, device: survey.device },
+        survey.planned_writes(survey.batch_count()),
+        original,
+      )
+    }
+  }
+
+  var input = source.reader()
+  header = Header { file_size: survey.file_size, filler, device: survey.device }
+  @add(header.line())
+  for batch in 0..survey.batch_count() {
+    invariant input.name == source.name and input.end == system.no_limit
+    invariant every original: List<u8> {
+      if io.holds(source.name, original) {
+        @added == body_of(header, survey.planned_writes(batch), original)
+      }
+    }
+
+    writes = survey.plan(batch).writes
+    for index, span in writes {
+      invariant input.name == source.name and input.end == system.no_limit
+      invariant every original: List<u8> {
+        if io.holds(source.name, original) {
+          @added == body_of(header, survey.planned_writes(batch) + writes[..index], original)
+        }
+      }
+
+      @add(pack_format.write_line(span))
+      @add_bytes_of(edit input, span)
+      @add("\n")
+    }
+  }
+
+  @add(pack_format.last_line(@checksum))
+}
+
+fn Output.add_bytes_of(edit self, edit input: io.Reader, span: Span) {
+  proved require input.end == system.no_limit
+  claim input.name == old input.name and input.end == old input.end
+  claim every original: List<u8> {
+    if succeeds and io.holds(input.name, original) {
+      span.end <= original.size and @added == old @added + original[span.start..span.end]
+    }
+  }
+
+  if not input.seek(span.start) { fail reading.changed(input) }
+  while input.position() < span.end {
+    invariant input.name == old input.name and input.end == old input.end
+    invariant span.start <= input.position() <= span.end
+    invariant if input.position() == span.start { @added == old @added }
+    invariant every original: List<u8> {
+      if input.position() > span.start and io.holds(input.name, original) {
+        input.position() <= original.size
+          and @added == old @added + original[span.start..input.position()]
+      }
+    }
+
+    size = min(reading.buffer_more(edit input, 1), span.end - input.position())
     if size == 0 { fail reading.changed(input) }
-    checksum.add(edit out, input.buffered()[..size])
+    @add(input.buffered()[..size])
     input.skip(size)
   }
-
-  checksum.add(edit out, "\n")
 }
 
-// The CRC-32 of what has been added so far.
-type Checksum { value: u32 = 0 }
+fn Output.add(edit self, bytes: [u8]) {
+  claim if succeeds { @added == old @added + bytes and Writer.add.calls.size == 1 }
+  claim before Writer.add(_, data) { data == bytes }
 
-fn Checksum.add(edit self, edit out: Writer, bytes: [u8]) {
-  out.add(bytes)
-  @value = crc.crc32(@value, bytes)
+  @writer.add(bytes)
+  proof crc.crc32_of_concatenation(0, @added, bytes)
+  @checksum = crc.crc32(@checksum, bytes)
+  @added = proof_only(@added + bytes)
 }
