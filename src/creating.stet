@@ -13,6 +13,16 @@ const retry_delay = 20ms
 // Makes a file of `size` bytes of filler at `path`, and returns it locked. Returns none, and
 // changes nothing, if that name is taken or can't be a file's.
 pub fn create(path: Path, size: Size, filler: u8, piece_size: Positive = 1 << 20) -> io.File? {
+  // It gets its name only once it's locked, filled and synced, and can't take another file's.
+  claim before Disk.draft(_, _, overwrite, _) { overwrite is :nothing }
+  claim before Disk.publish(_, _, _) {
+    io.File.lock returned _
+      and (any fill(_, filled, byte, _) returned _ { filled == size and byte == filler })
+      and after fill returned _ { io.File.sync returned _ }
+  }
+
+  claim if succeeds and result is not none { Disk.publish returned :done }
+
   name = try path.name()
   if path.display().ends_with("/") or io.exists(path) { return none }
 
@@ -51,6 +61,18 @@ fn open_draft(path: Path, folder: OpenFile, name: [u8]) -> io.File? {
 }
 
 fn fill(file: io.File, size: Size, filler: u8, piece_size: Positive) {
+  claim before io.File.write_at(_, at, data) {
+    filler != 0 and at + data.size <= size and every byte in data { byte == filler }
+  }
+
+  claim if succeeds {
+    any io.File.resize(_, new_size) returned _ { new_size == size }
+  }
+
+  claim if succeeds and filler != 0 {
+    every offset in 0..size { is_written(offset) }
+  }
+
   // That makes one hole, which holds zeros. It also fails at once if no file can be so large.
   file.resize(size)
   if filler == 0 { return }
@@ -58,10 +80,16 @@ fn fill(file: io.File, size: Size, filler: u8, piece_size: Positive) {
   piece = List.filled(min(piece_size, size), filler)
   var at: Size = 0
   while at < size {
+    invariant every offset in 0..at { is_written(offset) }
+
     bytes = piece.first_items(size - at)
     file.write_at(at, bytes)
     at += bytes.size
   }
+}
+
+spec fn is_written(offset: Int) -> Bool {
+  any io.File.write_at(_, at, data) returned _ { at <= offset < at + data.size }
 }
 
 fn publish(draft: io.File) {

@@ -223,7 +223,18 @@ fn survey_and_pack(options: Options, source: io.File, pack_path: Path) -> Survey
     }
   }
 
-  claim if succeeds { options.asks_for(result) }
+  // It's this original's pack, for the plan that's returned, and so printed.
+  claim before packing.write(_, from, _, filler) {
+    from.name == source.name and filler == options.filler_byte()
+  }
+
+  claim if succeeds {
+    any packing.write(_, _, written, _) returned _ { identical(written, result) }
+  }
+
+  claim if succeeds {
+    options.asks_for(result) and file_changes.save_by_writer returned _
+  }
 
   packing.check_place(pack_path, source)
 
@@ -319,6 +330,9 @@ fn run_on_pack(options: Options, source: io.File) {
 
 fn run(options: Options) {
   claim never uses files except [files.read, run_on_original, run_on_pack]
+  claim before run_on_original(given, _) { identical(given, options) and not options.from_pack }
+  claim before run_on_pack(given, _) { identical(given, options) and options.from_pack }
+  claim if succeeds { run_on_original returned _ or run_on_pack returned _ }
 
   options.check_output()
   source = file_details.open_regular_file(options.file.path())

@@ -3,12 +3,12 @@ import crc
 import io
 import system
 import ./pack_format { Header }
-import ./pack_promises { has_writes, header_line_of, is_pack, position_after }
+import ./pack_promises { Found, Saved, has_writes, header_line_of, is_sealed_at, position_after }
 import ./packed { PackedSpans }
 import ./plan { Device, Stage }
 import ./planned { Planned }
 import ./reading
-import ./span { Positive, Span, are_aligned, are_in_order, are_within }
+import ./span { Positive, Span, are_in_order, are_within, covers }
 
 part proofs/pack
 
@@ -31,7 +31,11 @@ type Batch { start: Size, writes: PackedSpans, places: PackedSpans }
 
 pub type Pack { pub readonly header: Header, batches: List<Batch> }
   claim @header.allows(writes_in(@batches))
-  claim every index, batch in @batches { batch.start == end_of(writes_in(@batches[..index])) }
+  claim follow_one_another(@batches)
+
+spec fn follow_one_another(batches: [Batch]) -> Bool {
+  every index, batch in batches { batch.start == end_of(writes_in(batches[..index])) }
+}
 
 spec fn writes_in(batches: [Batch]) -> [Span] { batches.flat_map(batch => batch.writes.spans) }
 
@@ -39,54 +43,37 @@ spec fn places_in(batches: [Batch]) -> [Span] { batches.flat_map(batch => batch.
 
 spec fn end_of(writes: [Span]) -> Size { writes.last()?.end else 0 }
 
+spec fn Pack.found(self) -> Found {
+  Found { header: @header, writes: writes_in(@batches), places: places_in(@batches) }
+}
+
+// Each byte that's written from a pack is the one that the original had there.
+pub proof fn a_pack_gives_the_original(pack: Pack, saved: Saved) {
+  require saved.is_within_original(), pack.found().is_read_from(saved.pack())
+  claim pack.header == saved.header and pack.planned_writes(pack.batch_count()) == saved.writes
+  claim every at: Size {
+    if covers(saved.writes, at) {
+      saved.pack().get(pack.offset_of(at)) == saved.original.get(at)
+    }
+  } by {
+    if covers(saved.writes, at) { byte_is_found(pack, saved, at) }
+  }
+
+  pack_promises.a_pack_reads_back(saved, pack.found())
+}
+
 // Fails with the Damage unless all of `file` is a pack. Each batch but the last has `batch_size`
 // writes.
 pub fn Pack.read(file: io.File, batch_size: Positive = 1024) -> Pack {
   claim never uses files except [files.read]
   claim every contents: List<u8> {
-    if succeeds and io.holds(file.name, contents) {
-      is_pack(contents, result.header, writes_in(result.batches), places_in(result.batches))
-    }
+    if succeeds and io.holds(file.name, contents) { result.found().is_read_from(contents) }
   }
 
   var input = Input { reader: file.reader() }
-  input.buffer_line()
-  header = pack_format.parse_header(input.line()) else fail Damage.bad_header
-  input.pass_line(header.line(), :bad_header)
-
-  var batches = List<Batch>(), end: Size = 0
-  loop {
-    invariant header.allows(writes_in(batches)) and end == end_of(writes_in(batches))
-    invariant every index, batch in batches { batch.start == end_of(writes_in(batches[..index])) }
-    invariant input.reader.name == file.name and input.reader.end == system.no_limit
-    invariant input.reader.position()
-      == position_after(header_line_of(header).size, places_in(batches), places_in(batches).size)
-    invariant every contents: List<u8> {
-      if io.holds(file.name, contents) {
-        input.is_in(contents)
-          and appears_at(contents, header_line_of(header), 0)
-          and has_writes(
-            contents,
-            header_line_of(header).size,
-            writes_in(batches),
-            places_in(batches),
-          )
-      }
-    }
-
-    (writes, places) = input.read_writes(header, end, batch_size)
-    batches.push(Batch {
-      start: end,
-      writes: PackedSpans.of(writes),
-      places: PackedSpans.of(places),
-    })
-
-    end = writes.last()?.end else end
-    if writes.size < batch_size { break }
-  }
-
-  input.pass_line(pack_format.last_line(input.checksum), :bad_last_line)
-  if reading.buffer_more(edit input.reader, 1) > 0 { fail Damage.added_to }
+  header = input.read_header()
+  batches = input.read_batches(header, batch_size)
+  input.pass_last_line()
   Pack { header, batches }
 }
 
@@ -110,6 +97,75 @@ spec fn Input.has_moved(self, before: Input, count: Int) -> Bool {
     and @reader.position() == before.reader.position() + count
 }
 
+spec fn Input.has_passed(self, before: Input, places: [Span]) -> Bool {
+  first = before.reader.position()
+  @has_moved(before, position_after(first, places, places.size) - first)
+}
+
+fn Input.read_header(edit self) -> Header {
+  claim if succeeds { @has_moved(old self, header_line_of(result).size) }
+  claim every contents: List<u8> {
+    if succeeds and was_reading(old self, contents) {
+      @is_in(contents)
+        and appears_at(contents, header_line_of(result), (old self).reader.position())
+    }
+  }
+
+  @buffer_line()
+  header = pack_format.parse_header(@line()) else fail Damage.bad_header
+  @pass_line(header.line(), :bad_header)
+  header
+}
+
+// Passes all the writes.
+fn Input.read_batches(edit self, header: Header, batch_size: Positive) -> List<Batch> {
+  claim if succeeds {
+    header.allows(writes_in(result)) and follow_one_another(result)
+  }
+
+  claim if succeeds { @has_passed(old self, places_in(result)) }
+  claim every contents: List<u8> {
+    if succeeds and was_reading(old self, contents) {
+      @is_in(contents)
+        and has_writes(contents, (old self).reader.position(), writes_in(result), places_in(result))
+    }
+  }
+
+  spec first = @reader.position()
+  var batches = List<Batch>(), end: Size = 0
+  loop {
+    invariant header.allows(writes_in(batches)) and follow_one_another(batches)
+    invariant end == end_of(writes_in(batches)) and @has_passed(old self, places_in(batches))
+    invariant every contents: List<u8> {
+      if was_reading(old self, contents) {
+        @is_in(contents) and has_writes(contents, first, writes_in(batches), places_in(batches))
+      }
+    }
+
+    spec (earlier, earlier_places) = (writes_in(batches), places_in(batches))
+    (writes, places) = @read_writes(header, end, batch_size)
+    prove every contents: List<u8> {
+      if was_reading(old self, contents) {
+        @is_in(contents) and has_writes(contents, first, earlier + writes, earlier_places + places)
+      }
+    } by {
+      if was_reading(old self, contents) {
+        writes_join(contents, first, earlier, earlier_places, writes, places)
+      }
+    }
+
+    batches.push(Batch {
+      start: end,
+      writes: PackedSpans.of(writes),
+      places: PackedSpans.of(places),
+    })
+
+    prove writes_in(batches) == earlier + writes and places_in(batches) == earlier_places + places
+    end = writes.last()?.end else end
+    if writes.size < batch_size { return batches }
+  }
+}
+
 // Passes `count` writes, or as many as come before the last line. The one before ended at `start`.
 // Returns them, and the places of their bytes.
 fn Input.read_writes(
@@ -125,9 +181,7 @@ fn Input.read_writes(
   }
 
   spec first = (old self).reader.position()
-  claim if succeeds {
-    @has_moved(old self, position_after(first, result.1, result.1.size) - first)
-  }
+  claim if succeeds { @has_passed(old self, result.1) }
 
   claim every contents: List<u8> {
     if succeeds and was_reading(old self, contents) {
@@ -139,7 +193,7 @@ fn Input.read_writes(
   while writes.size < count {
     invariant header.allows(writes) and are_within(writes, start, end) and start <= end
     invariant places.size == writes.size
-    invariant @has_moved(old self, position_after(first, places, places.size) - first)
+    invariant @has_passed(old self, places)
     invariant every contents: List<u8> {
       if was_reading(old self, contents) {
         @is_in(contents) and has_writes(contents, first, writes, places)
@@ -163,6 +217,17 @@ fn Input.read_writes(
   }
 
   (writes, places)
+}
+
+fn Input.pass_last_line(edit self) {
+  claim every contents: List<u8> {
+    if succeeds and was_reading(old self, contents) {
+      is_sealed_at(contents, (old self).reader.position())
+    }
+  }
+
+  @pass_line(pack_format.last_line(@checksum), :bad_last_line)
+  if reading.buffer_more(edit @reader, 1) > 0 { fail Damage.added_to }
 }
 
 // Buffers all of the next line, unless it's too long to be valid.
@@ -237,6 +302,7 @@ pub Pack is Planned {
   fn plan(self, first: Size, count: Positive) -> Stage {
     var writes = List<Span>()
     for batch in @batches[first..].first_items(count) { batch.writes.unpack_into(edit writes) }
+    proof stage_is_in_place(self, first, min(first + count, @batches.size))
     end = @batches.get(first + count)?.start else @header.file_size
     Stage.of(@batches[first].start, end, writes)
   }
