@@ -300,11 +300,10 @@ pub Pack is Planned {
   }
 
   fn plan(self, first: Size, count: Positive) -> Stage {
-    var writes = List<Span>()
-    for batch in @batches[first..].first_items(count) { batch.writes.unpack_into(edit writes) }
-    proof stage_is_in_place(self, first, min(first + count, @batches.size))
-    end = @batches.get(first + count)?.start else @header.file_size
-    Stage.of(@batches[first].start, end, writes)
+    next = min(first + count, @batches.size)
+    end = @batches.get(next)?.start else @header.file_size
+    proof stage_is_in_place(self, first, next)
+    Stage.of(@batches[first].start, end, unpack_writes(@batches[first..next]))
   }
 
   spec fn offset_of(self, at: Int) -> Int {
@@ -319,4 +318,12 @@ pub Pack is Planned {
     @batches[batch].places.unpack_into(edit places)
     List.filled_by(writes.size, index => places[index].start - writes[index].start)
   }
+}
+
+fn unpack_writes(batches: [Batch]) -> List<Span> {
+  claim result == writes_in(batches)
+
+  var writes = List<Span>()
+  for batch in batches { batch.writes.unpack_into(edit writes) }
+  writes
 }

@@ -4,7 +4,10 @@
 import os
 import random
 import re
+import signal
 import subprocess
+import time
+import zlib
 
 MIB = 1 << 20
 
@@ -17,6 +20,9 @@ def blankmap(*arguments, timeout=None):
     found = [[(int(row[1]), int(row[2])) for row in rows if row[0] == kind]
              for kind in ("filler", "write")]
     for noun, spans in zip(("run", "write"), found):
+        if noun == "run" and "--from-pack" in arguments:
+            continue  # A pack has no map.
+
         total = sum(end - start for start, end in spans)
         assert re.search(rf"\n# {len(spans)} {noun}s?, {total} bytes?\b", output)
 
@@ -54,6 +60,18 @@ def check_runs_of_every_scale():
         assert runs == [(start, end) for start, end in all_runs if end - start >= min_run]
         assert all(start % block_size == 0 for start, _ in writes)
         assert all(after[0] - before[1] > write_cost for before, after in zip(writes, writes[1:]))
+        with open("target", "rb") as target:
+            assert target.read() == original
+
+        options = ["-f", "0xff", "-m", min_run, "-b", block_size, "-w", write_cost]
+        assert blankmap("original", *options, "--pack", "pack") == [runs, writes]
+        body = b"blankmap-pack 1 %d 255 %d %d 1\n" % (len(original), block_size, write_cost)
+        body += b"".join(b"%d %d\n%s\n" % (start, end, original[start:end]) for start, end in writes)
+        with open("pack", "rb") as pack:
+            assert pack.read() == body + b"end %08x\n" % zlib.crc32(body)
+
+        os.remove("target")
+        assert blankmap("pack", "--from-pack", "--apply", "target", "--create") == [[], writes]
         with open("target", "rb") as target:
             assert target.read() == original
 
@@ -123,8 +141,47 @@ def check_that_holes_are_not_read():
     assert runs == [(0, size // 2), (size // 2 + 6, size)], runs
     assert writes == [(size // 2, size // 2 + 6)], writes
 
+    # Nor are a new target's, and they aren't written either.
+    blankmap("original", "--pack", "pack", timeout=20)
+    for source in (["original"], ["pack", "--from-pack"]):
+        os.remove("target")
+        blankmap(*source, "--apply", "target", "--create", timeout=20)
+        assert os.path.getsize("target") == size and os.stat("target").st_blocks * 512 < MIB
+        with open("target", "rb") as target:
+            target.seek(size // 2 - 1)
+            assert target.read(8) == b"\0middle\0"
+
+
+def check_the_largest_size():
+    size, cost = 1 << 56, (1 << 63) - 1
+    body = b"blankmap-pack 1 %d 255 1 %d %d\n%d %d\nx\n" % (size, cost, cost, size - 1, size)
+    save("pack", body + b"end %08x\n" % zlib.crc32(body))
+    assert blankmap("pack", "--from-pack") == [[], [(size - 1, size)]]
+
+
+def check_that_a_killed_run_can_be_finished():
+    os.mkdir("killed")
+    save("original", b"\xff" * (200 * MIB) + b"x" * (200 * MIB))
+    for made, arguments in [
+        ("pack", ["original", "-f", "255", "--pack", "killed/pack"]),
+        ("target", ["killed/pack", "--from-pack", "--apply", "killed/target", "--create"]),
+    ]:
+        before = os.listdir("killed")
+        process = subprocess.Popen([os.environ["PROGRAM"], *arguments], stdout=subprocess.DEVNULL)
+        while os.listdir("killed") == before and process.poll() is None:
+            time.sleep(0.001)
+
+        process.send_signal(signal.SIGKILL)
+        process.wait()
+        blankmap(*arguments)
+        assert sorted(os.listdir("killed")) == sorted([*before, made])
+
+    subprocess.check_call(["cmp", "original", "killed/target"])
+
 
 check_runs_of_every_scale()
 check_holes()
 check_that_holes_are_not_read()
 check_offsets_past_32_bits()
+check_the_largest_size()
+check_that_a_killed_run_can_be_finished()
