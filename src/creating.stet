@@ -80,8 +80,6 @@ fn fill(file: io.File, size: Size, filler: u8, piece_size: Positive) {
   piece = List.filled(min(piece_size, size), filler)
   var at: Size = 0
   while at < size {
-    invariant every offset in 0..at { is_written(offset) }
-
     bytes = piece.first_items(size - at)
     file.write_at(at, bytes)
     at += bytes.size

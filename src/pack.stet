@@ -55,8 +55,6 @@ pub proof fn a_pack_gives_the_original(pack: Pack, saved: Saved) {
     if covers(saved.writes, at) {
       saved.pack().get(pack.offset_of(at)) == saved.original.get(at)
     }
-  } by {
-    if covers(saved.writes, at) { byte_is_found(pack, saved, at) }
   }
 
   pack_promises.a_pack_reads_back(saved, pack.found())
@@ -192,13 +190,7 @@ fn Input.read_writes(
   var writes = List<Span>(), places = List<Span>(), end = start
   while writes.size < count {
     invariant header.allows(writes) and are_within(writes, start, end) and start <= end
-    invariant places.size == writes.size
     invariant @has_passed(old self, places)
-    invariant every contents: List<u8> {
-      if was_reading(old self, contents) {
-        @is_in(contents) and has_writes(contents, first, writes, places)
-      }
-    }
 
     @buffer_line()
     if @reader.buffered().starts_with("end") { break }

@@ -23,20 +23,13 @@ proof fn readings_agree(saved: Saved, found: Found, contents: [u8]) {
   if count < saved.writes.size {
     write_is_saved(saved, count)
     begins_with_digit(saved.pack(), saved.writes[count], at)
-  } else {
-    prove saved.pack()[at] == 'e'
   }
 
   if count < found.writes.size {
-    prove has_write(contents, at, found.writes[count], found.places[count])
     begins_with_digit(contents, found.writes[count], at)
   } else {
     prove is_sealed_at(contents, at)
-    prove contents[at..][0] == 'e'
-    prove contents[at] == 'e'
   }
-
-  prove saved.writes.size == found.writes.size
 }
 
 proof fn writes_agree(saved: Saved, found: Found, contents: [u8], count: Int) {
@@ -53,7 +46,6 @@ proof fn writes_agree(saved: Saved, found: Found, contents: [u8], count: Int) {
     spec last = count - 1
     writes_agree(saved, found, contents, last)
     write_is_saved(saved, last)
-    prove has_write(contents, saved.body(last).size, found.writes[last], found.places[last])
     write_lines_agree(
       contents,
       saved.pack(),
@@ -61,7 +53,6 @@ proof fn writes_agree(saved: Saved, found: Found, contents: [u8], count: Int) {
       found.writes[last],
       saved.writes[last],
     )
-    prove has_data(saved, found, contents, last)
   }
 }
 
@@ -73,9 +64,7 @@ proof fn write_is_saved(saved: Saved, index: Int) {
   claim appears_at(saved.pack(), line, at) and appears_at(saved.pack(), data, at + line.size)
   claim saved.body(index + 1).size == at + line.size + data.size + 1
 
-  prove saved.body(index + 1) == saved.body(index) + line + data + "\n"
   body_grows(saved, index + 1, saved.writes.size)
-  prove saved.body(index + 1).is_prefix_of(saved.pack())
 }
 
 proof fn body_grows(saved: Saved, fewer: Int, more: Int) {
@@ -98,6 +87,8 @@ proof fn headers_agree(first: [u8], second: [u8], one: Header, other: Header) {
   numbers_agree(first, second, block_at, one.device.block_size, other.device.block_size, ' ')
   spec write_at = block_at + signed_decimal(one.device.block_size).size + 1
   numbers_agree(first, second, write_at, one.device.write_cost, other.device.write_cost, ' ')
+
+  // The last field ends with the line.
   spec byte_at = write_at + signed_decimal(one.device.write_cost).size + 1
   numbers_agree(first, second, byte_at, one.device.byte_cost, other.device.byte_cost, '\n')
 }
@@ -106,9 +97,6 @@ proof fn write_lines_agree(first: [u8], second: [u8], at: Int, one: Span, other:
   require agree(first, second)
   require appears_at(first, write_line_of(one), at), appears_at(second, write_line_of(other), at)
   claim one == other
-
-  numbers_agree(first, second, at, one.start, other.start, ' ')
-  numbers_agree(first, second, at + signed_decimal(one.start).size + 1, one.end, other.end, '\n')
 }
 
 spec fn has_number(contents: [u8], at: Int, number: Int, end: u8) -> Bool {
@@ -120,19 +108,11 @@ proof fn numbers_agree(first: [u8], second: [u8], at: Int, one: Int, other: Int,
   require agree(first, second), one >= 0, other >= 0, end == ' ' or end == '\n'
   require has_number(first, at, one, end), has_number(second, at, other, end)
   claim one == other
-
-  spec (a, b) = (signed_decimal(one), signed_decimal(other))
-  prove if a.size < b.size { b[a.size] == end }
-  prove if b.size < a.size { a[b.size] == end }
-  prove a == b
-  distinct_ints_print_differently(one, other)
 }
 
 proof fn begins_with_digit(contents: [u8], write: Span, at: Int) {
   require appears_at(contents, write_line_of(write), at)
   claim at < contents.size and '0' <= contents[at] <= '9'
-
-  prove contents[at] == write_line_of(write)[0]
 }
 
 proof fn seal_shows_change(body: [u8], at: Int, byte: u8) {
@@ -143,19 +123,12 @@ proof fn seal_shows_change(body: [u8], at: Int, byte: u8) {
   spec changed = whole.with_item_at(at, byte)
   claim every end: Int { not is_sealed_at(changed, end) }
 
-  prove every end: Int {
-    if is_sealed_at(changed, end) { end == body.size }
-  }
-
   if at < body.size {
     prove changed[..body.size] == body.with_item_at(at, byte)
-    prove changed[body.size..] == last_line_of(crc.crc32_of(0, body))
+
+    // This is why a changed byte is always caught, and not just very likely to be.
     crc.crc32_shows_change(0, body, at, byte)
     last_lines_differ(crc.crc32_of(0, body), crc.crc32_of(0, changed[..body.size]))
-  } else {
-    prove changed[..body.size] == body
-    prove changed[body.size..][at - body.size]
-      != last_line_of(crc.crc32_of(0, body))[at - body.size]
   }
 }
 
