@@ -31,7 +31,7 @@ type Batch { start: Size, writes: PackedSpans, places: PackedSpans }
 
 pub type Pack { pub readonly header: Header, batches: List<Batch> }
   claim @header.allows(writes_in(@batches))
-  claim follow_one_another(@batches)
+  claim @batches.size > 0 and follow_one_another(@batches)
 
 spec fn follow_one_another(batches: [Batch]) -> Bool {
   every index, batch in batches { batch.start == end_of(writes_in(batches[..index])) }
@@ -115,10 +115,10 @@ fn Input.read_header(edit self) -> Header {
   header
 }
 
-// Passes all the writes.
+// Passes all the writes. Even with none there's a batch, so that a stage has the file's one gap.
 fn Input.read_batches(edit self, header: Header, batch_size: Positive) -> List<Batch> {
   claim if succeeds {
-    header.allows(writes_in(result)) and follow_one_another(result)
+    header.allows(writes_in(result)) and result.size > 0 and follow_one_another(result)
   }
 
   claim if succeeds { @has_passed(old self, places_in(result)) }
