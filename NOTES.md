@@ -4,8 +4,8 @@
 - A run that's killed while it makes a pack or a target leaves a hidden file beside that name, which
   can be as large as what it was making. The next run that makes that name removes it. Should Ctrl-C
   remove it at once?
-- A new pack or target gets the usual mode less the umask, even if the original is private. Should it
-  get the original's? A pack doesn't record a mode, so a target made from one couldn't.
+- A new pack or target gets the usual mode less the umask, even if the original is private. Should
+  it get the original's? A pack doesn't record a mode, so a target made from one couldn't.
 
 ## Rules that must always hold
 1. Following the plan on a prefilled file gives me the original, byte for byte. So does a pack,
@@ -15,46 +15,48 @@
    that's read from a pack is taken as it is.
 4. The runs in the map are the ones that a plain byte-by-byte scan finds.
 5. My original is never changed, and neither is a pack that's being read or a target that's refused.
-6. If the command exits with 0 after applying a plan or making a pack, that's on disk. If I interrupt
-   a run at any point, even while it's making the target, the same command finishes the job.
+6. If the command exits with 0 after applying a plan or making a pack, that's on disk. If I
+   interrupt a run at any point, even while it's making the target, the same command finishes the
+   job.
 7. A pack that has been cut short, added to, or had any one byte changed is refused before a target
    is made or written.
-8. A failed or interrupted run never leaves part of a pack, or a partly filled target, under the name
-   that I gave.
+8. A failed or interrupted run never leaves part of a pack, or a partly filled target, under the
+   name that I gave.
 
 ## Other rules
 - Nothing else may write the original, the pack or the target during a run. Some such writes aren't
-  noticed, and give a wrong copy with exit code 0: one to the original or the pack that keeps its size
-  and its modification time, and one to the target that keeps its name and its size.
-- Only the start of a write is aligned. It ends at the last byte that it needs, and not at the end of
-  that block.
+  noticed, and give a wrong copy with exit code 0: one to the original or the pack that keeps its
+  size and its modification time, and one to the target that keeps its name and its size.
+- Only the start of a write is aligned. It ends at the last byte that it needs, and not at the end
+  of that block.
 - A target's gaps are read first, to check that it's prefilled, unless it's trusted or this run made
   it.
 - `--apply` makes exactly the plan's writes, even across gaps of less than a page.
 - So that every piece of a write is aligned, `--apply` holds a whole block in memory, which is up to
   4 GiB with `-b 4G`, or with a pack that was made with it. Making or checking a pack doesn't.
 - Holes are found in a sandbox. A file that it can't open isn't refused, but is read in full. On a
-  kernel that can't confine it, such as gVisor's, the program only starts with STET_SANDBOX=platform.
+  kernel that can't confine it, such as gVisor's, the program only starts with
+  STET_SANDBOX=platform.
 - The target and the folder that it's named in are synced. A folder above that isn't, nor is the one
   that a link leads to.
 - A tie in cost is written through. The filler at a file's ends counts as a gap too, so with a byte
   cost of 0, a file that has any data is one write from end to end.
 - A `data` row is whatever lies between long runs, so it can hold short runs, or be one.
 - The original, the pack and the target have to be regular files, and not pipes or devices.
-- If the size or modification time of the original, or of the pack that's being read, changes during a
-  run, the command fails, and saves no pack. The target may have been written by then, and may need to
-  be prefilled again.
+- If the size or modification time of the original, or of the pack that's being read, changes during
+  a run, the command fails, and saves no pack. The target may have been written by then, and may
+  need to be prefilled again.
 - If the target is moved, replaced, removed or given another size during a run, the command fails.
 - A long write is carried out in pieces of about 1 MiB, or of one block if that's larger. The plan's
   cost counts it once.
 - The writes may reach the target in any order.
-- A second run on the same target waits for the first, even while that's making it, and for any other
-  program that has an flock on it.
+- A second run on the same target waits for the first, even while that's making it, and for any
+  other program that has an flock on it.
 - If an option is given twice, the last one counts, even for `--apply` and `--pack`.
 - With `--apply`, nothing is printed until the copy is on disk.
 - With `--trust-target`, whatever the target has in the gaps stays there.
-- If PACK is a symbolic link, the file that it leads to is replaced or made, and the link stays. A pack
-  that replaces a file keeps that file's mode.
+- If PACK is a symbolic link, the file that it leads to is replaced or made, and the link stays. A
+  pack that replaces a file keeps that file's mode.
 - `--create` makes no folder, and refuses a link that leads nowhere.
-- Once a new target is full of filler it stays, even if the plan's writes then fail, so that the same
-  command can finish it.
+- Once a new target is full of filler it stays, even if the scan or the plan's writes then fail, so
+  that the same command can finish it.

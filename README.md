@@ -1,10 +1,11 @@
 # Blank Region Mapper
 
-`blankmap` finds the long runs of filler in a binary file, and plans the cheapest aligned writes that
-reproduce the rest. It prints the map and the plan, and can carry the plan out on a prefilled file.
+`blankmap` finds the long runs of filler in a binary file, and plans the cheapest aligned writes
+that reproduce the rest. It prints the map and the plan, and can carry the plan out on a prefilled
+file. It can also save the plan and its data as a pack, which restores the file anywhere.
 
-Build it with `stet build -o tmp/blankmap`, which needs a C compiler. The folder blankmap.foreign has
-to stay beside the program. Then try:
+Build it with `stet build -o tmp/blankmap`, which needs a C compiler. The folder blankmap.foreign
+has to stay beside the program. Then try:
 
 ```sh
 cd tmp
@@ -45,16 +46,48 @@ through, since skipping it would save 8188 and add a write that costs 16384.
 | `-b`, `--block-size` | 4K | Every write starts at a multiple of this. K, M and G are powers of 1024 |
 | `-w`, `--write-cost` | 16384 | The cost of each write: a whole number, in any unit |
 | `-c`, `--byte-cost` | 1 | The cost of each byte written, in the same unit. For a fraction, scale up both costs |
-| `--apply TARGET` | | Carry out the plan on TARGET, and sync it. Without this, nothing is written |
+| `--apply TARGET` | | Carry out the plan on TARGET, and sync it. Without this or `--pack`, nothing is written |
 | `--trust-target` | | Don't read the target's gaps to check that they hold the filler |
+| `--create` | | With `--apply`, make TARGET if it's missing, full of filler. Zeros are left as holes |
+| `--pack PACK` | | Save the plan and its data in PACK. It can't be used with `--apply` or `--from-pack` |
+| `--from-pack` | | FILE is a pack: check all of it, and take its plan as it is. It can't be used with `-f`, `-m`, `-b`, `-w` or `-c` |
 
-A target is refused, and left as it was, if it's missing, is the original, has another size, or has
-anything but filler where the plan doesn't write. Neither file may be standard output.
+A target is refused, and left as it was, if it's the original or the pack, has another size than the
+original, has anything but filler where the plan doesn't write, or is missing without `--create`.
+None of the files may be standard output.
 
 The exit code is 0 for success, 1 for a refusal or a file error, and 2 for a bad command line or a
 program that can't start. It's 141 if the output's reader has gone, and 101 for a panic, as when the
 process that finds holes is killed. After a crash or a disk error, the target may be partly written,
 and running the command again finishes it, as long as its filler had reached the disk.
+
+## Packs
+
+```sh
+./blankmap disk.img --pack disk.pack
+./blankmap disk.pack --from-pack --apply restored.img --create
+cmp disk.img restored.img
+```
+
+A pack holds exactly:
+1. The line `blankmap-pack 1 SIZE FILLER BLOCK WRITE_COST BYTE_COST`, where SIZE is the original's.
+2. For each write of the plan, the line `START END`, the write's bytes, and a newline.
+3. The line `end CRC`, with gzip's CRC-32 of everything before that line, in eight lowercase hex
+   digits.
+
+The other numbers are decimal, without leading zeros, and fields have one space between them.
+
+A pack is refused as damaged, before any target is made or written, if it departs from that form,
+has the wrong CRC, has a SIZE over 64P or a value that its option would refuse, or has a write
+that's empty, out of order, overlapping, off a block boundary or past SIZE. Writes may touch. The
+CRC catches accidents, and not forgery.
+
+`--pack` replaces a file of that name, unless it's the original or isn't a regular file. `--create`
+never replaces, resizes or refills one. Each works in a hidden file beside the name, which only gets
+that name once it's whole and on disk. A failure removes the hidden file. A run that's killed leaves
+it, until the next run that makes that name.
+
+## Speed and memory
 
 On four cores, with the files in the page cache:
 
@@ -64,12 +97,16 @@ On four cores, with the files in the page cache:
 | An 8 GiB flash image that's nine tenths 0xff | 0.47 s, 6 MB | 1.4 s, 12 MB |
 | 4 GiB of short records, for 13 million rows and 3 million writes | 0.53 s, 28 MB | 5.4 s, 29 MB |
 
-A sparse file's holes aren't read, except within 64 KiB of where data begins, or if the file is under
-/dev (even /dev/shm) or /proc, or its name isn't UTF-8.
+With 28 GiB of data, on a machine with 24 GiB of memory, packing took 37 s, checking the pack 18 s,
+and restoring it 45 s, each in 13 MB.
 
-Memory grows by a few bytes for each run that's shown or skipped, and a file with a run every few
-bytes can take up to about 130 MB more on each core. `--apply` also holds 1 MiB on each core, or one
-block if that's larger, and up to 4 MB of waiting writes.
+A sparse file's holes aren't read, except within 64 KiB of where data begins, or if the file is
+under /dev (even /dev/shm) or /proc, or its name isn't UTF-8, or it's a target that another run made
+after this one began.
+
+Memory grows by a few bytes for each run that's shown or skipped, or each write in a pack that's
+read. A file with a run every few bytes can take up to about 130 MB more on each core. `--apply`
+also holds 1 MiB on each core, or one block if that's larger, and up to 4 MB of waiting writes.
 
 ## What's proved
 
@@ -82,25 +119,38 @@ The map and the plan, for the whole file, given the bytes that were scanned:
   runs that the scan drops make no difference to it.
 - Its writes start on block boundaries, are in order and inside the file, and cover all the data.
 - Writing through any gap would raise the cost, and no aligned writes that cover the data cost less.
-- If bytes cost anything, each write has data in its first block and ends with data, so the filler at
-  the file's ends is skipped. src/promises.stet states these last three.
+- If bytes cost anything, each write has data in its first block and ends with data, so the filler
+  at the file's ends is skipped. src/promises.stet states these last three.
 - The count, the bytes and the two costs that are passed to the plan's last line are right.
 - The map and the plan that go to be printed are those for the filler, the sizes and the costs in
   the options.
 
-Applying it:
+Applying it, from an original or a pack:
 
 - Every piece of every write starts on a block boundary, has only bytes that the plan writes, and
-  has the bytes that were read from the original at that offset.
+  has the bytes that were read from the original at that offset, or from their place in the pack.
 - After a success, all of the plan has been written to the target, and a sync of the target has
   followed.
-- No file is written without `--apply`, nor until the target has been accepted and, unless it's
-  trusted, checked for that filler and that plan.
-- A target is only accepted if it's a regular file of the original's size, isn't the original, and
-  has been locked. Opening it makes no file and changes none.
+- No file is written without `--apply` or `--pack`. A target is only written if this run has made
+  it, or it has been accepted and, unless it's trusted, checked for that filler and that plan.
+- A target is only accepted if it's a regular file of the original's size, isn't the file that it's
+  copied from, and has been locked. Opening it makes no file and changes none.
+- A target is only made with `--create`, with the original's size and that filler. Unless the filler
+  is zero, every byte has been written with it, and a sync has followed, before it gets its name.
 - For the check, a stage's gaps are exactly what it doesn't write, their overlap with what isn't a
   hole is exact, and the loads cover exactly that. Taking the next load passes over no such byte, in
   any stage. A load's first stray byte is found.
+
+Packs (src/pack_promises.stet):
+
+- The bytes that go to be saved are exactly the form above, for the plan that's printed and the
+  bytes that the original has.
+- A pack is only accepted if all of it has that form, with the right CRC, and its writes are in
+  order, aligned and inside SIZE. No target is made or written from a pack until it has been
+  accepted.
+- If a pack that this program saved is accepted, it gives the same header and the same writes, and
+  each byte that's written from it is the original's.
+- Such a pack is never accepted once it has been cut short, added to, or had any one byte changed.
 
 The proofs are about calls that return, so they don't rule out a panic. They take it that Stet's
 library runs jobs on several cores as a plain loop would, and that a file isn't changed while it's
@@ -115,16 +165,22 @@ That the target still has its name and its size, before the first write and afte
 
 ## What's only tested
 
-- That what the system calls a hole holds zeros, and the few lines of `fold_parts` that send each job
-  to be read or skipped. Whole files are compared with a plain scan.
+- That what the system calls a hole holds zeros, and the few lines of `fold_parts` that send each
+  job to be read or skipped. Whole files are compared with a plain scan.
 - Reading the options from the command line, and that the file that's scanned is the one named
   there.
 - The printed text: the rows, the digits and the map's totals.
 - That a good target is accepted, and the lines of `check_prefilled` that choose the holes, begin at
   the first stage, have each load read and refuse a stray byte.
-- That neither file may be standard output, and that the target's name is synced.
-- Copying with crashes, power cuts, disk errors, two runs at once, an original that changes
-  meanwhile, and a target that loses its name or its size.
+- That a good pack is accepted, and that PACK is refused if it's the original or isn't a regular
+  file.
+- That the proved steps add up to a whole copy. Files are packed, restored and compared.
+- That no file may be standard output, and that the target's name is synced.
+- That a pack appears whole or not at all, that a new target replaces no file and keeps its holes,
+  and that a failure to make either leaves nothing.
+- Copying, packing and making a target with crashes, power cuts, disk errors and two runs at once.
+  So are an original or a pack that changes meanwhile, and a target that loses its name or its size.
 
 The limits in package.stet, which are enforced at run time, let the program write no file but the
-target. src/holes.c asks the system where the holes are, from a sandbox where it can write no file.
+target, the pack that it saves, and their hidden files. src/holes.c asks the system where the holes
+are, from a sandbox where it can write no file.
