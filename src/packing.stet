@@ -20,6 +20,14 @@ pub fn check_place(path: Path, source: io.File) {
 
 // Adds the whole pack to `writer`. The survey is that of `source`, for this filler.
 pub fn write(edit writer: Writer, source: io.File, survey: Survey, filler: u8) {
+  claim never uses files except [Output.add_pack]
+  claim Output.add_pack.calls.size <= 1
+  claim if succeeds {
+    any Output.add_pack(_, from, planned, byte) returned _ {
+      from.name == source.name and identical(planned, survey) and byte == filler
+    }
+  }
+
   var out = Output { writer: writer.take() }
   out.add_pack(source, survey, filler)
   writer = take out.writer

@@ -66,7 +66,7 @@ def check_runs_of_every_scale():
         options = ["-f", "0xff", "-m", min_run, "-b", block_size, "-w", write_cost]
         assert blankmap("original", *options, "--pack", "pack") == [runs, writes]
         body = b"blankmap-pack 1 %d 255 %d %d 1\n" % (len(original), block_size, write_cost)
-        body += b"".join(b"%d %d\n%s\n" % (start, end, original[start:end]) for start, end in writes)
+        body += b"".join(b"%d %d\n%s\n" % (*write, original[slice(*write)]) for write in writes)
         with open("pack", "rb") as pack:
             assert pack.read() == body + b"end %08x\n" % zlib.crc32(body)
 
