@@ -128,7 +128,8 @@ test "the output agrees with a plain scan and the lowest cost, and the copy is e
     settings = "{filler} {block_size + 1} {write_cost} {byte_cost}"
     expect read_file_bytes("pack") == pack_of(bytes, settings, rows(outcome.stdout, ["write"]))
 
-    heading = "# Pack for {bytes.size.with_noun("byte", "bytes").replace(",", "")}, with filler 0x{filler.hex(2)}"
+    size = if bytes.size == 1 { "1 byte" } else { "{bytes.size} bytes" }
+    heading = "# Pack for {size}, with filler 0x{filler.hex(2)}"
     plan = outcome.stdout.cut_text("\n\n").1 else panic("an empty line follows the map")
     expect run_command("pack --from-pack") == CommandResult { stdout: "{heading}\n\n{plan}" }
 
@@ -311,7 +312,18 @@ test "a target that loses its name or its size never gives a wrong copy as a suc
 const image = "boot......index............................end 0\nlog..............xy............"
 const pack_image = "disk.img -f 46 -m 8 -b 8 -w 6 --pack disk.pack"
 const older_pack = "an older pack\n"
-const image_pack = "blankmap-pack 1 80 46 8 6 1\n0 15\nboot......index\n40 52\n...end 0\nlog\n64 68\n..xy\nend cc5d4125\n"
+const image_pack = """
+  blankmap-pack 1 80 46 8 6 1
+  0 15
+  boot......index
+  40 52
+  ...end 0
+  log
+  64 68
+  ..xy
+  end cc5d4125
+
+  """
 
 const image_plan = """
   # Plan for blocks of 8 bytes, at 6 per write and 1 per byte
