@@ -1,18 +1,15 @@
 # Notes
 
 ## Open questions
-- A run that's killed while it makes a pack or a target leaves a hidden file beside that name, which
-  can be as large as what it was making. The next run that makes that name removes it. Should Ctrl-C
-  remove it at once?
-- A new pack or target gets the usual mode less the umask, even if the original is private. Should
-  it get the original's? A pack doesn't record a mode, so a target made from one couldn't.
+None.
 
 ## Rules that must always hold
 1. Following the plan on a prefilled file gives me the original, byte for byte. So does a pack,
    applied to a prefilled or newly made target.
-2. Every write starts on a block boundary.
-3. A gap is skipped only when that lowers the stated cost, and no cheaper plan exists. But a plan
-   that's read from a pack is taken as it is.
+2. Every write starts on a block boundary. With `--whole-blocks`, every write also ends on one, or
+   at the end of the file.
+3. A gap is skipped only when that lowers the stated cost, and no cheaper plan keeps rules 1 and 2.
+   But a plan that's read from a pack is taken as it is.
 4. The runs in the map are the ones that a plain byte-by-byte scan finds.
 5. My original is never changed, and neither is a pack that's being read or a target that's refused.
 6. If the command exits with 0 after applying a plan or making a pack, that's on disk. If I
@@ -27,8 +24,11 @@
 - Nothing else may write the original, the pack or the target during a run. Some such writes aren't
   noticed, and give a wrong copy with exit code 0: one to the original or the pack that keeps its
   size and its modification time, and one to the target that keeps its name and its size.
-- Only the start of a write is aligned. It ends at the last byte that it needs, and not at the end
-  of that block.
+- Without `--whole-blocks`, only the start of a write is aligned. It ends at the last byte that it
+  needs, and not at the end of that block.
+- With `--whole-blocks`, a gap is judged by what's left of it after the added bytes, for rule 3.
+  If that no longer pays for a write, it's written through, so the plan can have fewer writes.
+- A pack doesn't record `--whole-blocks`, but its writes have the added bytes.
 - A target's gaps are read first, to check that it's prefilled, unless it's trusted or this run made
   it.
 - `--apply` makes exactly the plan's writes, even across gaps of less than a page.
@@ -57,6 +57,9 @@
 - With `--trust-target`, whatever the target has in the gaps stays there.
 - If PACK is a symbolic link, the file that it leads to is replaced or made, and the link stays. A
   pack that replaces a file keeps that file's mode.
+- A new pack or target gets the usual mode less the umask, even if the original is private.
+- A run that's killed, even by Ctrl-C, may leave its hidden file, which can be as large as what it
+  was making, until the next run that makes that name.
 - `--create` makes no folder, and refuses a link that leads nowhere.
 - Once a new target is full of filler it stays, even if the scan or the plan's writes then fail, so
   that the same command can finish it.
