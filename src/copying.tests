@@ -69,6 +69,7 @@ type Stretches = List<Stretch> where it.size <= 6
 test "just the plan's bytes are written, each once, however the work is divided" (
   stretches: Stretches,
   block_size: ShortSize,
+  whole_blocks: Bool,
   piece_size: ShortSize,
   sync_size: ShortSize,
   round_size: ShortSize,
@@ -77,7 +78,7 @@ test "just the plan's bytes are written, each once, however the work is divided"
   Fs.files["in"] = bytes
   var expected = bytes.map(byte => ~byte), planned_size = 0
   Fs.files["out"] = expected
-  survey = survey_of_in('.', block_size)
+  survey = survey_of_in('.', block_size, whole_blocks)
   for write in survey.plan(0, survey.batch_count()).writes {
     expected[write.start..write.end].copy_from(bytes[write.start..write.end])
     planned_size += write.size()
@@ -87,4 +88,8 @@ test "just the plan's bytes are written, each once, however the work is divided"
   expect io.read("out") == expected
   expect Disk.write_at.calls.all(call => call.args.at % block_size == 0)
   expect Disk.write_at.calls.sum(call => Int(call.args.data.size)) == planned_size
+  if whole_blocks {
+    ends = Disk.write_at.calls.map(call => call.args.at + call.args.data.size)
+    expect ends.all(end => end % block_size == 0 or end == bytes.size)
+  }
 }

@@ -31,23 +31,32 @@ pub fn file_of(stretches: [Stretch], filler: u8) -> List<u8> {
   bytes
 }
 
-// Returns the lowest cost of any writes that start on block boundaries and cover all the data. For
-// each prefix of the file, it tries every way that the last write could go.
-pub fn lowest_cost(bytes: [u8], filler: u8, block_size: Int, per_write: Int, per_byte: Int) -> Int {
-  var lowest: List<Int> = [0]
+// Returns the lowest cost of any writes that start on block boundaries and cover all the data. With
+// `whole_blocks`, they also have to end on one, or with the file. For each prefix of the file, it
+// tries every way that the last write could go.
+pub fn lowest_cost(
+  bytes: [u8],
+  filler: u8,
+  block_size: Int,
+  per_write: Int,
+  per_byte: Int,
+  whole_blocks: Bool = false,
+) -> Int {
+  var lowest: List<Int?> = [0]  // It's none for a prefix whose writes can't all stop in time.
   for end in 1..=bytes.size {
     var choices = List<Int>()
-    if bytes[end - 1] == filler { choices.push(lowest[end - 1]) }
+    if bytes[end - 1] == filler and lowest[end - 1] is some(cost) { choices.push(cost) }
+    can_end = not whole_blocks or end % block_size == 0 or end == bytes.size
     for start in 0..end {
-      if start % block_size == 0 {
-        choices.push(lowest[start] + per_write + (end - start) * per_byte)
+      if can_end and start % block_size == 0 and lowest[start] is some(cost) {
+        choices.push(cost + per_write + (end - start) * per_byte)
       }
     }
 
-    lowest.push(choices.min() else panic("a write can always start at 0"))
+    lowest.push(choices.min())
   }
 
-  lowest[bytes.size]
+  lowest[bytes.size] else panic("one write can always cover the whole file")
 }
 
 // Returns the CRC-32 of `bytes`, a bit at a time.

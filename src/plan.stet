@@ -9,24 +9,32 @@ part proofs/plan
 pub type Cost = Int where it >= 0
 
 // What's being written to. The two costs are in any one unit.
-pub data Device { block_size: Positive, write_cost: Cost, byte_cost: Cost }
+pub data Device {
+  block_size: Positive,
+  write_cost: Cost,
+  byte_cost: Cost,
+  whole_blocks: Bool = false,  // a write has to end on a block boundary, or with the file
+}
 
 // Returns the part of a run of filler that's worth skipping, if any.
 pub fn Device.gap_in(self, run: Span, file_size: Size) -> Span? {
   claim (result is not none) == @skips(run, file_size)
   claim if result is some(gap) {
-    gap.start == run.start and gap.end == @gap_end(run, file_size)
+    gap.start == @write_end(run.start, file_size) and gap.end == @gap_end(run, file_size)
   }
 
   // The write after a gap has to back up to a block boundary.
   end = if run.end == file_size { run.end } else { run.end - run.end % @block_size }
-  if end <= run.start { return none }
+
+  // The write before it may have to go on to one, and then the gap saves that much less.
+  start = if @whole_blocks { run.start.round_up(@block_size) } else { run.start }
+  if end <= start { return none }
 
   // A gap in the middle makes two writes of one. A gap at an end only shortens a write, and one
   // that's the whole file removes it.
   extra_writes = Int(run.start > 0) + Int(run.end < file_size) - 1
-  is_cheaper = i128(end - run.start) * @byte_cost > i128(extra_writes) * @write_cost
-  if is_cheaper { Span { start: run.start, end } } else { none }
+  is_cheaper = i128(end - start) * @byte_cost > i128(extra_writes) * @write_cost
+  if is_cheaper { Span { start, end } } else { none }
 }
 
 // Returns the end of the last gap that's worth skipping in `runs`, if there is one.
@@ -116,9 +124,9 @@ pub fn Device.plan_writes(
   // Filler that would pay for another write, up to the last boundary in its run, is never written,
   // in this stage or a later one.
   claim every run in runs {
-    if @pays_for_a_write(run) {
+    if @pays_for_a_write(run, file_size) {
       @boundary_before(run.end) <= result.end
-        and every write in result.writes { @passes_over(write, run) }
+        and every write in result.writes { @passes_over(write, run, file_size) }
     }
   }
 
@@ -163,7 +171,7 @@ pub spec fn Device.closed_writes(self, runs: [Span], file_size: Size, start: Siz
   earlier = runs[..runs.size - 1]
   if not @skips(run, file_size) { return @closed_writes(earlier, file_size, start) }
   @closed_writes(earlier, file_size, start)
-    + span.between(@planned_end(earlier, file_size, start), run.start)
+    + span.between(@planned_end(earlier, file_size, start), @write_end(run.start, file_size))
 }
 
 // The end of the last gap that's skipped in `runs`, or else `start`.
@@ -175,12 +183,19 @@ pub spec fn Device.planned_end(self, runs: [Span], file_size: Size, start: Size)
 
 // Whether skipping the filler in this run lowers the cost.
 pub spec fn Device.skips(self, run: Span, file_size: Size) -> Bool {
-  saving = (@gap_end(run, file_size) - run.start) * @byte_cost
-  run.start < @gap_end(run, file_size) and match (run.start > 0, run.end < file_size) {
+  gap_size = @gap_end(run, file_size) - @write_end(run.start, file_size)
+  saving = gap_size * @byte_cost
+  gap_size > 0 and match (run.start > 0, run.end < file_size) {
     (true, true) => saving > @write_cost
     (false, false) => saving + @write_cost > 0
     else => saving > 0
   }
+}
+
+// Where a write stops, if it needs the bytes up to `end`.
+pub spec fn Device.write_end(self, end: Size, file_size: Size) -> Size {
+  if not @whole_blocks or end % @block_size == 0 { return end }
+  min(@boundary_before(end) + @block_size, file_size)
 }
 
 pub spec fn Device.gap_end(self, run: Span, file_size: Size) -> Size {
@@ -189,12 +204,12 @@ pub spec fn Device.gap_end(self, run: Span, file_size: Size) -> Size {
 
 pub spec fn Device.boundary_before(self, at: Int) -> Int { at / @block_size * @block_size }
 
-spec fn Device.pays_for_a_write(self, run: Span) -> Bool {
-  (@boundary_before(run.end) - run.start) * @byte_cost > @write_cost
+spec fn Device.pays_for_a_write(self, run: Span, file_size: Size) -> Bool {
+  (@boundary_before(run.end) - @write_end(run.start, file_size)) * @byte_cost > @write_cost
 }
 
-spec fn Device.passes_over(self, write: Span, run: Span) -> Bool {
-  write.end <= run.start or write.start >= @boundary_before(run.end)
+spec fn Device.passes_over(self, write: Span, run: Span, file_size: Size) -> Bool {
+  write.end <= @write_end(run.start, file_size) or write.start >= @boundary_before(run.end)
 }
 
 // An Int couldn't hold the largest costs, but an i128 can.

@@ -12,7 +12,7 @@ pub fn long_runs(min_run: Positive, file_size: Size) -> Wanted {
 }
 
 // Surveys the file "in", for a plan that skips every gap that it can. Each run is a batch.
-pub fn survey_of_in(filler: u8, block_size: Positive) -> Survey {
-  device = Device { block_size, write_cost: 0, byte_cost: 1 }
+pub fn survey_of_in(filler: u8, block_size: Positive, whole_blocks: Bool = false) -> Survey {
+  device = Device { block_size, write_cost: 0, byte_cost: 1, whole_blocks }
   Survey.read(io.open("in"), grants.readable("in"), filler, 1, device, batch_size: 1)
 }

@@ -12,12 +12,13 @@ test "the batches add up to the map and the plan of the whole file" (
   block_size: ShortSize,
   write_cost: u8,
   byte_cost: u8,
+  whole_blocks: Bool,
   batch_size: ShortSize,
   at_once: ShortSize,
 ) {
   bytes = file_of(stretches, '.')
   Fs.files["file"] = bytes
-  device = Device { block_size, write_cost, byte_cost }
+  device = Device { block_size, write_cost, byte_cost, whole_blocks }
   survey = Survey.read(io.open("file"), grants.readable("file"), '.', min_run, device, batch_size)
 
   var long_runs = List<Span>(), writes = List<Span>(), gaps = List<Span>()
