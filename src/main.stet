@@ -23,6 +23,7 @@ data Options {
   filler: Byte?,  // the byte that blank regions hold (0x00 by default)
   min_run: ByteCount?,  // the shortest run that the map shows (4096 by default)
   block_size: ByteCount?,  // every write starts at a multiple of this (4096 by default)
+  whole_blocks: Bool,  // end every write on a block boundary too, or at the end of the file
   write_cost: Cost?,  // what each write costs, in any unit (16384 by default)
   byte_cost: Cost?,  // what each byte written costs, in the same unit (1 by default)
   apply: cli.File?,  // carry out the plan on this prefilled file, which has to be the same size
@@ -41,7 +42,9 @@ data Options {
         and block_size is none
         and write_cost is none
         and byte_cost is none),
-    "--from-pack can't be used with -f, -m, -b, -w or -c, since a pack has its own plan"
+    "--from-pack can't be used with -f, -m, -b, -w or -c, since a pack has its own plan",
+    not from_pack or not whole_blocks,
+    "--from-pack can't be used with --whole-blocks, since a pack has its own plan"
 
 Options is cli.Cli {
   file as "FILE",
@@ -64,6 +67,7 @@ fn Options.device(self) -> Device {
     block_size: @block_size?.value else 4096,
     write_cost: @write_cost else 16_384,
     byte_cost: @byte_cost else 1,
+    whole_blocks: @whole_blocks,
   }
 }
 
@@ -73,6 +77,7 @@ spec fn Options.asks_for(self, survey: Survey) -> Bool {
     and survey.device.block_size == (@block_size?.value else 4096)
     and survey.device.write_cost == (@write_cost else 16_384)
     and survey.device.byte_cost == (@byte_cost else 1)
+    and survey.device.whole_blocks == @whole_blocks
 }
 
 fn Options.survey(self, source: io.File) -> Survey {

@@ -7,8 +7,18 @@ import ./span { Positive, Span, are_aligned, are_in_order, are_within }
 // The longest line is a header that has the largest of each value.
 pub const max_line_size = 96
 
-// What a pack says of its original, and of what the plan was made for.
-pub data Header { file_size: Size, filler: u8, device: Device }
+// What a pack says of its original, and of what the plan was made for. It doesn't say whether
+// the device takes only whole blocks, since the writes have the added bytes already.
+pub data Header { file_size: Size, filler: u8, device: Device } where not device.whole_blocks
+
+pub fn Header.of(file_size: Size, filler: u8, device: Device) -> Header {
+  claim result.file_size == file_size and result.filler == filler
+  claim result.device.block_size == device.block_size
+  claim result.device.write_cost == device.write_cost
+    and result.device.byte_cost == device.byte_cost
+
+  Header { file_size, filler, device: Device { ..device, whole_blocks: false } }
+}
 
 pub fn Header.line(self) -> Text {
   claim result.bytes == header_line_of(self)

@@ -42,7 +42,7 @@ fn Output.add_pack(edit self, source: io.File, survey: Survey, filler: u8) {
   claim every original: List<u8> {
     if succeeds and io.holds(source.name, original) {
       @added == pack_of(
-        Header { file_size: survey.file_size, filler, device: survey.device },
+        Header.of(survey.file_size, filler, survey.device),
         survey.planned_writes(survey.batch_count()),
         original,
       )
@@ -50,7 +50,7 @@ fn Output.add_pack(edit self, source: io.File, survey: Survey, filler: u8) {
   }
 
   var input = source.reader()
-  header = Header { file_size: survey.file_size, filler, device: survey.device }
+  header = Header.of(survey.file_size, filler, survey.device)
   @add(header.line())
   for batch in 0..survey.batch_count() {
     invariant input.name == source.name and input.end == system.no_limit

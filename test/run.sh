@@ -158,6 +158,7 @@ test "$(ls -A)" = "$names"
 
 expect_exit 0 "$PROGRAM" --help
 expect_text out usage
+expect_text out '  --whole-blocks  '
 
 # A file in /proc says that its size is 0, and mustn't be mapped as empty.
 if [ -f /proc/version ]; then expect_exit 1 "$PROGRAM" /proc/version; fi
