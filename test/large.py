@@ -1,6 +1,7 @@
 #!/usr/bin/env python3
 # Runs the built program, $PROGRAM, with its real vector code and cores, on files that are too
 # large for the simulated machine.
+import itertools
 import os
 import random
 import re
@@ -51,19 +52,23 @@ def check_runs_of_every_scale():
 
     save("original", original)
     all_runs = [match.span() for match in re.finditer(rb"\xff+", original)]
-    for min_run, block_size, write_cost in [
+    settings = [
         (1, 1, 0), (6, 3, 10), (62, 512, 100), (63, 7, 62), (4096, 4096, 16384), (MIB, 3 * MIB, 1),
-    ]:
+    ]
+    for (min_run, block_size, write_cost), whole in itertools.product(settings, (False, True)):
+        options = ["-f", "0xff", "-m", min_run, "-b", block_size, "-w", write_cost]
+        if whole:
+            options.append("--whole-blocks")
+
         save("target", b"\xff" * len(original))
-        runs, writes = blankmap("original", "-f", "0xff", "-m", min_run, "-b", block_size,
-                                "-w", write_cost, "--apply", "target")
+        runs, writes = blankmap("original", *options, "--apply", "target")
         assert runs == [(start, end) for start, end in all_runs if end - start >= min_run]
         assert all(start % block_size == 0 for start, _ in writes)
+        assert not whole or all(end % block_size == 0 or end == len(original) for _, end in writes)
         assert all(after[0] - before[1] > write_cost for before, after in zip(writes, writes[1:]))
         with open("target", "rb") as target:
             assert target.read() == original
 
-        options = ["-f", "0xff", "-m", min_run, "-b", block_size, "-w", write_cost]
         assert blankmap("original", *options, "--pack", "pack") == [runs, writes]
         body = b"blankmap-pack 1 %d 255 %d %d 1\n" % (len(original), block_size, write_cost)
         body += b"".join(b"%d %d\n%s\n" % (*write, original[slice(*write)]) for write in writes)
@@ -96,6 +101,10 @@ def check_offsets_past_32_bits():
         assert target.read(8) == b"head\0\0\0\0"
         target.seek(far - 2)
         assert target.read(8) == b"\0\0tail\0\0"
+
+    _, writes = blankmap("original", "--whole-blocks")
+    assert writes == [(0, 4096), ((1 << 32) + 4096, (1 << 32) + 8192)], writes
+    assert blankmap("original", "--whole-blocks", "-b", "64P")[1] == [(0, size)]
 
 
 def check_holes():

@@ -144,6 +144,13 @@ for name in made folder/made "$PWD/folder/../absolute" "$not_utf8.made"; do
   test "$(stat -c %a "$name")" = 640
 done
 
+# So do a new pack and a new target whose original is private.
+cp in private
+chmod 600 private
+(umask 022; expect_exit 0 "$PROGRAM" private --pack private.pack)
+(umask 022; expect_exit 0 "$PROGRAM" private --apply private.copy --create)
+test "$(stat -c %a private.pack) $(stat -c %a private.copy)" = '644 644'
+
 # Nothing is made for a missing folder or a link that leads nowhere, or left if the filling fails.
 ln -s nowhere dangling
 names=$(ls -A)
