@@ -25,6 +25,7 @@ pub fn Device.gap_in(self, run: Span, file_size: Size) -> Span? {
 
   // The write after a gap has to back up to a block boundary.
   end = if run.end == file_size { run.end } else { run.end - run.end % @block_size }
+  if end <= run.start { return none }  // Most of a scan's runs stop here, so keep this path short.
 
   // The write before it may have to go on to one, and then the gap saves that much less.
   start = if @whole_blocks { run.start.round_up(@block_size) } else { run.start }
