@@ -20,7 +20,7 @@ pub data Device {
 pub fn Device.gap_in(self, run: Span, file_size: Size) -> Span? {
   claim (result is not none) == @skips(run, file_size)
   claim if result is some(gap) {
-    gap.start == @write_end(run.start, file_size) and gap.end == @gap_end(run, file_size)
+    gap.start == @gap_start(run) and gap.end == @gap_end(run, file_size)
   }
 
   // The write after a gap has to back up to a block boundary.
@@ -103,6 +103,9 @@ pub fn Device.plan_writes(
     write.start % @block_size == 0 and start <= write.start and write.end <= result.end
   }
 
+  // With whole blocks it ends on one too, or with the file.
+  claim every write in result.writes { @may_end_at(write.end, file_size) }
+
   // No data is lost: a byte that isn't written is in a run of filler.
   claim every at in start..result.end { covers(result.writes, at) or covers(runs, at) }
 
@@ -125,9 +128,9 @@ pub fn Device.plan_writes(
   // Filler that would pay for another write, up to the last boundary in its run, is never written,
   // in this stage or a later one.
   claim every run in runs {
-    if @pays_for_a_write(run, file_size) {
+    if @pays_for_a_write(run) {
       @boundary_before(run.end) <= result.end
-        and every write in result.writes { @passes_over(write, run, file_size) }
+        and every write in result.writes { @passes_over(write, run) }
     }
   }
 
@@ -136,12 +139,22 @@ pub fn Device.plan_writes(
   for index, run in runs {
     invariant end == @planned_end(runs[..index], file_size, start)
     invariant if index == 0 { end == start } else { start <= end <= runs[index - 1].end }
+    invariant are_within(writes, start, end)
     invariant if writes.last() is some(last) and end < file_size {
       (end - last.end) * @byte_cost > @write_cost
     }
 
+    invariant every done in runs[..index] {
+      if @pays_for_a_write(done) {
+        @boundary_before(done.end) <= end and every write in writes { @passes_over(write, done) }
+      }
+    }
+
+    proof paying_run_is_skipped(self, run, file_size)
     gap = @gap_in(run, file_size) else continue
+    prove end <= gap.start and @boundary_before(run.end) <= gap.end
     if end < gap.start { writes.push(Span { start: end, end: gap.start }) }
+    prove every write in writes { @passes_over(write, run) }
     end = gap.end
   }
 
@@ -172,7 +185,7 @@ pub spec fn Device.closed_writes(self, runs: [Span], file_size: Size, start: Siz
   earlier = runs[..runs.size - 1]
   if not @skips(run, file_size) { return @closed_writes(earlier, file_size, start) }
   @closed_writes(earlier, file_size, start)
-    + span.between(@planned_end(earlier, file_size, start), @write_end(run.start, file_size))
+    + span.between(@planned_end(earlier, file_size, start), @gap_start(run))
 }
 
 // The end of the last gap that's skipped in `runs`, or else `start`.
@@ -184,7 +197,7 @@ pub spec fn Device.planned_end(self, runs: [Span], file_size: Size, start: Size)
 
 // Whether skipping the filler in this run lowers the cost.
 pub spec fn Device.skips(self, run: Span, file_size: Size) -> Bool {
-  gap_size = @gap_end(run, file_size) - @write_end(run.start, file_size)
+  gap_size = @gap_end(run, file_size) - @gap_start(run)
   saving = gap_size * @byte_cost
   gap_size > 0 and match (run.start > 0, run.end < file_size) {
     (true, true) => saving > @write_cost
@@ -193,10 +206,12 @@ pub spec fn Device.skips(self, run: Span, file_size: Size) -> Bool {
   }
 }
 
-// Where a write stops, if it needs the bytes up to `end`.
-pub spec fn Device.write_end(self, end: Size, file_size: Size) -> Size {
-  if not @whole_blocks or end % @block_size == 0 { return end }
-  min(@boundary_before(end) + @block_size, file_size)
+pub spec fn Device.may_end_at(self, end: Int, file_size: Int) -> Bool {
+  not @whole_blocks or end % @block_size == 0 or end == file_size
+}
+
+pub spec fn Device.gap_start(self, run: Span) -> Int {
+  if @whole_blocks { @boundary_after(run.start) } else { run.start }
 }
 
 pub spec fn Device.gap_end(self, run: Span, file_size: Size) -> Size {
@@ -205,12 +220,20 @@ pub spec fn Device.gap_end(self, run: Span, file_size: Size) -> Size {
 
 pub spec fn Device.boundary_before(self, at: Int) -> Int { at / @block_size * @block_size }
 
-spec fn Device.pays_for_a_write(self, run: Span, file_size: Size) -> Bool {
-  (@boundary_before(run.end) - @write_end(run.start, file_size)) * @byte_cost > @write_cost
+pub spec fn Device.boundary_after(self, at: Size) -> Int {
+  claim result % @block_size == 0 and at <= result < at + @block_size
+
+  if at % @block_size == 0 { at } else { @boundary_before(at) + @block_size }
 }
 
-spec fn Device.passes_over(self, write: Span, run: Span, file_size: Size) -> Bool {
-  write.end <= @write_end(run.start, file_size) or write.start >= @boundary_before(run.end)
+spec fn Device.pays_for_a_write(self, run: Span) -> Bool {
+  opaque
+
+  (@boundary_before(run.end) - @gap_start(run)) * @byte_cost > @write_cost
+}
+
+spec fn Device.passes_over(self, write: Span, run: Span) -> Bool {
+  write.end <= @gap_start(run) or write.start >= @boundary_before(run.end)
 }
 
 // An Int couldn't hold the largest costs, but an i128 can.

@@ -15,6 +15,7 @@ pub spec fn plan_of(device: Device, bytes: List<u8>, filler: u8) -> [Span] {
 // Whether these writes are aligned, and turn a prefilled file into `bytes`.
 pub spec fn reproduce(device: Device, writes: [Span], bytes: [u8], filler: u8) -> Bool {
   (every write in writes { write.start % device.block_size == 0 })
+    and (every write in writes { device.may_end_at(write.end, bytes.size) })
     and every at in 0..bytes.size { bytes[at] == filler or covers(writes, at) }
 }
 
@@ -26,6 +27,15 @@ pub proof fn the_plan_reproduces_the_file(device: Device, bytes: List<u8>, fille
   claim are_in_order(writes) and are_within(writes, 0, bytes.size)
 
   closed_writes_are_right(device, bytes, filler, bytes.size)
+}
+
+pub proof fn writes_end_with_a_block(device: Device, bytes: List<u8>, filler: u8) {
+  require bytes.size <= 1 << 56, device.whole_blocks
+  claim every write in plan_of(device, bytes, filler) {
+    write.end % device.block_size == 0 or write.end == bytes.size
+  }
+
+  the_plan_reproduces_the_file(device, bytes, filler)
 }
 
 // Writing through any gap would cost more: between two writes, at an end, or the whole file.
@@ -49,8 +59,9 @@ spec fn gaps_pay(device: Device, writes: [Span]) -> Bool {
   }
 }
 
-// If bytes cost anything, each write has data in its first block and ends with data. So the filler
-// at the file's ends is skipped. And a blank file gets no write, unless everything is free.
+// If bytes cost anything, each write has data in its first block, and ends with data or, with whole
+// blocks, has data in its last. So the filler at the file's ends is skipped. And a blank file gets
+// no write, unless everything is free.
 pub proof fn filler_at_the_ends_is_skipped(device: Device, bytes: List<u8>, filler: u8) {
   require bytes.size <= 1 << 56
 
@@ -68,7 +79,12 @@ pub proof fn filler_at_the_ends_is_skipped(device: Device, bytes: List<u8>, fill
 }
 
 spec fn is_tight(device: Device, write: Span, bytes: [u8], filler: u8) -> Bool {
-  has_data_in_block(device, bytes, filler, write.start) and is_data(bytes, filler, write.end - 1)
+  has_data_in_block(device, bytes, filler, write.start)
+    and if device.whole_blocks {
+      has_data_in_block(device, bytes, filler, device.boundary_before(write.end - 1))
+    } else {
+      is_data(bytes, filler, write.end - 1)
+    }
 }
 
 spec fn has_data_in_block(device: Device, bytes: [u8], filler: u8, start: Int) -> Bool {
@@ -87,6 +103,6 @@ pub proof fn no_plan_is_cheaper(device: Device, bytes: List<u8>, filler: u8, oth
   closed_writes_are_right(device, bytes, filler, bytes.size)
   last_run_is_planned(device, bytes, filler)
   others_cost_as_much(device, bytes, filler, others, bytes.size)
-  part_costs_less(device, others, start)
-  one_more_write(device, closed, open, start)
+  part_costs_less(device, others, write_end(device, start, bytes.size))
+  one_more_write(device, closed, open, write_end(device, start, bytes.size))
 }

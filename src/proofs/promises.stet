@@ -15,6 +15,7 @@ spec fn is_right_so_far(
     and are_in_order(closed)
     and are_within(closed, 0, open)
     and (every write in closed { write.start % device.block_size == 0 })
+    and (every write in closed { device.may_end_at(write.end, bytes.size) })
     and (every at in 0..open { not is_data(bytes, filler, at) or covers(closed, at) })
     and gaps_pay(device, closed)
     and (closed.last() is not some(last)
@@ -40,16 +41,25 @@ proof fn closed_writes_are_right(device: Device, bytes: List<u8>, filler: u8, co
   if count > 0 { closed_writes_are_right(device, bytes, filler, count - 1) }
 }
 
+// The soonest that a write can stop, if it needs the bytes up to `end`.
+spec fn write_end(device: Device, end: Size, file_size: Size) -> Size {
+  if device.whole_blocks { min(device.boundary_after(end), file_size) } else { end }
+}
+
 proof fn one_more_run(device: Device, runs: [Span], run: Span, file_size: Size) {
   spec open = device.planned_end(runs, file_size, 0)
   spec closed = device.closed_writes(runs, file_size, 0)
   claim device.planned_end(runs + [run], file_size, 0)
     == if device.skips(run, file_size) { device.gap_end(run, file_size) } else { open }
   claim device.closed_writes(runs + [run], file_size, 0)
-    == if device.skips(run, file_size) { closed + span.between(open, run.start) } else { closed }
+    == if device.skips(run, file_size) {
+      closed + span.between(open, device.gap_start(run))
+    } else {
+      closed
+    }
 }
 
-// The last write ends where the file's last run begins, if that's skipped.
+// The last write needs nothing of the file's last run, if that's skipped.
 proof fn last_run_is_planned(device: Device, bytes: List<u8>, filler: u8) {
   require bytes.size <= 1 << 56
 
@@ -59,7 +69,7 @@ proof fn last_run_is_planned(device: Device, bytes: List<u8>, filler: u8) {
   claim plan_of(device, bytes, filler)
     == device.closed_writes(ended, bytes.size, 0) + span.between(
       device.planned_end(ended, bytes.size, 0),
-      if is_skipped { start } else { bytes.size },
+      if is_skipped { write_end(device, start, bytes.size) } else { bytes.size },
     )
 }
 
@@ -102,19 +112,29 @@ proof fn going_on_costs(device: Device, writes: [Span], start: Int, end: Int) {
 }
 
 // To cover the byte at `at`, either a write goes on from before `start`, or a new one begins.
-proof fn reaching_data_costs(device: Device, writes: [Span], start: Size, at: Size) {
-  require start <= at, covers(writes, at)
+proof fn reaching_data_costs(
+  device: Device,
+  writes: [Span],
+  start: Size,
+  at: Size,
+  file_size: Size,
+) {
+  require start <= at < file_size, covers(writes, at)
   require every write in writes { write.start % device.block_size == 0 }
+  require every write in writes { device.may_end_at(write.end, file_size) }
 
-  spec added = cost_before(device, writes, at + 1) - cost_before(device, writes, start)
-  claim (start > 0 and added >= (at + 1 - start) * device.byte_cost)
+  spec end = write_end(device, at + 1, file_size)
+  spec added = cost_before(device, writes, end) - cost_before(device, writes, start)
+  claim (start > 0 and added >= (end - start) * device.byte_cost)
     or (start <= device.boundary_before(at)
-      and added >= device.write_cost + (at + 1 - device.boundary_before(at)) * device.byte_cost)
+      and added >= device.write_cost + (end - device.boundary_before(at)) * device.byte_cost)
 
-  going_on_costs(device, writes, start, at + 1)
+  prove every write in writes { write.end <= at or write.end >= end }
+  going_on_costs(device, writes, start, end)
 }
 
-// Up to the last data in the first `count` bytes, `others` cost at least as much as the plan.
+// Up to where a write of the last data in the first `count` bytes can stop, `others` cost at least
+// as much as the plan.
 proof fn others_cost_as_much(
   device: Device,
   bytes: List<u8>,
@@ -125,7 +145,7 @@ proof fn others_cost_as_much(
   require count <= bytes.size <= 1 << 56, reproduce(device, others, bytes, filler)
 
   spec ended = plain.ended_runs(bytes, filler, count)
-  spec end = plain.run_start(bytes, filler, count)
+  spec end = write_end(device, plain.run_start(bytes, filler, count), bytes.size)
   claim end == 0
     or cost_before(device, others, end)
       >= device.cost_of(device.closed_writes(ended, bytes.size, 0))
@@ -143,12 +163,19 @@ proof fn others_cost_as_much(
         closed_writes_are_right(device, bytes, filler, count - 1)
       }
 
-      reaching_data_costs(device, others, start, count - 1)
+      // The write of the data before may have had to cover this byte already.
+      spec stop = write_end(device, start, bytes.size)
+      if stop < count {
+        reaching_data_costs(device, others, stop, count - 1, bytes.size)
+      } else {
+        prove end == stop
+      }
+
       if start < count - 1 {
         spec run = Span { start, end: count - 1 }
         prove ended == earlier + [run]
         one_more_run(device, earlier, run, bytes.size)
-        one_more_write(device, closed, open, start)
+        one_more_write(device, closed, open, stop)
         cases device.skips(run, bytes.size), start == 0
       }
     }
