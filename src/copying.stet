@@ -6,7 +6,7 @@ import cores
 import io
 import ./loads { Load, Loader }
 import ./planned { Planned, are_shifted }
-import ./span { Positive, Span, are_aligned, covers }
+import ./span { Positive, Span, are_aligned, covers, ends_one_of }
 
 // A long write is made in pieces of about `piece_size` bytes. A sync begins after every
 // `sync_size` bytes, so that the last one has little left to do. The cores are given about
@@ -25,6 +25,11 @@ pub fn apply(target: io.File, source: io.File, planned: any Planned, pace: Pace 
   // Every piece of a write is aligned, and has only bytes that the plan writes.
   claim before io.File.write_at(_, at, _) { at % planned.device().block_size == 0 }
   claim before io.File.write_at(_, at, data) { is_planned(writes, at, at + data.size) }
+
+  // It only stops partway through a block where one of the plan's writes does.
+  claim before io.File.write_at(_, at, data) {
+    ends_block_or_write(writes, at + data.size, planned.device().block_size)
+  }
 
   // It goes to the target, and is what was read from where the source has those bytes.
   claim never uses files except [files.read, io.File.write_at, io.File.sync]
@@ -64,6 +69,7 @@ pub fn apply(target: io.File, source: io.File, planned: any Planned, pace: Pace 
     while loader.next() is some(load) {
       invariant follow_plan(jobs, writes, block_size) and loader.block_size == block_size
       invariant are_located(jobs, planned) and are_shifted(planned, loader.uncut, shifts)
+      invariant every span in loader.uncut { ends_one_of(writes, span.end) }
       invariant every at: Size { not covers(loader.left(), at) or covers(writes, at) }
       invariant every at: Size {
         not covers(planned.planned_writes(batch + 1), at)
@@ -149,6 +155,10 @@ spec fn is_planned(planned: [Span], start: Int, end: Int) -> Bool {
   every at in start..end { covers(planned, at) }
 }
 
+spec fn ends_block_or_write(planned: [Span], end: Int, block_size: Positive) -> Bool {
+  end % block_size == 0 or ends_one_of(planned, end)
+}
+
 spec fn is_due(jobs: [Job], at: Int) -> Bool {
   any job in jobs { job is :load(load, _) and covers(load.spans, at) }
 }
@@ -162,7 +172,9 @@ spec fn are_located(jobs: [Job], planned: any Planned) -> Bool {
 spec fn follow_plan(jobs: [Job], planned: [Span], block_size: Positive) -> Bool {
   every job in jobs {
     job is not :load(load, _)
-      or (are_aligned(load.spans, block_size)
-        and every span in load.spans { is_planned(planned, span.start, span.end) })
+      or (are_aligned(load.spans, block_size) and every span in load.spans {
+        is_planned(planned, span.start, span.end)
+          and ends_block_or_write(planned, span.end, block_size)
+      })
   }
 }

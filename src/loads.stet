@@ -1,5 +1,5 @@
 // Shares out spans among the cores, in loads that are each read at once.
-import ./span { Positive, Span, are_aligned, are_in_order, are_within, covers }
+import ./span { Positive, Span, are_aligned, are_in_order, are_within, covers, ends_one_of }
 
 // Reading through a shorter distance than this is quicker than starting another read.
 const near = 4096
@@ -22,6 +22,7 @@ pub type Loader {
   pub readonly uncut: ProofOnly<List<Span>>,  // the spans that it was given
 }
   claim @spans.size == @uncut.size and are_cut_from(@spans, @uncut, 0)
+  claim every index, span in @spans { span.end == @uncut[index].end }
   claim @next_span <= @spans.size and are_in_order(@spans)
   claim @size % @block_size == 0 and are_aligned(@spans, @block_size)
 
@@ -71,6 +72,11 @@ pub fn Loader.next(edit self) -> Load? {
     are_aligned(load.spans, @block_size)
       and not load.spans.is_empty()
       and load.window.size() <= @size
+  }
+
+  // And each but the last ends on one.
+  claim if result is some(load) {
+    every span in load.spans { span.end % @block_size == 0 or ends_one_of(@uncut, span.end) }
   }
 
   claim @uncut == old @uncut

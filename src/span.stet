@@ -19,6 +19,10 @@ pub spec fn covers(spans: [Span], at: Int) -> Bool {
   any span in spans { span.start <= at < span.end }
 }
 
+pub spec fn ends_one_of(spans: [Span], at: Int) -> Bool {
+  any span in spans { span.end == at }
+}
+
 // Whether each span comes after those before it. They may touch.
 pub spec fn are_in_order(spans: [Span]) -> Bool {
   every j in 0..spans.size {
