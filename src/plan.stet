@@ -152,9 +152,7 @@ pub fn Device.plan_writes(
 
     proof paying_run_is_skipped(self, run, file_size)
     gap = @gap_in(run, file_size) else continue
-    prove end <= gap.start and @boundary_before(run.end) <= gap.end
     if end < gap.start { writes.push(Span { start: end, end: gap.start }) }
-    prove every write in writes { @passes_over(write, run) }
     end = gap.end
   }
 

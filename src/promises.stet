@@ -101,7 +101,7 @@ pub proof fn no_plan_is_cheaper(device: Device, bytes: List<u8>, filler: u8, oth
   spec open = device.planned_end(ended, bytes.size, 0)
   spec start = plain.run_start(bytes, filler, bytes.size)
   closed_writes_are_right(device, bytes, filler, bytes.size)
-  last_run_is_planned(device, bytes, filler)
+  last_run_is_planned(device, bytes, filler)  // The inductions stop before the last run.
   others_cost_as_much(device, bytes, filler, others, bytes.size)
   part_costs_less(device, others, write_end(device, start, bytes.size))
   one_more_write(device, closed, open, write_end(device, start, bytes.size))
