@@ -44,13 +44,14 @@ through, since skipping it would save 8188 and add a write that costs 16384.
 | `-f`, `--filler` | 0 | The filler byte, as in `255` or `0xff` |
 | `-m`, `--min-run` | 4K | The shortest run that the map shows. It doesn't affect the plan |
 | `-b`, `--block-size` | 4K | Every write starts at a multiple of this. K, M and G are powers of 1024 |
+| `--whole-blocks` | | End every write on a block boundary too, or at the end of the file |
 | `-w`, `--write-cost` | 16384 | The cost of each write: a whole number, in any unit |
 | `-c`, `--byte-cost` | 1 | The cost of each byte written, in the same unit. For a fraction, scale up both costs |
 | `--apply TARGET` | | Carry out the plan on TARGET, and sync it. Without this or `--pack`, nothing is written |
 | `--trust-target` | | Don't read the target's gaps to check that they hold the filler |
 | `--create` | | With `--apply`, make TARGET if it's missing, full of filler. Zeros are left as holes |
 | `--pack PACK` | | Save the plan and its data in PACK. It can't be used with `--apply` or `--from-pack` |
-| `--from-pack` | | FILE is a pack: check all of it, and take its plan as it is. It can't be used with `-f`, `-m`, `-b`, `-w` or `-c` |
+| `--from-pack` | | FILE is a pack: check all of it, and take its plan as it is. It can't be used with `-f`, `-m`, `-b`, `-w`, `-c` or `--whole-blocks` |
 
 A target is refused, and left as it was, if it's the original or the pack, has another size than the
 original, has anything but filler where the plan doesn't write, or is missing without `--create`.
@@ -60,6 +61,23 @@ The exit code is 0 for success, 1 for a refusal or a file error, and 2 for a bad
 program that can't start. It's 141 if the output's reader has gone, and 101 for a panic, as when the
 process that finds holes is killed. After a crash or a disk error, the target may be partly written,
 and running the command again finishes it, as long as its filler had reached the disk.
+
+## Whole blocks
+
+A write usually stops at its last byte of data. For a device that takes only whole blocks,
+`--whole-blocks` carries it on to the end of that block, with the original's own bytes, or to the
+end of the file if that comes first. The map stays the same, and the plan above becomes:
+
+```text
+write         0    12288    12288
+write    499712   503808     4096
+# 2 writes, 16384 bytes, cost 49152 (the whole file would cost 1064960)
+```
+
+The added bytes are counted, applied and packed like any others, so a target needn't hold filler
+there. They also shorten the gap after them. If what's left no longer pays for another write, it's
+written through, so the plan can have fewer writes than without the option. A pack doesn't record
+the option, but has the longer writes.
 
 ## Packs
 
@@ -84,8 +102,11 @@ CRC catches accidents, and not forgery.
 
 `--pack` replaces a file of that name, unless it's the original or isn't a regular file. `--create`
 never replaces, resizes or refills one. Each works in a hidden file beside the name, which only gets
-that name once it's whole and on disk. A failure removes the hidden file. A run that's killed leaves
-it, until the next run that makes that name.
+that name once it's whole and on disk. A failure removes the hidden file. A run that's killed, even
+by Ctrl-C, may leave it until the next run that makes that name.
+
+**A new pack or target gets the usual mode less the umask, even if the original is private.** So
+others may be able to read its data. To prevent that, run `umask 077` first.
 
 ## Speed and memory
 
@@ -106,7 +127,8 @@ after this one began.
 
 Memory grows by a few bytes for each run that's shown or skipped, or each write in a pack that's
 read. A file with a run every few bytes can take up to about 130 MB more on each core. `--apply`
-also holds 1 MiB on each core, or one block if that's larger, and up to 4 MB of waiting writes.
+also holds 1 MiB on each core, or one block if that's larger, and up to 4 MB of waiting writes. With
+`--whole-blocks`, one byte of data is enough to need all of its block in memory.
 
 ## What's proved
 
@@ -118,17 +140,21 @@ The map and the plan, for the whole file, given the bytes that were scanned:
 - The plan is made in stages, which add up to the plan for all of the plain scan's runs. The short
   runs that the scan drops make no difference to it.
 - Its writes start on block boundaries, are in order and inside the file, and cover all the data.
-- Writing through any gap would raise the cost, and no aligned writes that cover the data cost less.
-- If bytes cost anything, each write has data in its first block and ends with data, so the filler
-  at the file's ends is skipped. src/promises.stet states these last three.
+  With `--whole-blocks`, each also ends on a block boundary or at the end of the file.
+- Writing through any gap would raise the cost, and no writes that are aligned in the same way and
+  cover the data cost less.
+- If bytes cost anything, each write has data in its first block, and ends with data or, with
+  `--whole-blocks`, has data in its last block. So the filler at the file's ends is skipped.
+  src/promises.stet states these last three.
 - The count, the bytes and the two costs that are passed to the plan's last line are right.
-- The map and the plan that go to be printed are those for the filler, the sizes and the costs in
-  the options.
+- The map and the plan that go to be printed are those for the filler, the sizes, the costs and
+  `--whole-blocks` in the options.
 
 Applying it, from an original or a pack:
 
 - Every piece of every write starts on a block boundary, has only bytes that the plan writes, and
-  has the bytes that were read from the original at that offset, or from their place in the pack.
+  has the bytes that were read from the original at that offset, or from their place in the pack. It
+  ends on a block boundary, or where one of the plan's writes ends.
 - After a success, all of the plan has been written to the target, and a sync of the target has
   followed.
 - No file is written without `--apply` or `--pack`. A target is only written if this run has made
