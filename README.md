@@ -132,45 +132,42 @@ also holds 1 MiB on each core, or one block if that's larger, and up to 4 MB of 
 
 ## What's proved
 
-The map and the plan, for the whole file, given the bytes that were scanned:
+These rules are proved of the program's steps. That the steps add up to a whole copy is only tested,
+as are the other jobs under "What's only tested". The proofs take it that no other program changes a
+file while it's read, and that Stet's library runs jobs on several cores as a plain loop would. They
+don't rule out a panic.
 
-- The long runs are the ones that a plain byte-by-byte scan finds (src/plain.stet). That covers the
-  vector scan, the joining of parts, the packing of runs and their batches. The jobs take in each
-  byte once, and a job that reads scans the bytes that the file has at that offset.
-- The plan is made in stages, which add up to the plan for all of the plain scan's runs. The short
-  runs that the scan drops make no difference to it.
-- Its writes start on block boundaries, are in order and inside the file, and cover all the data.
+The map and the plan (src/promises.stet), for the bytes that were scanned and the filler, sizes,
+costs and `--whole-blocks` in the options:
+
+- The map's runs are the ones that a plain byte-by-byte scan finds (src/plain.stet).
+- The writes start on block boundaries, are in order and inside the file, and cover all the data.
   With `--whole-blocks`, each also ends on a block boundary or at the end of the file.
-- Writing through any gap would raise the cost, and no writes that are aligned in the same way and
-  cover the data cost less.
-- If bytes cost anything, each write has data in its first block, and ends with data or, with
-  `--whole-blocks`, has data in its last block. So the filler at the file's ends is skipped.
-  src/promises.stet states these last three.
-- The count, the bytes and the two costs that are passed to the plan's last line are right.
-- The map and the plan that go to be printed are those for the filler, the sizes, the costs and
-  `--whole-blocks` in the options.
+- Writing through any gap would raise the cost, and no other plan that's aligned in the same way and
+  covers the data costs less.
+- If bytes cost anything, the filler at the file's ends is skipped: each write has data in its first
+  block, and ends with data or, with `--whole-blocks`, has data in its last block.
+- The plan's totals are right: its writes, its bytes and the two costs.
 
-Applying it, from an original or a pack:
+Applying a plan, from an original or a pack:
 
-- Every piece of every write starts on a block boundary, has only bytes that the plan writes, and
-  has the bytes that were read from the original at that offset, or from their place in the pack. It
-  ends on a block boundary, or where one of the plan's writes ends.
-- After a success, all of the plan has been written to the target, and a sync of the target has
-  followed.
-- No file is written without `--apply` or `--pack`. A target is only written if this run has made
-  it, or it has been accepted and, unless it's trusted, checked for that filler and that plan.
-- A target is only accepted if it's a regular file of the original's size, isn't the file that it's
-  copied from, and has been locked. Opening it makes no file and changes none.
-- A target is only made with `--create`, with the original's size and that filler. Unless the filler
-  is zero, every byte has been written with it, and a sync has followed, before it gets its name.
-- For the check, a stage's gaps are exactly what it doesn't write, their overlap with what isn't a
-  hole is exact, and the loads cover exactly that. Taking the next load passes over no such byte, in
-  any stage. A load's first stray byte is found.
+- No file is written without `--apply` or `--pack`.
+- An existing target is only written if it's a regular file of the original's size, isn't the file
+  that it's copied from, and has been locked. Opening it changes nothing.
+- Unless it's trusted, an existing target is first put through the check that it's prefilled. That
+  the check refuses a target that isn't prefilled is only tested, though most of its parts are
+  proved.
+- A new target has the original's size, and is filled and synced before it gets its name. Zeros are
+  left as holes.
+- Applying a plan writes only the plan's bytes, as the original or the pack has them. If it
+  succeeds, all of them have been written, and then the target has been synced.
+- Where a long write is made in pieces, each starts on a block boundary, and ends on one or where
+  the write does.
 
 Packs (src/pack_promises.stet):
 
-- The bytes that go to be saved are exactly the form above, for the plan that's printed and the
-  bytes that the original has.
+- The bytes that are made for a pack have exactly the form above, with the plan's writes and the
+  original's bytes. Saving them is only tested.
 - A pack is only accepted if all of it has that form, with the right CRC, and its writes are in
   order, aligned and inside SIZE. No target is made or written from a pack until it has been
   accepted.
@@ -178,29 +175,26 @@ Packs (src/pack_promises.stet):
   each byte that's written from it is the original's.
 - Such a pack is never accepted once it has been cut short, added to, or had any one byte changed.
 
-The proofs are about calls that return, so they don't rule out a panic. They take it that Stet's
-library runs jobs on several cores as a plain loop would, and that a file isn't changed while it's
-read.
-
 ## What's checked at run time
 
-That the holes are in order and inside the file, that each scanned part begins where the one before
-ended and the last ends with the file, and that a stage's runs are in order and inside the file.
+That the holes are in order and inside the file, that the scan's parts follow one another to the end
+of the file, and that the runs that are planned are in order and inside the file.
 
 That the target still has its name and its size, before the first write and after the last sync.
 
 ## What's only tested
 
-- That what the system calls a hole holds zeros, and the few lines of `fold_parts` that send each
-  job to be read or skipped. Whole files are compared with a plain scan.
-- Reading the options from the command line, and that the file that's scanned is the one named
-  there.
+- That the steps add up to a whole copy. Files are packed, restored and compared.
+- Reading the command line, and that the files that are read and written are the ones named there.
+- That a target is only made with `--create`, and only trusted with `--trust-target`. The step that
+  opens the target is proved to obey them, but passing them to it is only tested.
+- The exit codes, including that a failure doesn't exit with 0.
+- That the scan is given all of the file's own bytes, and that what the system calls a hole holds
+  zeros. Dividing the file and reading each part are proved, but putting those together isn't. Whole
+  files are compared with a plain scan.
 - The printed text: the rows, the digits and the map's totals.
-- That a good target is accepted, and the lines of `check_prefilled` that choose the holes, begin at
-  the first stage, have each load read and refuse a stray byte.
-- That a good pack is accepted, and that PACK is refused if it's the original or isn't a regular
-  file.
-- That the proved steps add up to a whole copy. Files are packed, restored and compared.
+- That a good target or a good pack is accepted.
+- That PACK is refused if it's the original or isn't a regular file.
 - That no file may be standard output, and that the target's name is synced.
 - That a pack appears whole or not at all, that a new target replaces no file and keeps its holes,
   and that a failure to make either leaves nothing.
