@@ -778,3 +778,63 @@ test "a target needn't hold filler in the added bytes, but has to just after the
     expect read_file("used.img") == used
   })
 }
+
+const leftover = "left......over..................by a run"
+const hidden_pack = ".disk.pack.817cbb8d8f25df67.saving~"
+const hidden_copy = ".copy.img.be4c4efad9cdfdbd.saving~"
+
+// Returns the name and the contents of each file, in a folder that has nothing else.
+fn all_files() -> List<(Text, Text?)> { file_names().map(name => (name, read_file(name))) }
+
+test "a run that would remove the file that it reads is refused, and changes nothing"
+    with scenarios {
+  (name, contents, options) = each(
+    (hidden_pack, leftover, "-f 46 -m 8 -b 8 -w 6 --pack disk.pack"),
+    (hidden_copy, leftover, "-f 46 -m 8 -b 8 -w 6 --apply copy.img --create"),
+    (hidden_copy, image_pack, "--from-pack --apply copy.img --create"),
+  )
+  with_image(() => {
+    write_file(name, contents)
+    before = all_files()
+    outcome = run_command("{name} {options}")
+    expect outcome.exit_code == 1 and outcome.stdout == "" and outcome.stderr.contains("hidden")
+    expect all_files() == before
+  })
+}
+
+test "a hidden file can be mapped, or copied to another name" with scenarios {
+  expected = """
+    # Map of 40 bytes, with runs of 0x2e of at least 8 bytes
+    #       start    end  bytes
+    data        0     14     14
+    filler     14     32     18
+    data       32     40      8
+    # 1 run, 18 bytes
+
+    # Plan for blocks of 8 bytes, at 6 per write and 1 per byte
+    #       start    end  bytes
+    write       0     14     14
+    write      32     40      8
+    # 2 writes, 22 bytes, cost 34 (the whole file would cost 46)
+
+    """
+
+  with_image(() => {
+    write_file(hidden_pack, leftover)
+    map_it = "{hidden_pack} -f 46 -m 8 -b 8 -w 6"
+    expect run_command(map_it) == CommandResult { stdout: expected }
+    expect run_command("{map_it} --pack saved.pack")
+      == CommandResult { stdout: "{expected}# Packed\n" }
+    expect run_command("{map_it} --apply saved.img --create").exit_code == 0
+    expect read_file("saved.img") == leftover and read_file(hidden_pack) == leftover
+
+    write_file(hidden_copy, image_pack)
+    expect run_command("{hidden_copy} --from-pack")
+      == CommandResult { stdout: "{image_heading}{image_plan}" }
+
+    // A target that exists needs no hidden file.
+    write_file("copy.img", ".".repeat(80))
+    expect run_command("{hidden_copy} --from-pack --apply copy.img --create").exit_code == 0
+    expect read_file("copy.img") == image and read_file(hidden_copy) == image_pack
+  })
+}
