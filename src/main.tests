@@ -1,10 +1,12 @@
 // These tests run the real main on a simulated machine.
+import shlex
 import sim
+import system { Disk, OpenFile }
 import server/scenarios {
   check_all_or_nothing, check_concurrent, main_host, power_loss, CommandResult, read_file,
   read_file_bytes, run_command, start_command, wait, write_file,
 }
-import ./model { Stretch, file_of, lowest_cost, pack_of, plain_runs }
+import ./model { ShortSize, Stretch, file_of, lowest_cost, pack_of, plain_runs }
 
 const sample = "..ab.........c..d....."
 const blank = "......................"
@@ -362,7 +364,9 @@ fn with_image(scene: fn()) {
   )
 }
 
-fn file_names() -> List<Text> { main_host().run_function(() => io.list_names(".")) }
+fn file_names(folder: Path = ".") -> List<Text> {
+  main_host().run_function(() => io.list_names(folder))
+}
 
 test "a pack replaces an older file, and the map and the plan are printed as usual" with scenarios {
   with_image(() => {
@@ -836,5 +840,95 @@ test "a hidden file can be mapped, or copied to another name" with scenarios {
     write_file("copy.img", ".".repeat(80))
     expect run_command("{hidden_copy} --from-pack --apply copy.img --create").exit_code == 0
     expect read_file("copy.img") == image and read_file(hidden_copy) == image_pack
+  })
+}
+
+// Has the library begin `count` saves of `name` at once, in the folder "to". Returns their hidden
+// files, which each hold the image's pack, and are in use until they're dropped.
+fn begin_saves(name: [u8], count: Int) -> List<(Text, io.File)> {
+  :ok(folder) = Disk.open_to_change(:path("to/{system.decode_file_name(name)}")) else {
+    panic("the folder opens")
+  }
+
+  var drafts = List<(Text, io.File)>()
+  for _ in 0..count {
+    before = io.list_names("to")
+    :ok(handle) = Disk.draft(folder, name, :writable, none) else panic("the save begins")
+    hidden =
+      io.list_names("to").first_where(each => not before.has(each)) else panic("it has a file")
+    draft = io.File.of(handle, hidden)
+    draft.add(image_pack)
+    drafts.push((hidden, draft))
+  }
+
+  drafts
+}
+
+// A long name is cut short in its hidden files' names, so this one can have anything near the cut.
+data OutputName { is_long: Bool, ending: List<NamePiece> } where ending.size <= 8
+type NamePiece = letter | accent | emoji | first_byte | later_byte
+
+fn OutputName.bytes(self) -> List<u8> {
+  var name = List.filled(if @is_long { 217 } else { 1 }, u8('k'))
+  for piece in @ending {
+    match piece {
+      :letter => name.push('k')
+      :accent => name.extend("é")
+      :emoji => name.extend("😀")
+      :first_byte => name.push(0xf0)
+      :later_byte => name.push(0x80)
+    }
+  }
+
+  name
+}
+
+type Route = direct | symbolic_link | hard_link | hard_link_of_same_name
+type Making = pack | pack_by_link | target | target_from_pack
+
+test "no run loses the file that it reads, and it's only refused for one of its own hidden files" (
+  output: OutputName,
+  is_own: Bool,
+  save_count: ShortSize,
+  route: Route,
+  making: Making,
+) with scenarios {
+  name = system.decode_file_name(output.bytes())
+  with_image(() => {
+    source = main_host().run_function(() => {
+      io.make_folders("to")
+      saves = begin_saves(concat([output.bytes(), if is_own { "" } else { "2" }]), save_count)
+      hidden = saves[save_count - 1].0
+      file_details.make_symlink(system.any_path("to/{name}"), "output_link")
+      match route {
+        :direct => "to/{hidden}"
+        :symbolic_link => {
+          file_details.make_symlink(system.any_path("to/{hidden}"), "link")
+          "link"
+        }
+        :hard_link | :hard_link_of_same_name => {
+          link = if route is :hard_link { "to/link" } else { hidden }
+          file_details.make_hard_link_in(io.Folder.open_to_edit("."), "to/{hidden}", link)
+          link
+        }
+      }
+    })
+
+    options: List<Text> = match making {
+      :pack => ["--pack", "to/{name}"]
+      :pack_by_link => ["--pack", "output_link"]
+      :target => ["--apply", "to/{name}", "--create"]
+      :target_from_pack => ["--from-pack", "--apply", "to/{name}", "--create"]
+    }
+
+    before = file_names("to")
+    outcome = run_command(shlex.join([source] + options))
+    expect main_host().run_function(() => io.read_text(system.any_path(source))) == image_pack
+    if is_own and route is :direct | :symbolic_link {
+      expect outcome.exit_code == 1 and outcome.stdout == "" and outcome.stderr.contains("hidden")
+      expect file_names("to") == before
+    } else {
+      expect outcome.exit_code == 0 and file_names("to").has(name)
+    }
   })
 }
