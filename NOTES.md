@@ -11,7 +11,8 @@ None.
 3. A gap is skipped only when that lowers the stated cost, and no cheaper plan keeps rules 1 and 2.
    But a plan that's read from a pack is taken as it is.
 4. The runs in the map are the ones that a plain byte-by-byte scan finds.
-5. My original is never changed, and neither is a pack that's being read or a target that's refused.
+5. My original is never changed or removed, and neither is a pack that's being read or a target
+   that's refused.
 6. If the command exits with 0 after applying a plan or making a pack, that's on disk. If I
    interrupt a run at any point, even while it's making the target, the same command finishes the
    job.
@@ -60,6 +61,8 @@ None.
 - A new pack or target gets the usual mode less the umask, even if the original is private.
 - A run that's killed, even by Ctrl-C, may leave its hidden file, which can be as large as what it
   was making, until the next run that makes that name.
+- An original or a pack that's only another hard link to a hidden file isn't refused, since it keeps
+  the name that I gave.
 - `--create` makes no folder, and refuses a link that leads nowhere.
 - Once a new target is full of filler it stays, even if the scan or the plan's writes then fail, so
   that the same command can finish it.

@@ -6,13 +6,20 @@
 import io
 import system { Disk, OpenFile }
 import tasks
+import ./hidden
 import ./span { Positive }
 
 const retry_delay = 20ms
 
 // Makes a file of `size` bytes of filler at `path`, and returns it locked. Returns none, and
-// changes nothing, if that name is taken or can't be a file's.
-pub fn create(path: Path, size: Size, filler: u8, piece_size: Positive = 1 << 20) -> io.File? {
+// changes nothing, if that name is taken or can't be a file's. `source` is the file that it's for.
+pub fn create(
+  path: Path,
+  source: io.File,
+  size: Size,
+  filler: u8,
+  piece_size: Positive = 1 << 20,
+) -> io.File? {
   // It gets its name only once it's locked, filled and synced, and can't take another file's.
   claim before Disk.draft(_, _, overwrite, _) { overwrite is :nothing }
   claim before Disk.publish(_, _, _) {
@@ -26,6 +33,7 @@ pub fn create(path: Path, size: Size, filler: u8, piece_size: Positive = 1 << 20
   name = try path.name()
   if path.display().ends_with("/") or io.exists(path) { return none }
 
+  hidden.check_source(path, source)
   folder = match Disk.open_to_change(:path(path)) {
     :ok(opened) => opened
     :failed(reason) => fail io.error(path, reason)

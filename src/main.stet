@@ -8,6 +8,7 @@ import io
 import ./arguments { Byte, ByteCount }
 import ./copying
 import ./creating
+import ./hidden
 import ./pack { Pack }
 import ./packing
 import ./plan { Cost, Device }
@@ -156,8 +157,12 @@ fn open_target(
 ) -> (io.File, Bool) {
   // Nothing is made without --create.
   claim never uses files except [creating.create, target.open]
-  claim before creating.create(at, new_size, byte, _) {
-    options.create and at == path and new_size == size and byte == filler
+  claim before creating.create(at, from, new_size, byte, _) {
+    options.create
+      and at == path
+      and from.name == source.name
+      and new_size == size
+      and byte == filler
   }
 
   // A target has either just been made, or has been accepted, and then only the user can trust it.
@@ -169,7 +174,9 @@ fn open_target(
   }
 
   // Checking a new target would read all of its holes, since holes.c can't open a file so new.
-  if options.create and creating.create(path, size, filler) is some(made) { return (made, true) }
+  if options.create and creating.create(path, source, size, filler) is some(made) {
+    return (made, true)
+  }
 
   file = target.open(path, source, size) catch target.Refusal(refusal) {
     if refusal is :is_source and options.from_pack {
@@ -242,6 +249,7 @@ fn survey_and_pack(options: Options, source: io.File, pack_path: Path) -> Survey
   }
 
   packing.check_place(pack_path, source)
+  hidden.check_source(file_details.resolve_link(pack_path), source)
 
   // A change to the original has to be noticed before the pack gets its name.
   var packed: Survey? = none

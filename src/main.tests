@@ -416,7 +416,7 @@ test "an original that changes meanwhile never gives a mixed pack" with scenario
     write_file("edited.img", edited)
     expect run_command("edited.img -f 46 -b 8 -w 6 --pack edited.pack").exit_code == 0
     wait(1s)  // The edit has to get a later modification time than the image has.
-    operation = each(1..=30)
+    operation = each(1..=60)
     (outcome, edit_made) = sim.pause_at_file_operation(
       operation,
       1m,
@@ -424,7 +424,7 @@ test "an original that changes meanwhile never gives a mixed pack" with scenario
       _ => write_file("disk.img", edited),
     )
 
-    if operation == 30 { expect edit_made is none }  // So no operation was left out.
+    if operation == 60 { expect edit_made is none }  // So no operation was left out.
     saved = read_file("disk.pack")
     if outcome.exit_code == 0 {
       expect saved == image_pack or saved == read_file("edited.pack")
@@ -656,7 +656,7 @@ test "two runs that make one target act as if one ran after the other" with scen
 
 test "a file that appears while the target is being made isn't replaced" with scenarios {
   with_image(() => {
-    (command, operation) = (each_creation(), each(1..=40))
+    (command, operation) = (each_creation(), each(1..=60))
     names = (file_names() + ["copy.img"]).sorted()
     (outcome, has_appeared) = sim.pause_at_file_operation(
       operation,
@@ -669,7 +669,7 @@ test "a file that appears while the target is being made isn't replaced" with sc
       },
     )
 
-    if operation == 40 { expect has_appeared is none }  // So no operation was left out.
+    if operation == 60 { expect has_appeared is none }  // So no operation was left out.
     if has_appeared == true {
       expect outcome == failure("the target has 4 bytes, but the original has 80")
       expect read_file("copy.img") == "mine"

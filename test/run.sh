@@ -163,6 +163,23 @@ expect_exit 1 sh -c 'ulimit -f 8000; "$PROGRAM" folder/large -f 120 --apply too_
 expect_exit 1 sh -c 'ulimit -f 8000; "$PROGRAM" folder/large --pack too_large'
 test "$(ls -A)" = "$names"
 
+# A run doesn't remove a hidden file that it reads, under any name, unless that's another hard link.
+hidden=.k.af63e64c8601fd8a.saving~
+ln -s "$hidden" soft_hidden
+for options in '--pack k' '--apply k --create' '--from-pack --apply k --create'; do
+  cp pack "$hidden"
+  ln -f "$hidden" hard_hidden
+  for name in "$hidden" "folder/../$hidden" soft_hidden /dev/stdin; do
+    expect_exit 1 "$PROGRAM" "$name" $options < "$hidden"
+    expect_text err 'is a hidden file of'
+    cmp pack "$hidden"
+  done
+
+  expect_exit 0 "$PROGRAM" hard_hidden $options
+  cmp pack hard_hidden
+  rm k
+done
+
 expect_exit 0 "$PROGRAM" --help
 expect_text out usage
 expect_text out '  --whole-blocks  '
