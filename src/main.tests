@@ -932,3 +932,60 @@ test "no run loses the file that it reads, and it's only refused for one of its 
     }
   })
 }
+
+test "an original that changes while it's copied leaves no new target, and no hidden file"
+    with scenarios {
+  (command, source) = each(
+    ("disk.img -f 46 -b 8 -w 6 --apply copy.img --create", "disk.img"),
+    ("good.pack --from-pack --apply copy.img --create", "good.pack"),
+  )
+  with_image(() => {
+    (names, original) = (file_names(), read_file(source) else panic("it's there"))
+    wait(1s)  // The edit has to get a later modification time than the source has.
+    (edited, operation) = (each(original.replace("xy", "XY"), ""), each(1..=60))
+    (outcome, edit_made) = sim.pause_at_file_operation(
+      operation,
+      1m,
+      () => run_command(command),
+      _ => write_file(source, edited),
+    )
+
+    if operation == 60 { expect edit_made is none }  // So no operation was left out.
+    if outcome.exit_code == 0 {
+      expect read_file("copy.img") == image or read_file("copy.img") == edited
+      expect file_names() == (names + ["copy.img"]).sorted()
+    } else {
+      expect edit_made is not none and outcome.exit_code == 1 and outcome.stdout == ""
+      expect file_names() == names
+    }
+  })
+}
+
+test "a restore that's interrupted leaves no target that only looks finished" with scenarios {
+  with_image(() => {
+    operation = each(1..=60)
+    (_, was_killed) = sim.pause_at_file_operation(
+      operation,
+      1m,
+      () => run_command("good.pack --from-pack --apply copy.img --create"),
+      caller => sim.kill(caller),
+    )
+
+    if operation == 60 { expect was_killed is none }  // So no operation was left out.
+    expect read_file("copy.img") is none or read_file("copy.img") == image
+  })
+}
+
+test "what an interrupted run left isn't part of the next run's target, and is removed"
+    with scenarios {
+  with_image(() => {
+    names = (file_names() + ["new.img"]).sorted()
+    write_file(".new.img.8eaf77c57d1b95dc.saving~", "?".repeat(100))
+    map_image = "-f 46 -m 8 -b 8 -w 6"
+    expect run_command("disk.img {map_image} --apply new.img --create")
+      == CommandResult { stdout: "{image_map}\n{image_plan}# Applied\n" }
+    expect run_command("new.img {map_image}")
+      == CommandResult { stdout: "{image_map}\n{image_plan}" }
+    expect read_file("new.img") == image and file_names() == names
+  })
+}
