@@ -5,6 +5,7 @@ import file_changes
 import file_details
 import grants
 import io
+import system { Disk }
 import ./arguments { Byte, ByteCount }
 import ./copying
 import ./creating
@@ -346,6 +347,9 @@ fn run(options: Options) {
   claim before run_on_original(given, _) { identical(given, options) and not options.from_pack }
   claim before run_on_pack(given, _) { identical(given, options) and options.from_pack }
   claim if succeeds { run_on_original returned _ or run_on_pack returned _ }
+
+  // No file gets its name until a whole copy, or a whole pack, has been written.
+  claim before Disk.publish(_, _, _) { copying.apply returned _ or packing.write returned _ }
 
   options.check_output()
   source = file_details.open_regular_file(options.file.path())

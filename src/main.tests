@@ -646,6 +646,11 @@ test "whatever fails while a target is made, the same command finishes the job" 
   })
 }
 
+test "a new target is absent or complete, whenever the run stops" with scenarios {
+  command = each_creation()
+  with_image(() => check_all_or_nothing(command))
+}
+
 test "two runs that make one target act as if one ran after the other" with scenarios {
   with_image(() => {
     // These have the image's writes with other data, data in its gaps, and another size.
