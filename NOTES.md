@@ -18,8 +18,8 @@ None.
    job.
 7. A pack that has been cut short, added to, or had any one byte changed is refused before a target
    is made or written.
-8. A failed or interrupted run never leaves part of a pack, or a partly filled target, under the
-   name that I gave.
+8. Whenever a run stops, a target that `--create` makes is either absent or a complete copy, and
+   there's never part of a pack under the name that I gave.
 
 ## Other rules
 - Nothing else may write the original, the pack or the target during a run. Some such writes aren't
@@ -45,14 +45,14 @@ None.
 - A `data` row is whatever lies between long runs, so it can hold short runs, or be one.
 - The original, the pack and the target have to be regular files, and not pipes or devices.
 - If the size or modification time of the original, or of the pack that's being read, changes during
-  a run, the command fails, and saves no pack. The target may have been written by then, and may
-  need to be prefilled again.
+  a run, the command fails, and saves no pack and no new target. An existing target may have been
+  written by then, and may need to be prefilled again.
 - If the target is moved, replaced, removed or given another size during a run, the command fails.
 - A long write is carried out in pieces of about 1 MiB, or of one block if that's larger. The plan's
   cost counts it once.
 - The writes may reach the target in any order.
-- A second run on the same target waits for the first, even while that's making it, and for any
-  other program that has an flock on it.
+- A second run on the same target waits for the first, and for any other program that has an flock
+  on it. While the first is making it, a run with `--create` waits, and one without finds no file.
 - If an option is given twice, the last one counts, even for `--apply` and `--pack`.
 - With `--apply`, nothing is printed until the copy is on disk.
 - With `--trust-target`, whatever the target has in the gaps stays there.
@@ -64,5 +64,6 @@ None.
 - An original or a pack that's only another hard link to a hidden file isn't refused, since it keeps
   the name that I gave.
 - `--create` makes no folder, and refuses a link that leads nowhere.
-- Once a new target is full of filler it stays, even if the scan or the plan's writes then fail, so
-  that the same command can finish it.
+- If another program makes the target while `--create` is making it, that file is treated as any
+  existing target is.
+- If a new target's name can't be synced, the command fails, but the complete copy stays.

@@ -59,8 +59,9 @@ None of the files may be standard output.
 
 The exit code is 0 for success, 1 for a refusal or a file error, and 2 for a bad command line or a
 program that can't start. It's 141 if the output's reader has gone, and 101 for a panic, as when the
-process that finds holes is killed. After a crash or a disk error, the target may be partly written,
-and running the command again finishes it, as long as its filler had reached the disk.
+process that finds holes is killed. After a crash or a disk error, an existing target may be partly
+written, and running the command again finishes it, as long as its filler had reached the disk. A
+target that `--create` makes is either absent or a complete copy, whenever the run stops.
 
 ## Whole blocks
 
@@ -159,8 +160,8 @@ Applying a plan, from an original or a pack:
 - Unless it's trusted, an existing target is first put through the check that it's prefilled. That
   the check refuses a target that isn't prefilled is only tested, though most of its parts are
   proved.
-- A new target has the original's size, and is filled and synced before it gets its name. Zeros are
-  left as holes.
+- A new target has the original's size, and is filled, given all of the plan's writes and synced
+  before it gets its name. Zeros are left as holes.
 - Applying a plan writes only the plan's bytes, as the original or the pack has them. If it
   succeeds, all of them have been written, and then the target has been synced.
 - Where a long write is made in pieces, each starts on a block boundary, and ends on one or where
@@ -182,7 +183,9 @@ Packs (src/pack_promises.stet):
 That the holes are in order and inside the file, that the scan's parts follow one another to the end
 of the file, and that the runs that are planned are in order and inside the file.
 
-That the target still has its name and its size, before the first write and after the last sync.
+That an existing target still has its name and its size, before the first write and after the last
+sync. That a new one has its size, and that FILE's size and modification time haven't changed,
+before it gets its name.
 
 ## What's only tested
 

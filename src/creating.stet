@@ -1,71 +1,77 @@
-// Makes a missing target. It's filled as a hidden draft, and only then gets its name, so a run
-// that's interrupted never leaves a target that the next one would refuse.
-//
-// This calls Disk itself, since io's saves can replace a file and can't leave holes, and those of
-// file_changes would need the right to edit the target's whole folder.
+// Makes a missing target. It's filled and written as a hidden draft, and only then gets its name,
+// so whenever a run stops, the target is either absent or a complete copy.
 import io
-import system { Disk, OpenFile }
-import tasks
-import ./hidden
+import ./copying
+import ./drafts { Draft }
+import ./planned { Planned }
+import ./reading
 import ./span { Positive }
+import ./target
 
-const retry_delay = 20ms
-
-// Makes a file of `size` bytes of filler at `path`, and returns it locked. Returns none, and
-// changes nothing, if that name is taken or can't be a file's. `source` is the file that it's for.
-pub fn create(
+// Returns a draft of `size` bytes of filler, for a target at `path`. Returns none, and changes
+// nothing, if that name is taken or can't be a file's. `source` is the original, or its pack.
+pub fn begin(
   path: Path,
   source: io.File,
   size: Size,
   filler: u8,
   piece_size: Positive = 1 << 20,
-) -> io.File? {
-  // It gets its name only once it's locked, filled and synced, and can't take another file's.
-  claim before Disk.draft(_, _, overwrite, _) { overwrite is :nothing }
-  claim before Disk.publish(_, _, _) {
-    io.File.lock returned _
-      and (any fill(_, filled, byte, _) returned _ { filled == size and byte == filler })
-      and after fill returned _ { io.File.sync returned _ }
-  }
-
-  claim if succeeds and result is not none { Disk.publish returned :done }
-
-  name = try path.name()
-  if path.display().ends_with("/") or io.exists(path) { return none }
-
-  hidden.check_source(path, source)
-  folder = match Disk.open_to_change(:path(path)) {
-    :ok(opened) => opened
-    :failed(reason) => fail io.error(path, reason)
-  }
-
-  draft = try open_draft(path, folder, name.bytes)
-  {
-    draft.lock()  // It's locked before it has a name, so no other run can write it first.
-    fill(draft, size, filler, piece_size)
-    draft.sync()
-    publish(draft)
-  } catch e {
-    _ = Disk.unlink(draft.handle)  // If this fails too, the next run removes the draft.
-    if e.reason is :exists { return none }
-    fail e
-  }
-
-  draft
-}
-
-// Waits for any other run that's making this file. Returns none if it has been made meanwhile.
-fn open_draft(path: Path, folder: OpenFile, name: [u8]) -> io.File? {
-  while not io.exists(path) {
-    match Disk.draft(folder, name, :nothing, none) {
-      :ok(handle) => return io.File.of(handle, path.display())
-      :failed(:busy) => { _ = tasks.sleep(retry_delay) }
-      :failed(:exists) => return none
-      :failed(reason) => fail io.error(path, reason)
+) -> Draft? {
+  claim never uses files except [files.read, Draft.open, fill, drafts.discard]
+  claim if succeeds and result is some(draft) {
+    draft.file.name == path.display() and any fill(file, filled, byte, _) returned _ {
+      file.name == draft.file.name and filled == size and byte == filler
     }
   }
 
-  none
+  if path.name() is none or path.display().ends_with("/") or io.exists(path) { return none }
+
+  draft = Draft.open(path, source) catch io.Error { reason: :exists, .. } { return none }
+  fill(draft.file, size, filler, piece_size)
+  draft
+}
+
+// Carries out the plan on the draft, and gives that its name, which is `path`. Returns false, and
+// leaves nothing, if another file has taken the name. `seen` is how `source` was before it was
+// read.
+pub fn finish<P: Planned>(
+  take draft: Draft,
+  path: Path,
+  source: io.File,
+  seen: io.Stat,
+  planned: P,
+) -> Bool {
+  // It's only named once it has all of this plan, and then the source has been found unchanged.
+  claim never uses files except [
+    files.read,
+    copying.apply,
+    Draft.publish,
+    drafts.discard,
+    io.sync_parent,
+  ]
+  claim before copying.apply<P>(to, from, applied, _) {
+    to.name == draft.file.name and from.name == source.name and identical(applied, planned)
+  }
+
+  claim before Draft.publish(_) {
+    copying.apply returned _ and after copying.apply returned _ {
+      any reading.check_unchanged(checked, stat) returned _ {
+        checked.name == source.name and stat == seen
+      }
+    }
+  }
+
+  claim if succeeds and result { Draft.publish returned _ }
+
+  copying.apply(draft.file, source, planned)
+  reading.check_unchanged(source, seen)
+  made = draft.file.stat()
+  if made.size != planned.file_size() { fail draft.file.error(:changed) }
+
+  draft.publish() catch io.Error { reason: :exists, .. } { return false }
+  io.sync_parent(path)
+  target.check_in_place(made, path, planned.file_size())
+  true
 }
 
 fn fill(file: io.File, size: Size, filler: u8, piece_size: Positive) {
@@ -96,12 +102,4 @@ fn fill(file: io.File, size: Size, filler: u8, piece_size: Positive) {
 
 spec fn is_written(offset: Int) -> Bool {
   any io.File.write_at(_, at, data) returned _ { at <= offset < at + data.size }
-}
-
-fn publish(draft: io.File) {
-  match Disk.publish(draft.handle, even_if_canceled: false, stays_open: true) {
-    :done => {}
-    :failed(reason) => fail draft.error(reason)
-    :timed_out | :canceled | :malformed => fail draft.error(:other)
-  }
 }

@@ -9,11 +9,13 @@ import system { Disk }
 import ./arguments { Byte, ByteCount }
 import ./copying
 import ./creating
+import ./drafts { Draft }
 import ./hidden
 import ./pack { Pack }
 import ./packing
 import ./plan { Cost, Device }
 import ./planned { Planned }
+import ./reading
 import ./report
 import ./span { Positive }
 import ./survey { Survey }
@@ -89,7 +91,7 @@ fn Options.survey(self, source: io.File) -> Survey {
 fn survey_and_apply(options: Options, source: io.File, target_path: Path) -> Survey {
   // A target that's refused is left as it was, and the only file that's written is the one that was
   // accepted or made, for this original's size and this filler.
-  claim never uses files except [files.read, open_target, carry_out]
+  claim never uses files except [files.read, open_target, make_copy, drafts.discard]
   claim before open_target(given, path, from, size, filler) {
     identical(given, options)
       and path == target_path
@@ -98,32 +100,33 @@ fn survey_and_apply(options: Options, source: io.File, target_path: Path) -> Sur
       and any io.File.size(sized) returned found { sized.name == source.name and found == size }
   }
 
-  claim before carry_out(to, path, from, _, filler, is_trusted) {
-    path == target_path
+  claim before make_copy(given, to, path, from, _, _, filler) {
+    identical(given, options)
+      and path == target_path
       and from.name == source.name
       and filler == options.filler_byte()
-      and was_opened(to, is_trusted)
+      and was_opened(to)
   }
 
   // The plan that's carried out is the one that's returned, and so printed.
   claim if succeeds {
-    any carry_out<Survey>(_, _, _, applied, _, _) returned _ { identical(applied, result) }
+    any make_copy<Survey>(_, _, _, _, _, applied, _) returned _ { identical(applied, result) }
   }
 
   claim if succeeds { options.asks_for(result) }
 
   // The target is opened first, so that a wrong one is refused without waiting for the scan.
-  filler = options.filler_byte()
-  (file, is_trusted) = open_target(options, target_path, source, source.size(), filler)
+  (seen, filler) = (source.stat(), options.filler_byte())
+  to = open_target(options, target_path, source, source.size(), filler)
   survey = options.survey(source)
-  carry_out(file, target_path, source, survey, filler, is_trusted)
+  make_copy(options, to, target_path, source, seen, survey, filler)
   survey
 }
 
-// `source` is the file that `pack` was read from.
-fn apply_pack(options: Options, source: io.File, pack: Pack, target_path: Path) {
+// `source` is the file that `pack` was read from, and `seen` is how it was before that.
+fn apply_pack(options: Options, source: io.File, seen: io.Stat, pack: Pack, target_path: Path) {
   // The same holds, for the size and the filler in the pack.
-  claim never uses files except [files.read, open_target, carry_out]
+  claim never uses files except [files.read, open_target, make_copy, drafts.discard]
   claim before open_target(given, path, from, size, filler) {
     identical(given, options)
       and path == target_path
@@ -132,33 +135,36 @@ fn apply_pack(options: Options, source: io.File, pack: Pack, target_path: Path) 
       and size == pack.header.file_size
   }
 
-  claim before carry_out(to, path, from, _, filler, is_trusted) {
-    path == target_path
+  claim before make_copy(given, to, path, from, _, _, filler) {
+    identical(given, options)
+      and path == target_path
       and from.name == source.name
       and filler == pack.header.filler
-      and was_opened(to, is_trusted)
+      and was_opened(to)
   }
 
   claim if succeeds {
-    any carry_out<Pack>(_, _, _, applied, _, _) returned _ { identical(applied, pack) }
+    any make_copy<Pack>(_, _, _, _, _, applied, _) returned _ { identical(applied, pack) }
   }
 
   (size, filler) = (pack.header.file_size, pack.header.filler)
-  (file, is_trusted) = open_target(options, target_path, source, size, filler)
-  carry_out(file, target_path, source, pack, filler, is_trusted)
+  to = open_target(options, target_path, source, size, filler)
+  make_copy(options, to, target_path, source, seen, pack, filler)
 }
 
-// Returns the target, and whether its gaps can be taken to hold the filler.
-fn open_target(
-  options: Options,
-  path: Path,
-  source: io.File,
-  size: Size,
-  filler: u8,
-) -> (io.File, Bool) {
+type Target = existing(io.File) | new(Draft)
+
+spec fn Target.name(self) -> Str {
+  match self {
+    :existing(file) => file.name
+    :new(draft) => draft.file.name
+  }
+}
+
+fn open_target(options: Options, path: Path, source: io.File, size: Size, filler: u8) -> Target {
   // Nothing is made without --create.
-  claim never uses files except [creating.create, target.open]
-  claim before creating.create(at, from, new_size, byte, _) {
+  claim never uses files except [creating.begin, target.open]
+  claim before creating.begin(at, from, new_size, byte, _) {
     options.create
       and at == path
       and from.name == source.name
@@ -166,35 +172,92 @@ fn open_target(
       and byte == filler
   }
 
-  // A target has either just been made, or has been accepted, and then only the user can trust it.
+  // A target has either just been filled, or has been accepted.
   claim if succeeds {
-    (any creating.create returned some(made) { made.name == result.0.name })
-      or (result.1 == options.trust_target and any target.open(at, from, needed) returned opened {
-        at == path and from.name == source.name and needed == size and opened.name == result.0.name
-      })
+    match result {
+      :new(draft) => any creating.begin returned some(made) { made.file.name == draft.file.name }
+      :existing(file) => was_accepted(file, path, source, size)
+    }
   }
 
-  // Checking a new target would read all of its holes, since holes.c can't open a file so new.
-  if options.create and creating.create(path, source, size, filler) is some(made) {
-    return (made, true)
+  if options.create and creating.begin(path, source, size, filler) is some(draft) {
+    return :new(draft)
   }
 
-  file = target.open(path, source, size) catch target.Refusal(refusal) {
+  :existing(open_existing(options, path, source, size))
+}
+
+fn open_existing(options: Options, path: Path, source: io.File, size: Size) -> io.File {
+  target.open(path, source, size) catch target.Refusal(refusal) {
     if refusal is :is_source and options.from_pack {
       fail error.other("the target is the pack itself")
     }
 
     fail refusal
   }
-
-  (file, options.trust_target)
 }
 
-spec fn was_opened(file: io.File, is_trusted: Bool) -> Bool {
-  any open_target returned opened { opened.0.name == file.name and opened.1 == is_trusted }
+spec fn was_accepted(file: io.File, path: Path, source: io.File, size: Int) -> Bool {
+  any target.open(at, from, needed) returned opened {
+    at == path and from.name == source.name and needed == size and opened.name == file.name
+  }
 }
 
-// Makes a copy in `file`, which was opened at `path`.
+spec fn was_opened(to: Target) -> Bool {
+  any open_target returned opened {
+    opened.name() == to.name() and (opened is :new(_)) == (to is :new(_))
+  }
+}
+
+// Makes a copy in `to`, which was opened for `path`. Fails if `source` is no longer as it was
+// `seen`.
+fn make_copy<P: Planned>(
+  options: Options,
+  take to: Target,
+  path: Path,
+  source: io.File,
+  seen: io.Stat,
+  planned: P,
+  filler: u8,
+) {
+  // The plan goes to that target, or to a file that took its name and has been accepted. Only the
+  // user can trust a file that this run didn't fill.
+  claim never uses files except [files.read, creating.finish, target.open, carry_out]
+  claim before creating.finish<P>(draft, at, from, stat, applied) {
+    draft.file.name == to.name()
+      and at == path
+      and from.name == source.name
+      and stat == seen
+      and identical(applied, planned)
+  }
+
+  claim before carry_out<P>(file, at, from, applied, byte, is_trusted) {
+    at == path
+      and from.name == source.name
+      and identical(applied, planned)
+      and byte == filler
+      and is_trusted == options.trust_target
+      and match to {
+        :existing(opened) => file.name == opened.name
+        :new(_) => was_accepted(file, path, source, planned.file_size())
+      }
+  }
+
+  claim if succeeds { creating.finish returned true or carry_out returned _ }
+
+  file = match take to {
+    :existing(opened) => opened
+    :new(draft) => {
+      if creating.finish(draft, path, source, seen, planned) { return }
+      open_existing(options, path, source, planned.file_size())
+    }
+  }
+
+  carry_out(file, path, source, planned, filler, options.trust_target)
+  reading.check_unchanged(source, seen)
+}
+
+// Makes a copy in `file`, which already existed at `path`.
 fn carry_out<P: Planned>(
   file: io.File,
   path: Path,
@@ -221,10 +284,10 @@ fn carry_out<P: Planned>(
     target.check_prefilled(file, grants.readable(path), filler, planned)
   }
 
-  target.check_in_place(file, path, planned.file_size())
+  target.check_in_place(file.stat(), path, planned.file_size())
   copying.apply(file, source, planned)
   io.sync_parent(path)  // Whoever made the target may not have synced its name.
-  target.check_in_place(file, path, planned.file_size())
+  target.check_in_place(file.stat(), path, planned.file_size())
 }
 
 fn survey_and_pack(options: Options, source: io.File, pack_path: Path) -> Survey {
@@ -301,11 +364,10 @@ fn run_on_original(options: Options, source: io.File) {
 
   survey = if options.pack is some(file) {
     survey_and_pack(options, source, file.path())
+  } else if options.apply is some(file) {
+    survey_and_apply(options, source, file.path())
   } else {
-    source.fail_if_changed(() => match options.apply {
-      some(file) => survey_and_apply(options, source, file.path())
-      none => options.survey(source)
-    })
+    source.fail_if_changed(() => options.survey(source))
   }
 
   // Printing comes last, so that a reader that goes away can't stop a copy halfway.
@@ -319,7 +381,7 @@ fn run_on_original(options: Options, source: io.File) {
 fn run_on_pack(options: Options, source: io.File) {
   // No file is made or changed without --apply, nor until the whole pack has been checked.
   claim never uses files except [files.read, apply_pack]
-  claim before apply_pack(_, from, applied, path) {
+  claim before apply_pack(_, from, _, applied, path) {
     options.apply is some(file)
       and path == file.path()
       and from.name == source.name
@@ -330,11 +392,10 @@ fn run_on_pack(options: Options, source: io.File) {
 
   claim if succeeds and options.apply is not none { apply_pack returned _ }
 
-  pack = source.fail_if_changed(() => {
-    checked = Pack.read(source)
-    if options.apply is some(file) { apply_pack(options, source, checked, file.path()) }
-    checked
-  })
+  seen = source.stat()
+  pack = Pack.read(source)
+  reading.check_unchanged(source, seen)
+  if options.apply is some(file) { apply_pack(options, source, seen, pack, file.path()) }
 
   report.print_header(pack.header)
   report.print("\n")

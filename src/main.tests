@@ -686,6 +686,21 @@ test "a file that appears while the target is being made isn't replaced" with sc
   })
 }
 
+test "a prefilled file that appears while the target is being made is the target" with scenarios {
+  with_image(() => {
+    (command, operation) = (each_creation(), each(1..=60))
+    names = (file_names() + ["copy.img"]).sorted()
+    (outcome, _) = sim.pause_at_file_operation(
+      operation,
+      1m,
+      () => run_command(command),
+      _ => if read_file("copy.img") is none { write_file("copy.img", ".".repeat(80)) },
+    )
+
+    expect outcome.exit_code == 0 and read_file("copy.img") == image and file_names() == names
+  })
+}
+
 const whole_image = "disk.img -f 46 -m 8 -b 8 -w 6 --whole-blocks"
 const whole_pack = """
   blankmap-pack 1 80 46 8 6 1

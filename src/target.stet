@@ -63,11 +63,12 @@ spec fn are_two_files(target: io.File, source: io.File) -> Bool {
   }
 }
 
-// Fails unless `path` still leads to `target`, and that has `size` bytes. The lock only keeps out
-// programs that ask for it, so another may have moved the file, or changed its size.
-pub fn check_in_place(target: io.File, path: Path, size: Size) {
-  found = io.stat(path) else fail target.error(:missing)
-  if not found.is_same_file(target.stat()) or found.size != size { fail target.error(:changed) }
+// Fails unless `path` still leads to the file that `target` describes, and that has `size` bytes.
+// The lock only keeps out programs that ask for it, so another may have moved the file, or changed
+// its size.
+pub fn check_in_place(target: io.Stat, path: Path, size: Size) {
+  found = io.stat(path) else fail io.error(path, :missing)
+  if not found.is_same_file(target) or found.size != size { fail io.error(path, :changed) }
 }
 
 // Fails unless `target` holds only filler in the plan's gaps. What the plan overwrites can hold

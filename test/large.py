@@ -188,9 +188,22 @@ def check_that_a_killed_run_can_be_finished():
     subprocess.check_call(["cmp", "original", "killed/target"])
 
 
+def check_that_a_new_target_is_whole_once_it_has_its_name():
+    save("original", bytes(MIB) + b"x" * (400 * MIB))
+    command = [os.environ["PROGRAM"], "original", "--apply", "named", "--create"]
+    process = subprocess.Popen(command, stdout=subprocess.DEVNULL)
+    while not os.path.exists("named") and process.poll() is None:
+        time.sleep(0.001)
+
+    process.send_signal(signal.SIGKILL)
+    process.wait()
+    subprocess.check_call(["cmp", "original", "named"])
+
+
 check_runs_of_every_scale()
 check_holes()
 check_that_holes_are_not_read()
 check_offsets_past_32_bits()
 check_the_largest_size()
 check_that_a_killed_run_can_be_finished()
+check_that_a_new_target_is_whole_once_it_has_its_name()
