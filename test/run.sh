@@ -136,6 +136,16 @@ expect_exit 1 sh -c '"$PROGRAM" pack --from-pack --apply target 1<> target'
 expect_exit 1 "$PROGRAM" pipe --from-pack
 cmp pack pack_before
 
+# No message is added to the original, the pack that's being read, or a target that's refused.
+echo short > refused
+expect_exit 1 sh -c '"$PROGRAM" in --apply missing 2>> in'
+expect_exit 1 sh -c '"$PROGRAM" in >> in 2>&1'
+expect_exit 1 sh -c '"$PROGRAM" pack --from-pack --apply missing 2>> pack'
+expect_exit 1 sh -c '"$PROGRAM" in --apply refused 2>> refused'
+cmp in in_before
+cmp pack pack_before
+test "$(cat refused)" = short
+
 # A new target gets the usual mode, under any name.
 mkdir folder
 for name in made folder/made "$PWD/folder/../absolute" "$not_utf8.made"; do
