@@ -12,7 +12,7 @@ None.
    But a plan that's read from a pack is taken as it is.
 4. The runs in the map are the ones that a plain byte-by-byte scan finds.
 5. My original is never changed or removed, and neither is a pack that's being read or a target
-   that's refused.
+   that's refused. That includes by a message, once the command line has been read.
 6. If the command exits with 0 after applying a plan or making a pack, that's on disk. If I
    interrupt a run at any point, even while it's making the target, the same command finishes the
    job.
@@ -54,6 +54,7 @@ None.
 - A second run on the same target waits for the first, and for any other program that has an flock
   on it. While the first is making it, a run with `--create` waits, and one without finds no file.
 - If an option is given twice, the last one counts, even for `--apply` and `--pack`.
+- A file that's standard error is refused with the usual message if it's a terminal.
 - With `--apply`, nothing is printed until the copy is on disk.
 - With `--trust-target`, whatever the target has in the gaps stays there.
 - If PACK is a symbolic link, the file that it leads to is replaced or made, and the link stays. A

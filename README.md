@@ -55,7 +55,9 @@ through, since skipping it would save 8188 and add a write that costs 16384.
 
 A target is refused, and left as it was, if it's the original or the pack, has another size than the
 original, has anything but filler where the plan doesn't write, or is missing without `--create`.
-None of the files may be standard output.
+None of the files may be standard output or standard error. If one is standard error, the run is
+refused without a message, which would damage that file. **A bad command line is still reported
+there, since its files aren't known,** and so is a program that can't start.
 
 The exit code is 0 for success, 1 for a refusal or a file error, and 2 for a bad command line or a
 program that can't start. It's 141 if the output's reader has gone, and 101 for a panic, as when the
@@ -201,7 +203,7 @@ before it gets its name.
 - That a good target or a good pack is accepted.
 - That PACK is refused if it's the original or isn't a regular file.
 - That a run is refused if FILE is a hidden file that it would remove.
-- That no file may be standard output, and that the target's name is synced.
+- That no file may be standard output or standard error, and that the target's name is synced.
 - That a pack appears whole or not at all, that a new target replaces no file and keeps its holes,
   and that a failure to make either leaves nothing.
 - Copying, packing and making a target with crashes, power cuts, disk errors and two runs at once.

@@ -6,6 +6,7 @@ import file_details
 import grants
 import io
 import system { Disk }
+import unix { Terminal }
 import ./arguments { Byte, ByteCount }
 import ./copying
 import ./creating
@@ -347,6 +348,21 @@ fn is_stdout(path: Path) -> Bool {
   io.is_same_file("/dev/stdout", path) catch io.Error { reason: :denied, .. } { false }
 }
 
+// Whether a message would be printed into one of the files. It can't damage a terminal, where the
+// user still needs to be told why /dev/stdin or /dev/stdout is refused.
+fn Options.names_stderr(self) -> Bool {
+  is_named = is_stderr(@file.path())
+    or (@apply is some(to) and is_stderr(to.path()))
+    or (@pack is some(pack) and is_stderr(pack.path()))
+  is_named and not Terminal.is_terminal(:error)
+}
+
+// A path that can't be looked at is reported when it's opened, since until all of them have been
+// looked at, there's nowhere safe to say so.
+fn is_stderr(path: Path) -> Bool {
+  io.is_same_file("/dev/stderr", path) catch _ { false }
+}
+
 fn run_on_original(options: Options, source: io.File) {
   // What's printed is the map and the plan for these options.
   claim before report.print_map(mapped, filler) {
@@ -418,7 +434,15 @@ fn run(options: Options) {
 }
 
 fn main() -> u8 {
+  // Once the files are known, nothing is done or reported if one of them is standard error.
+  claim before run(given) {
+    any Options.names_stderr(checked) returned false { identical(checked, given) }
+  }
+
+  claim before io.report(_, _) { Options.names_stderr returned false or cli.report called }
+
   options = cli.read<Options>("blankmap") catch e { return cli.report(e) }
+  if options.names_stderr() { return 1 }
   run(options) catch e { return io.report(1, "blankmap: {e}") }
   0
 }

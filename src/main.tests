@@ -295,7 +295,7 @@ fn Mishap.befall(self, path: Path) {
 test "a target that loses its name or its size never gives a wrong copy as a success"
     with scenarios {
   with_tool(() => {
-    (mishap, trust, operation) = (each(Mishap.all), each("", " --trust-target"), each(1..=30))
+    (mishap, trust, operation) = (each(Mishap.all), each("", " --trust-target"), each(1..=40))
     (outcome, was_complete) = sim.pause_at_file_operation(
       operation,
       1m,
@@ -307,7 +307,7 @@ test "a target that loses its name or its size never gives a wrong copy as a suc
       },
     )
 
-    if operation == 30 { expect was_complete is none }  // So no operation was left out.
+    if operation == 40 { expect was_complete is none }  // So no operation was left out.
     if was_complete is none { expect outcome.exit_code == 0 and read_file("out") == sample }
     if was_complete == false { expect outcome.exit_code == 1 or read_file("out") == sample }
     if outcome.exit_code != 0 { expect outcome.exit_code == 1 and outcome.stdout == "" }

@@ -3,6 +3,7 @@
 # simulated machine's streams can't be files.
 import itertools
 import os
+import pty
 import subprocess
 
 PROGRAM = os.environ["PROGRAM"]
@@ -75,6 +76,11 @@ for command, names in COMMANDS:
             case = f"{' '.join(arguments)}, with standard error in {stream}"
             assert contents() == before, f"a file was changed by {case}"
             assert run.returncode == 1 and not run.stdout, f"{case} wasn't refused"
+
+# A terminal is still told why it's refused.
+screen, terminal = pty.openpty()
+run = subprocess.run([PROGRAM, "in", "--pack", "/dev/stdout"], stdout=terminal, stderr=terminal)
+assert run.returncode == 1 and b"standard output is the pack" in os.read(screen, 1000)
 
 # Any other file gets the messages, and doesn't stop a run.
 for arguments, code, message in [
