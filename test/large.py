@@ -11,6 +11,7 @@ import time
 import zlib
 
 MIB = 1 << 20
+GIB = 1 << 30
 
 
 def blankmap(*arguments, timeout=None):
@@ -161,6 +162,25 @@ def check_that_holes_are_not_read():
             assert target.read(8) == b"\0middle\0"
 
 
+def bytes_read():
+    """Counts what this process has read, along with the children that it has waited for."""
+    with open("/proc/self/io") as counts:
+        return int(re.search(r"rchar: (\d+)", counts.read())[1])
+
+
+def check_that_root_is_quick_or_warned():
+    if os.geteuid() != 0:
+        return
+
+    save("vm.img", b"hi\n")
+    os.truncate("vm.img", GIB)
+    os.chmod("vm.img", 0o600)
+    os.chown("vm.img", 1000, 1000)
+    before = bytes_read()
+    run = subprocess.run([os.environ["PROGRAM"], "vm.img"], capture_output=True, check=True)
+    assert bytes_read() - before < 10 * MIB or b"holes" in run.stderr, run
+
+
 def check_the_largest_size():
     size, cost = 1 << 56, (1 << 63) - 1
     body = b"blankmap-pack 1 %d 255 1 %d %d\n%d %d\nx\n" % (size, cost, cost, size - 1, size)
@@ -203,6 +223,7 @@ def check_that_a_new_target_is_whole_once_it_has_its_name():
 check_runs_of_every_scale()
 check_holes()
 check_that_holes_are_not_read()
+check_that_root_is_quick_or_warned()
 check_offsets_past_32_bits()
 check_the_largest_size()
 check_that_a_killed_run_can_be_finished()
