@@ -7,6 +7,7 @@ import random
 import re
 import signal
 import subprocess
+import tempfile
 import time
 import zlib
 
@@ -181,6 +182,54 @@ def check_that_root_is_quick_or_warned():
     assert bytes_read() - before < 10 * MIB or b"holes" in run.stderr, run
 
 
+def check_that_reading_holes_is_warned_of():
+    """However a large file is kept from the sandbox, a run warns just if it reads its holes."""
+    def plain(name):
+        return name
+
+    def by_descriptor(name):
+        os.dup2(held := os.open(name, os.O_RDWR), 50)
+        os.close(held)
+        return "/dev/fd/50"
+
+    def not_utf8(name):
+        os.rename(name, name + "\udcff")
+        return name + "\udcff"
+
+    def private(name):
+        os.chmod(name, 0o600)
+        os.chown(name, 1000, 1000)
+        return name
+
+    def in_private_folder(name):
+        os.chmod(os.path.dirname(name), 0o750)
+        os.chown(os.path.dirname(name), 1000, 1000)
+        return name
+
+    ways = [plain, by_descriptor, not_utf8] + [private, in_private_folder] * (os.geteuid() == 0)
+    outputs = {}
+    for way, role, size in itertools.product(ways, ["original", "target"], [GIB - 1, GIB]):
+        names = {}
+        for each in ["original", "target"]:
+            names[each] = f"{tempfile.mkdtemp(dir='.')}/{each}.img"
+            save(names[each], b"hi\n" if each == "original" else b"")
+            os.truncate(names[each], size)
+
+        names[role] = way(names[role])
+        command = [os.environ["PROGRAM"], names["original"], "--apply", names["target"]]
+        before = bytes_read()
+        run = subprocess.run(command, capture_output=True, pass_fds=[50] * (way is by_descriptor))
+        read_holes = bytes_read() - before > 10 * MIB
+        assert run.returncode == 0 and run.stdout == outputs.setdefault(size, run.stdout), run
+        assert not (way is plain and read_holes)
+        if read_holes and size >= GIB:
+            shown = names[role].removeprefix("./").removesuffix("\udcff").encode()
+            assert run.stderr.count(b"\n") == 1 and b"holes" in run.stderr, f"{way.__name__} {role}"
+            assert shown in run.stderr, run
+        else:
+            assert run.stderr == b"", run
+
+
 def check_the_largest_size():
     size, cost = 1 << 56, (1 << 63) - 1
     body = b"blankmap-pack 1 %d 255 1 %d %d\n%d %d\nx\n" % (size, cost, cost, size - 1, size)
@@ -223,6 +272,7 @@ def check_that_a_new_target_is_whole_once_it_has_its_name():
 check_runs_of_every_scale()
 check_holes()
 check_that_holes_are_not_read()
+check_that_reading_holes_is_warned_of()
 check_that_root_is_quick_or_warned()
 check_offsets_past_32_bits()
 check_the_largest_size()
