@@ -38,6 +38,8 @@ None.
 - Holes are found in a sandbox. A file that it can't open isn't refused, but is read in full. On a
   kernel that can't confine it, such as gVisor's, the program only starts with
   STET_SANDBOX=platform.
+- There's no warning about holes where they wouldn't save any reading: for a pack, a trusted target,
+  or a target whose filler isn't zero.
 - The target and the folder that it's named in are synced. A folder above that isn't, nor is the one
   that a link leads to.
 - A tie in cost is written through. The filler at a file's ends counts as a gap too, so with a byte

@@ -126,9 +126,16 @@ On four cores, with the files in the page cache:
 With 28 GiB of data, on a machine with 24 GiB of memory, packing took 37 s, checking the pack 18 s,
 and restoring it 45 s, each in 13 MB.
 
-A sparse file's holes aren't read, except within 64 KiB of where data begins, or if the file is
-under /dev (even /dev/shm) or /proc, or its name isn't UTF-8, or it's a target that another run made
-after this one began.
+A sparse file's holes aren't read, except within 64 KiB of where data begins, or if they can't be
+looked for. The search runs in a sandbox, which can't open:
+
+- **Another user's private file, or one in their private folder, even when you're root.** That's
+  usual for a virtual machine's disk. To make it quick, run `blankmap` as the file's owner.
+- A file under /dev (even /dev/shm) or /proc, or one whose name isn't UTF-8.
+- A target that another run made after this one began.
+
+Such a file is read in full, which takes about 15 s for 64 GiB. If it has 1 GiB or more, a line on
+standard error warns of that first. The output and the exit code are the same.
 
 Memory grows by a few bytes for each run that's shown or skipped, or each write in a pack that's
 read. A file with a run every few bytes can take up to about 130 MB more on each core. `--apply`
@@ -199,6 +206,7 @@ before it gets its name.
 - That the scan is given all of the file's own bytes, and that what the system calls a hole holds
   zeros. Dividing the file and reading each part are proved, but putting those together isn't. Whole
   files are compared with a plain scan.
+- The warning about holes that can't be looked for.
 - The printed text: the rows, the digits and the map's totals.
 - That a good target or a good pack is accepted.
 - That PACK is refused if it's the original or isn't a regular file.

@@ -6,7 +6,7 @@ import ./span { Span }
 pub data FakeHoles { holes: List<Span> = [] }
 
 pub FakeHoles is Holes {
-  fn find(self, _place: grants.Readable, _device: Int, _inode: Int, size: Size) -> List<Span> {
+  fn find(self, _place: grants.Readable, _device: Int, _inode: Int, size: Size) -> List<Span>? {
     if size == 0 { [] } else { span.intersection(@holes, [Span { start: 0, end: size }]) }
   }
 }

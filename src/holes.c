@@ -1,5 +1,5 @@
 // The C side of holes.stet. It runs in a sandbox, where it can read the files on the command line
-// and write none. It can't open one under /dev or /proc there, so that seems to have no holes.
+// and write none. It can't open one under /dev or /proc there, or another user's private one.
 // cc: -D_GNU_SOURCE
 #include <errno.h>
 #include <fcntl.h>
@@ -11,10 +11,11 @@
 // begins, no hole is looked for this close to it, and a finely perforated file is mostly just read.
 enum { SHORTEST_READ = 64 << 10 };
 
-static SpanList holes_in(int file, off_t size) {
+static SpanListOrNone holes_in(int file, off_t size) {
   SpanList holes = {0};
   for (off_t at = 0; at < size;) {
     off_t start = lseek(file, at, SEEK_HOLE);
+    if (start < 0 && at == 0) return (SpanListOrNone){.is_some = false};
     if (start < at || start >= size) break;
 
     off_t end = lseek(file, start, SEEK_DATA);
@@ -24,11 +25,11 @@ static SpanList holes_in(int file, off_t size) {
     stet_push(&holes, (Span){.start = start, .end = end});
     at = end + SHORTEST_READ;
   }
-  return holes;
+  return (SpanListOrNone){.is_some = true, .value = holes};
 }
 
-static SpanList holes_find(Text path, int64_t device, int64_t inode, int64_t size) {
-  SpanList holes = {0};
+static SpanListOrNone holes_find(Text path, int64_t device, int64_t inode, int64_t size) {
+  SpanListOrNone holes = {.is_some = false};
 
   // The name may lead to something else by now, even a pipe, which mustn't block the open.
   int file = open(path.data, O_RDONLY | O_NONBLOCK | O_NOCTTY | O_CLOEXEC);
