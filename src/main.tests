@@ -4,7 +4,7 @@ import sim
 import system { Disk, OpenFile }
 import server/scenarios {
   check_all_or_nothing, check_concurrent, main_host, power_loss, CommandResult, read_file,
-  read_file_bytes, run_command, start_command, wait, write_file,
+  read_file_bytes, run_command, set_disk_fault, start_command, wait, write_file,
 }
 import ./model { ShortSize, Stretch, file_of, lowest_cost, pack_of, plain_runs }
 
@@ -1007,5 +1007,21 @@ test "what an interrupted run left isn't part of the next run's target, and is r
     expect run_command("new.img {map_image}")
       == CommandResult { stdout: "{image_map}\n{image_plan}" }
     expect read_file("new.img") == image and file_names() == names
+  })
+}
+
+test "two interrupted runs that save one pack leave nothing after the next" with scenarios {
+  with_image(() => {
+    names = file_names()
+    set_disk_fault(:slow(1s))
+    runs = [start_command(pack_image), start_command(pack_image)]
+    wait(500ms)
+    for run in runs { run.signal(:int) }
+    for run in runs { expect run.wait_for_exit(1m) == 130 }
+    set_disk_fault(:ok)
+
+    expect file_names() != names
+    expect run_command(pack_image).exit_code == 0
+    expect read_file("disk.pack") == image_pack and file_names() == names
   })
 }
