@@ -1025,3 +1025,44 @@ test "two interrupted runs that save one pack leave nothing after the next" with
     expect read_file("disk.pack") == image_pack and file_names() == names
   })
 }
+
+type Event = start_pack | start_creation | interrupt(u8) | pause(ShortSize)
+type Events = List<Event> where it.size <= 12
+type Flags = List<Bool> where it.size <= 9
+
+test "whichever runs were interrupted, the next that makes that name leaves no hidden file" (
+  is_left_by_older_save: Flags,
+  events: Events,
+  is_next_a_pack: Bool,
+) with scenarios {
+  (save, create) = ("disk.img --pack to/out", "disk.img --apply to/out --create")
+  with_image(() => {
+    // Saves that don't take turns can leave any of their files, as earlier versions' did.
+    main_host().run_function(() => {
+      io.make_folders("to")
+      for index, (hidden, _) in begin_saves("out", is_left_by_older_save.size) {
+        if not is_left_by_older_save[index] { io.remove("to/{hidden}") }
+      }
+    })
+
+    set_disk_fault(:slow(1s), optional: true)
+    var runs = List<scenarios.HostProcess>()
+    for event in events {
+      match event {
+        :start_pack => runs.push(start_command(save))
+        :start_creation => runs.push(start_command(create))
+        :interrupt(index) => if not runs.is_empty() { runs[index % runs.size].signal(:int) }
+        :pause(length) => wait(200ms * length)
+      }
+    }
+
+    wait(100ms)
+    for run in runs { run.signal(:int) }
+    for run in runs { expect run.wait_for_exit(1m) is not none }
+    set_disk_fault(:ok)
+
+    main_host().run_function(() => io.remove("to/out"))
+    expect run_command(if is_next_a_pack { save } else { create }).exit_code == 0
+    expect file_names("to") == ["out"]
+  })
+}
