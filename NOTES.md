@@ -64,6 +64,12 @@ None.
 - A new pack or target gets the usual mode less the umask, even if the original is private.
 - A run that's killed, even by Ctrl-C, may leave its hidden file, which can be as large as what it
   was making, until the next run that makes that name.
+- Runs that make one name take turns, whether it's a pack or a target. But if its hidden file can't
+  be removed, or was left on a disk with no locks, a pack is saved through a numbered one instead,
+  without waiting, and a line on standard error says what's in the way.
+- Numbered hidden files, which earlier versions also left, are removed too unless they're in use.
+  So they're refused as FILE in the same way. One that follows 16 unused numbers isn't found.
+- A pack can't be saved under /dev, except in /dev/shm.
 - An original or a pack that's only another hard link to a hidden file isn't refused, since it keeps
   the name that I gave.
 - `--create` makes no folder, and refuses a link that leads nowhere.

@@ -106,9 +106,10 @@ CRC catches accidents, and not forgery.
 `--pack` replaces a file of that name, unless it's the original or isn't a regular file. `--create`
 never replaces, resizes or refills one. Each works in a hidden file beside the name, which only gets
 that name once it's whole and on disk. A failure removes the hidden file. A run that's killed, even
-by Ctrl-C, may leave it until the next run that makes that name. So that run is refused if FILE is
-that hidden file, or a symbolic link to it. To save what it holds, give the pack or the target
-another name.
+by Ctrl-C, may leave it until the next run that makes that name. Runs that make one name take turns,
+so however many were killed, the next leaves no hidden file. That run is refused if FILE is the
+hidden file, or a symbolic link to it. To save what it holds, give the pack or the target another
+name.
 
 **A new pack or target gets the usual mode less the umask, even if the original is private.** So
 others may be able to read its data. To prevent that, run `umask 077` first.
@@ -213,7 +214,7 @@ before it gets its name.
 - That a run is refused if FILE is a hidden file that it would remove.
 - That no file may be standard output or standard error, and that the target's name is synced.
 - That a pack appears whole or not at all, that a new target replaces no file and keeps its holes,
-  and that a failure to make either leaves nothing.
+  that a failure to make either leaves nothing, and that the next run removes what killed ones left.
 - Copying, packing and making a target with crashes, power cuts, disk errors and two runs at once.
   So are an original or a pack that changes meanwhile, and a target that loses its name or its size.
 

@@ -18,15 +18,19 @@ pub fn begin(
   piece_size: Positive = 1 << 20,
 ) -> Draft? {
   claim never uses files except [files.read, Draft.open, fill, drafts.discard]
+  claim before Draft.open(at, from, overwrite) {
+    at == path and from.name == source.name and overwrite is :nothing
+  }
+
   claim if succeeds and result is some(draft) {
     draft.file.name == path.display() and any fill(file, filled, byte, _) returned _ {
       file.name == draft.file.name and filled == size and byte == filler
     }
   }
 
-  if path.name() is none or path.display().ends_with("/") or io.exists(path) { return none }
+  if drafts.file_name(path) is none or io.exists(path) { return none }
 
-  draft = Draft.open(path, source) catch io.Error { reason: :exists, .. } { return none }
+  draft = Draft.open(path, source, :nothing) catch io.Error { reason: :exists, .. } { return none }
   fill(draft.file, size, filler, piece_size)
   draft
 }

@@ -11,7 +11,6 @@ import ./arguments { Byte, ByteCount }
 import ./copying
 import ./creating
 import ./drafts { Draft }
-import ./hidden
 import ./pack { Pack }
 import ./packing
 import ./plan { Cost, Device }
@@ -293,11 +292,27 @@ fn carry_out<P: Planned>(
 
 fn survey_and_pack(options: Options, source: io.File, pack_path: Path) -> Survey {
   // The only file that's written is the pack, once its place has been accepted.
-  claim never uses files except [files.read, file_changes.save_by_writer, packing.write]
-  claim before file_changes.save_by_writer(path, _, _) {
-    path == pack_path and any packing.check_place(checked, original) returned _ {
-      checked == path and original.name == source.name
-    }
+  claim never uses files except [
+    files.read,
+    Draft.open,
+    file_changes.write_from,
+    packing.write,
+    Draft.publish,
+    drafts.discard,
+    io.sync_parent,
+  ]
+  claim before Draft.open(path, from, _) {
+    from.name == source.name
+      and (any file_details.resolve_link(named) returned led_to {
+        named == pack_path and led_to == path
+      })
+      and any packing.check_place(checked, original) returned _ {
+        checked == pack_path and original.name == source.name
+      }
+  }
+
+  claim before file_changes.write_from(file, at, _) {
+    at == 0 and any Draft.open returned draft { draft.file.name == file.name }
   }
 
   // It's this original's pack, for the plan that's returned, and so printed.
@@ -309,22 +324,23 @@ fn survey_and_pack(options: Options, source: io.File, pack_path: Path) -> Survey
     any packing.write(_, _, written, _) returned _ { identical(written, result) }
   }
 
-  claim if succeeds {
-    options.asks_for(result) and file_changes.save_by_writer returned _
-  }
+  claim if succeeds { options.asks_for(result) and Draft.publish returned _ }
 
   packing.check_place(pack_path, source)
-  hidden.check_source(file_details.resolve_link(pack_path), source)
+  path = file_details.resolve_link(pack_path)
+  draft = Draft.open(path, source, :writable)
 
   // A change to the original has to be noticed before the pack gets its name.
-  var packed: Survey? = none
-  file_changes.save_by_writer(pack_path, out => source.fail_if_changed(() => {
-    survey = options.survey(source)
+  seen = source.stat()
+  survey = options.survey(source)
+  file_changes.write_from(draft.file, 0, out => {
     packing.write(edit out, source, survey, options.filler_byte())
-    packed = survey
-  }))
+  })
 
-  packed else panic("a pack that's saved has been written")
+  reading.check_unchanged(source, seen)
+  draft.publish()
+  io.sync_parent(path)
+  survey
 }
 
 // Fails if the report would be printed into one of the files.

@@ -392,6 +392,15 @@ test "a pack can't take the place of the original or a folder" with scenarios {
   })
 }
 
+test "a pack isn't made under a folder's name or a device's" with scenarios {
+  with_image(() => {
+    (names, path) = (file_names(), each("new/", "new/.", "disk.pack/", "/dev/sdx"))
+    expect run_command("disk.img --pack {path}")
+      == failure("\"{path}\": the path or the operation is invalid")
+    expect file_names() == names and read_file("disk.pack") == older_pack
+  })
+}
+
 test "a pack is saved whole or not at all, and running it again finishes it" with scenarios {
   with_image(() => check_all_or_nothing(pack_image))
 }
@@ -1022,6 +1031,35 @@ test "two interrupted runs that save one pack leave nothing after the next" with
 
     expect file_names() != names
     expect run_command(pack_image).exit_code == 0
+    expect read_file("disk.pack") == image_pack and file_names() == names
+  })
+}
+
+test "a crowd of runs that save one pack have one hidden file between them" with scenarios {
+  with_image(() => {
+    names = file_names()
+    set_disk_fault(:slow(1s))
+    runs = List.filled_by(20, _ => start_command(pack_image))
+    wait(500ms)
+    expect file_names() == [hidden_pack] + names
+    set_disk_fault(:ok)
+
+    for run in runs { expect run.wait_for_exit(1m) == 0 }
+    expect read_file("disk.pack") == image_pack and file_names() == names
+  })
+}
+
+test "packs are still saved if their first hidden name is taken for good" with scenarios {
+  with_image(() => {
+    main_host().run_function(() => io.make_folders("./{hidden_pack}"))
+    names = file_names()
+    write_file(hidden_pack.replace(".saving", "-3.saving"), leftover)
+
+    // The second run has to leave the first one's file alone.
+    set_disk_fault(:slow(1s))
+    first = start_command(pack_image)
+    wait(500ms)
+    expect run_command(pack_image).exit_code == 0 and first.wait_for_exit(1m) == 0
     expect read_file("disk.pack") == image_pack and file_names() == names
   })
 }

@@ -12,10 +12,17 @@ import ./survey { Survey }
 
 // Fails unless a pack of `source` may take the place of whatever is at `path`.
 pub fn check_place(path: Path, source: io.File) {
-  found = io.stat(path) else return
-  if found.kind is :folder { fail io.error(path, :is_folder) }
-  if found.kind is not :file { fail io.error(path, :not_file) }
-  if found.is_same_file(source.stat()) { fail error.other("the pack is the original itself") }
+  if io.stat(path) is some(found) {
+    if found.kind is :folder { fail io.error(path, :is_folder) }
+    if found.kind is not :file { fail io.error(path, :not_file) }
+    if found.is_same_file(source.stat()) { fail error.other("the pack is the original itself") }
+  }
+
+  // A device's name that's mistyped mustn't become a file in memory.
+  name = path.display()
+  if name.starts_with("/dev/") and not name.starts_with("/dev/shm/") {
+    fail io.error(path, :invalid)
+  }
 }
 
 // Adds the whole pack to `writer`. The survey is that of `source`, for this filler.

@@ -237,7 +237,7 @@ def check_the_largest_size():
     assert blankmap("pack", "--from-pack") == [[], [(size - 1, size)]]
 
 
-def check_that_a_killed_run_can_be_finished():
+def check_that_killed_runs_can_be_finished():
     os.mkdir("killed")
     save("original", b"\xff" * (200 * MIB) + b"x" * (200 * MIB))
     for made, arguments in [
@@ -245,12 +245,16 @@ def check_that_a_killed_run_can_be_finished():
         ("target", ["killed/pack", "--from-pack", "--apply", "killed/target", "--create"]),
     ]:
         before = os.listdir("killed")
-        process = subprocess.Popen([os.environ["PROGRAM"], *arguments], stdout=subprocess.DEVNULL)
-        while os.listdir("killed") == before and process.poll() is None:
+        command = [os.environ["PROGRAM"], *arguments]
+        processes = [subprocess.Popen(command, stdout=subprocess.DEVNULL) for _ in range(3)]
+        while os.listdir("killed") == before and processes[0].poll() is None:
             time.sleep(0.001)
 
-        process.send_signal(signal.SIGKILL)
-        process.wait()
+        time.sleep(0.02)  # The others have begun by then too.
+        for process in processes:
+            process.send_signal(signal.SIGKILL)
+            process.wait()
+
         blankmap(*arguments)
         assert sorted(os.listdir("killed")) == sorted([*before, made])
 
@@ -276,5 +280,5 @@ check_that_reading_holes_is_warned_of()
 check_that_root_is_quick_or_warned()
 check_offsets_past_32_bits()
 check_the_largest_size()
-check_that_a_killed_run_can_be_finished()
+check_that_killed_runs_can_be_finished()
 check_that_a_new_target_is_whole_once_it_has_its_name()
