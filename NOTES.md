@@ -12,7 +12,7 @@ None.
    But a plan that's read from a pack is taken as it is.
 4. The runs in the map are the ones that a plain byte-by-byte scan finds.
 5. My original is never changed or removed, and neither is a pack that's being read or a target
-   that's refused. That includes by a message, once the command line has been read.
+   that's refused. No message goes into one, unless the command line is bad or the run can't start.
 6. If the command exits with 0 after applying a plan or making a pack, that's on disk. If I
    interrupt a run at any point, even while it's making the target, the same command finishes the
    job.
@@ -49,14 +49,15 @@ None.
 - If the size or modification time of the original, or of the pack that's being read, changes during
   a run, the command fails, and saves no pack and no new target. An existing target may have been
   written by then, and may need to be prefilled again.
-- If the target is moved, replaced, removed or given another size during a run, the command fails.
+- If the target, or the hidden file that it's made in, is moved, replaced, removed or given another
+  size during a run, the command fails.
 - A long write is carried out in pieces of about 1 MiB, or of one block if that's larger. The plan's
   cost counts it once.
 - The writes may reach the target in any order.
 - A second run on the same target waits for the first, and for any other program that has an flock
   on it. While the first is making it, a run with `--create` waits, and one without finds no file.
 - If an option is given twice, the last one counts, even for `--apply` and `--pack`.
-- A file that's standard error is refused with the usual message if it's a terminal.
+- If standard error is a terminal, a run that names it is refused with a message.
 - With `--apply`, nothing is printed until the copy is on disk.
 - With `--trust-target`, whatever the target has in the gaps stays there.
 - If PACK is a symbolic link, the file that it leads to is replaced or made, and the link stays. A

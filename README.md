@@ -56,8 +56,8 @@ through, since skipping it would save 8188 and add a write that costs 16384.
 A target is refused, and left as it was, if it's the original or the pack, has another size than the
 original, has anything but filler where the plan doesn't write, or is missing without `--create`.
 None of the files may be standard output or standard error. If one is standard error, the run is
-refused without a message, which would damage that file. **A bad command line is still reported
-there, since its files aren't known,** and so is a program that can't start.
+refused silently, since a message would damage that file. **A bad command line is still reported
+there, because its files aren't known,** and so is a program that can't start.
 
 The exit code is 0 for success, 1 for a refusal or a file error, and 2 for a bad command line or a
 program that can't start. It's 141 if the output's reader has gone, and 101 for a panic, as when the
@@ -201,8 +201,8 @@ before it gets its name.
 
 - That the steps add up to a whole copy. Files are packed, restored and compared.
 - Reading the command line, and that the files that are read and written are the ones named there.
-- That a target is only made with `--create`, and only trusted with `--trust-target`. The step that
-  opens the target is proved to obey them, but passing them to it is only tested.
+- That a target is only made with `--create`, and only trusted with `--trust-target`. The steps
+  that open and write it are proved to obey them, but passing the options to those is only tested.
 - The exit codes, including that a failure doesn't exit with 0.
 - That the scan is given all of the file's own bytes, and that what the system calls a hole holds
   zeros. Dividing the file and reading each part are proved, but putting those together isn't. Whole
