@@ -33,8 +33,9 @@ None.
 - A target's gaps are read first, to check that it's prefilled, unless it's trusted or this run made
   it.
 - `--apply` makes exactly the plan's writes, even across gaps of less than a page.
-- So that every piece of a write is aligned, `--apply` holds a whole block in memory, which is up to
-  4 GiB with `-b 4G`, or with a pack that was made with it. Making or checking a pack doesn't.
+- `--apply` holds a whole block in memory, so that it can hand the system aligned pieces. Making or
+  checking a pack doesn't. With blocks of 2 GiB or more, the system splits a write, so its later
+  pieces can start off a block boundary. The plan and the copy are still right.
 - Holes are found in a sandbox. A file that it can't open isn't refused, but is read in full. On a
   kernel that can't confine it, such as gVisor's, the program only starts with
   STET_SANDBOX=platform.
