@@ -44,7 +44,7 @@ test "it prints a map and a plan" with scenarios {
   })
 }
 
-test "an empty file has no rows" with scenarios {
+test "an empty file has no rows, and its copy is empty" with scenarios {
   expected = """
     # Map of 0 bytes, with runs of 0x00 of at least 4096 bytes
     #       start    end  bytes
@@ -59,6 +59,58 @@ test "an empty file has no rows" with scenarios {
   with_tool(() => {
     write_file("empty", "")
     expect run_command("empty") == CommandResult { stdout: expected }
+    expect run_command("empty --apply new.img --create")
+      == CommandResult { stdout: "{expected}# Applied\n" }
+    expect read_file("new.img") == ""
+  })
+}
+
+test "a gap whose saving only ties with a write's cost is written through" with scenarios {
+  expected = """
+    # Map of 12 bytes, with runs of 0x2e of at least 4 bytes
+    #       start    end  bytes
+    data        0      1      1
+    filler      1      5      4
+    data        5      6      1
+    filler      6     11      5
+    data       11     12      1
+    # 2 runs, 9 bytes
+
+    # Plan for blocks of 1 byte, at 4 per write and 1 per byte
+    #       start    end  bytes
+    write       0      6      6
+    write      11     12      1
+    # 2 writes, 7 bytes, cost 15 (the whole file would cost 16)
+
+    """
+
+  with_tool(() => {
+    write_file("tie.img", "a....b.....c")
+    expect run_command("tie.img -f 0x2e -m 4 -b 1 -w 4") == CommandResult { stdout: expected }
+  })
+}
+
+test "if bytes are free, the plan is one write from end to end" with scenarios {
+  expected = """
+    # Map of 16 bytes, with runs of 0x2e of at least 3 bytes
+    #       start    end  bytes
+    data        0      3      3
+    filler      3     12      9
+    data       12     13      1
+    filler     13     16      3
+    # 2 runs, 12 bytes
+
+    # Plan for blocks of 4 bytes, at 3 per write and 0 per byte
+    #       start    end  bytes
+    write       0     16     16
+    # 1 write, 16 bytes, cost 3 (the whole file would cost 3)
+
+    """
+
+  with_tool(() => {
+    write_file("free.img", "..a.........b...")
+    options = "--filler 46 --min-run 3 --block-size 4 --write-cost 3 --byte-cost 0"
+    expect run_command("free.img {options}") == CommandResult { stdout: expected }
   })
 }
 
@@ -158,16 +210,17 @@ test "a file that can't be read exits with 1" with scenarios {
 
 test "a target that's missing, the wrong size or the original is refused" with scenarios {
   with_tool(() => {
+    before = all_files()
     expect run_command("in --apply x") == failure(`"x": no such file or folder`)
-    expect read_file("x") is none
-    expect run_command("in --apply in") == failure("the target is the original itself")
-    expect read_file("in") == sample
+    expect run_command("in --apply {each("in", "./in")}")
+      == failure("the target is the original itself")
+    expect all_files() == before
 
     wrong = ".".repeat(each(21, 23))
     write_file("out", wrong)
-    expect run_command(apply_sample)
+    expect run_command("{apply_sample}{each("", " --create")}")
       == failure("the target has {wrong.size} bytes, but the original has 22")
-    expect read_file("out") == wrong
+    expect read_file("out") == wrong and file_names() == before.map(file => file.0)
   })
 }
 
@@ -180,6 +233,37 @@ test "a target that isn't prefilled is refused, unless it's trusted" with scenar
 
     expect run_command("{apply_sample} --trust-target").exit_code == 0
     expect read_file("out") == "..ab.........c..d....!"
+  })
+}
+
+test "a trusted target keeps a stray byte, which then shows in its map" with scenarios {
+  expected = """
+    # Map of 22 bytes, with runs of 0x2e of at least 4 bytes
+    #       start    end  bytes
+    data        0      4      4
+    filler      4     13      9
+    data       13     17      4
+    filler     17     21      4
+    data       21     22      1
+    # 2 runs, 13 bytes
+
+    # Plan for blocks of 4 bytes, at 5 per write and 1 per byte
+    #       start    end  bytes
+    write       0      4      4
+    write      12     22     10
+    # 2 writes, 14 bytes, cost 24 (the whole file would cost 27)
+
+    """
+
+  with_tool(() => {
+    write_file("small.img", "..ab.........c..d.....")
+    write_file("used.img", ".....................!")
+    options = "-f 46 -m 4 -b 4 -w 5"
+    report = run_command("small.img {options}").stdout
+    expect run_command("small.img {options} --apply used.img --trust-target")
+      == CommandResult { stdout: "{report}# Applied\n" }
+    expect read_file("used.img") == "..ab.........c..d....!"
+    expect run_command("used.img {options}") == CommandResult { stdout: expected }
   })
 }
 
