@@ -343,19 +343,28 @@ fn survey_and_pack(options: Options, source: io.File, pack_path: Path) -> Survey
   survey
 }
 
+// What a file on the command line is to the run, and what a report that's printed into it would do.
+table Role    | noun: Literal | harm: Literal {
+  original    | "original"    | "change"
+  source_pack | "pack"        | "change"
+  target      | "target"      | "spoil"
+  new_pack    | "pack"        | "spoil"
+}
+
+fn Options.named_files(self) -> List<(Role, Path)> {
+  role: Role = if @from_pack { :source_pack } else { :original }
+  var files: List<(Role, Path)> = [(role, @file.path())]
+  if @apply is some(file) { files.push((:target, file.path())) }
+  if @pack is some(file) { files.push((:new_pack, file.path())) }
+  files
+}
+
 // Fails if the report would be printed into one of the files.
-fn Options.check_output(self) {
-  if is_stdout(@file.path()) {
-    role: Literal = if @from_pack { "pack" } else { "original" }
-    fail error.other("standard output is the {role}, which the report would change")
-  }
-
-  if @apply is some(file) and is_stdout(file.path()) {
-    fail error.other("standard output is the target, which the report would spoil")
-  }
-
-  if @pack is some(file) and is_stdout(file.path()) {
-    fail error.other("standard output is the pack, which the report would spoil")
+fn Options.check_stdout(self) {
+  for (role, path) in @named_files() {
+    if is_stdout(path) {
+      fail error.other("standard output is the {role.noun}, which the report would {role.harm}")
+    }
   }
 }
 
@@ -367,10 +376,7 @@ fn is_stdout(path: Path) -> Bool {
 // Whether a message would be printed into one of the files. It can't damage a terminal, where the
 // user still needs to be told why /dev/stdin or /dev/stdout is refused.
 fn Options.names_stderr(self) -> Bool {
-  is_named = is_stderr(@file.path())
-    or (@apply is some(to) and is_stderr(to.path()))
-    or (@pack is some(pack) and is_stderr(pack.path()))
-  is_named and not Terminal.is_terminal(:error)
+  @named_files().any(((_, path)) => is_stderr(path)) and not Terminal.is_terminal(:error)
 }
 
 // A path that can't be looked at is reported when it's opened, since until all of them have been
@@ -444,7 +450,7 @@ fn run(options: Options) {
   // No file gets its name until a whole copy, or a whole pack, has been written.
   claim before Disk.publish(_, _, _) { copying.apply returned _ or packing.write returned _ }
 
-  options.check_output()
+  options.check_stdout()
   source = file_details.open_regular_file(options.file.path())
   if options.from_pack { run_on_pack(options, source) } else { run_on_original(options, source) }
 }
