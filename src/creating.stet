@@ -4,22 +4,22 @@ import io
 import ./copying
 import ./drafts { Draft }
 import ./planned { Planned }
-import ./reading
+import ./source { Source }
 import ./span { Positive }
 import ./target
 
 // Returns a draft of `size` bytes of filler, for a target at `path`. Returns none, and changes
-// nothing, if that name is taken or can't be a file's. `source` is the original, or its pack.
+// nothing, if that name is taken or can't be a file's.
 pub fn begin(
   path: Path,
-  source: io.File,
+  source: Source,
   size: Size,
   filler: u8,
   piece_size: Positive = 1 << 20,
 ) -> Draft? {
   claim never uses files except [files.read, Draft.open, fill, drafts.discard]
   claim before Draft.open(at, from, overwrite) {
-    at == path and from.name == source.name and overwrite is :nothing
+    at == path and from.name == source.file.name and overwrite is :nothing
   }
 
   claim if succeeds and result is some(draft) {
@@ -30,21 +30,17 @@ pub fn begin(
 
   if drafts.file_name(path) is none or io.exists(path) { return none }
 
-  draft = Draft.open(path, source, :nothing) catch io.Error { reason: :exists, .. } { return none }
+  draft = Draft.open(path, source.file, :nothing) catch io.Error { reason: :exists, .. } {
+    return none
+  }
+
   fill(draft.file, size, filler, piece_size)
   draft
 }
 
 // Carries out the plan on the draft, and gives that its name, which is `path`. Returns false, and
-// leaves nothing, if another file has taken the name. `seen` is how `source` was before it was
-// read.
-pub fn finish<P: Planned>(
-  take draft: Draft,
-  path: Path,
-  source: io.File,
-  seen: io.Stat,
-  planned: P,
-) -> Bool {
+// leaves nothing, if another file has taken the name.
+pub fn finish<P: Planned>(take draft: Draft, path: Path, source: Source, planned: P) -> Bool {
   // It's only named once it has all of this plan, and then the source has been found unchanged.
   claim never uses files except [
     files.read,
@@ -54,21 +50,19 @@ pub fn finish<P: Planned>(
     io.sync_parent,
   ]
   claim before copying.apply<P>(to, from, applied, _) {
-    to.name == draft.file.name and from.name == source.name and identical(applied, planned)
+    to.name == draft.file.name and from.name == source.file.name and identical(applied, planned)
   }
 
   claim before Draft.publish(_) {
     copying.apply returned _ and after copying.apply returned _ {
-      any reading.check_unchanged(checked, stat) returned _ {
-        checked.name == source.name and stat == seen
-      }
+      any Source.check_unchanged(checked) returned _ { identical(checked, source) }
     }
   }
 
   claim if succeeds and result { Draft.publish returned _ }
 
-  copying.apply(draft.file, source, planned)
-  reading.check_unchanged(source, seen)
+  copying.apply(draft.file, source.file, planned)
+  source.check_unchanged()
   made = draft.file.stat()
   if made.size != planned.file_size() { fail draft.file.error(:changed) }
 

@@ -7,9 +7,10 @@ with Fs, Disk, FileInfo, FileControl = FakeDisk.new()
 // Takes both steps, for a pack that has no writes. Returns whether it made the file.
 fn create(path: Path, size: Size, filler: u8, piece_size: Positive = 1 << 20) -> Bool {
   Fs.files["/tmp/in"] = sealed("blankmap-pack 1 {size} {filler} 1 0 0\n")
-  source = io.open("/tmp/in")
+  file = io.open("/tmp/in")
+  source = Source.watch(file, :pack)
   draft = begin(path, source, size, filler, piece_size) else return false
-  finish(draft, path, source, source.stat(), Pack.read(source))
+  finish(draft, path, source, Pack.read(file))
 }
 
 test "a new file is full of filler, whatever its size" (
@@ -46,7 +47,8 @@ test "nothing is left if any step fails, until the file is whole and has its nam
 
 test "a draft that another program has resized or removed doesn't get the name" {
   Fs.files["/tmp/in"] = sealed("blankmap-pack 1 10 46 1 0 0\n")
-  source = io.open("/tmp/in")
+  file = io.open("/tmp/in")
+  source = Source.watch(file, :pack)
   draft = begin("new", source, 10, '.') else panic("the name is free")
   hidden: Path = "./{io.list_names(".")[0]}"
   if each(none, some(9), some(11)) is some(size) {
@@ -55,7 +57,7 @@ test "a draft that another program has resized or removed doesn't get the name" 
     io.remove(hidden)
   }
 
-  expect finish(draft, "new", source, source.stat(), Pack.read(source)) fails io.Error { .. }
+  expect finish(draft, "new", source, Pack.read(file)) fails io.Error { .. }
   expect io.list_names(".").is_empty()
 }
 

@@ -15,8 +15,8 @@ import ./pack { Pack }
 import ./packing
 import ./plan { Cost, Device }
 import ./planned { Planned }
-import ./reading
 import ./report
+import ./source { Source }
 import ./span { Positive }
 import ./survey { Survey }
 import ./target
@@ -88,68 +88,70 @@ fn Options.survey(self, source: io.File) -> Survey {
   Survey.read(source, grants.readable(@file.path()), @filler_byte(), @shortest_run(), @device())
 }
 
-fn survey_and_apply(options: Options, source: io.File, target_path: Path) -> Survey {
+fn survey_and_apply(options: Options, source: Source, target_path: Path) -> Survey {
   // A target that's refused is left as it was, and the only file that's written is the one that was
   // accepted or made, for this original's size and this filler.
   claim never uses files except [files.read, open_target, make_copy, drafts.discard]
   claim before open_target(given, path, from, size, filler) {
     identical(given, options)
       and path == target_path
-      and from.name == source.name
+      and identical(from, source)
       and filler == options.filler_byte()
-      and any io.File.size(sized) returned found { sized.name == source.name and found == size }
+      and any io.File.size(sized) returned found {
+        sized.name == source.file.name and found == size
+      }
   }
 
-  claim before make_copy(given, to, path, from, _, _, filler) {
+  claim before make_copy(given, to, path, from, _, filler) {
     identical(given, options)
       and path == target_path
-      and from.name == source.name
+      and identical(from, source)
       and filler == options.filler_byte()
       and was_opened(to)
   }
 
   // The plan that's carried out is the one that's returned, and so printed.
   claim if succeeds {
-    any make_copy<Survey>(_, _, _, _, _, applied, _) returned _ { identical(applied, result) }
+    any make_copy<Survey>(_, _, _, _, applied, _) returned _ { identical(applied, result) }
   }
 
   claim if succeeds { options.asks_for(result) }
 
   // The target is opened first, so that a wrong one is refused without waiting for the scan.
-  (seen, filler) = (source.stat(), options.filler_byte())
-  to = open_target(options, target_path, source, source.size(), filler)
-  survey = options.survey(source)
-  make_copy(options, to, target_path, source, seen, survey, filler)
+  filler = options.filler_byte()
+  to = open_target(options, target_path, source, source.file.size(), filler)
+  survey = options.survey(source.file)
+  make_copy(options, to, target_path, source, survey, filler)
   survey
 }
 
-// `source` is the file that `pack` was read from, and `seen` is how it was before that.
-fn apply_pack(options: Options, source: io.File, seen: io.Stat, pack: Pack, target_path: Path) {
+// `source` is the file that `pack` was read from.
+fn apply_pack(options: Options, source: Source, pack: Pack, target_path: Path) {
   // The same holds, for the size and the filler in the pack.
   claim never uses files except [files.read, open_target, make_copy, drafts.discard]
   claim before open_target(given, path, from, size, filler) {
     identical(given, options)
       and path == target_path
-      and from.name == source.name
+      and identical(from, source)
       and filler == pack.header.filler
       and size == pack.header.file_size
   }
 
-  claim before make_copy(given, to, path, from, _, _, filler) {
+  claim before make_copy(given, to, path, from, _, filler) {
     identical(given, options)
       and path == target_path
-      and from.name == source.name
+      and identical(from, source)
       and filler == pack.header.filler
       and was_opened(to)
   }
 
   claim if succeeds {
-    any make_copy<Pack>(_, _, _, _, _, applied, _) returned _ { identical(applied, pack) }
+    any make_copy<Pack>(_, _, _, _, applied, _) returned _ { identical(applied, pack) }
   }
 
   (size, filler) = (pack.header.file_size, pack.header.filler)
   to = open_target(options, target_path, source, size, filler)
-  make_copy(options, to, target_path, source, seen, pack, filler)
+  make_copy(options, to, target_path, source, pack, filler)
 }
 
 type Target = existing(io.File) | new(Draft)
@@ -161,13 +163,13 @@ spec fn Target.name(self) -> Str {
   }
 }
 
-fn open_target(options: Options, path: Path, source: io.File, size: Size, filler: u8) -> Target {
+fn open_target(options: Options, path: Path, source: Source, size: Size, filler: u8) -> Target {
   // Nothing is made without --create.
   claim never uses files except [creating.begin, target.open]
   claim before creating.begin(at, from, new_size, byte, _) {
     options.create
       and at == path
-      and from.name == source.name
+      and identical(from, source)
       and new_size == size
       and byte == filler
   }
@@ -184,22 +186,12 @@ fn open_target(options: Options, path: Path, source: io.File, size: Size, filler
     return :new(draft)
   }
 
-  :existing(open_existing(options, path, source, size))
+  :existing(target.open(path, source, size))
 }
 
-fn open_existing(options: Options, path: Path, source: io.File, size: Size) -> io.File {
-  target.open(path, source, size) catch target.Refusal(refusal) {
-    if refusal is :is_source and options.from_pack {
-      fail error.other("the target is the pack itself")
-    }
-
-    fail refusal
-  }
-}
-
-spec fn was_accepted(file: io.File, path: Path, source: io.File, size: Int) -> Bool {
+spec fn was_accepted(file: io.File, path: Path, source: Source, size: Int) -> Bool {
   any target.open(at, from, needed) returned opened {
-    at == path and from.name == source.name and needed == size and opened.name == file.name
+    at == path and identical(from, source) and needed == size and opened.name == file.name
   }
 }
 
@@ -209,31 +201,28 @@ spec fn was_opened(to: Target) -> Bool {
   }
 }
 
-// Makes a copy in `to`, which was opened for `path`. Fails if `source` is no longer as it was
-// `seen`.
+// Makes a copy in `to`, which was opened for `path`. Fails if `source` has changed.
 fn make_copy<P: Planned>(
   options: Options,
   take to: Target,
   path: Path,
-  source: io.File,
-  seen: io.Stat,
+  source: Source,
   planned: P,
   filler: u8,
 ) {
   // The plan goes to that target, or to a file that took its name and has been accepted. Only the
   // user can trust a file that this run didn't fill.
   claim never uses files except [files.read, creating.finish, target.open, carry_out]
-  claim before creating.finish<P>(draft, at, from, stat, applied) {
+  claim before creating.finish<P>(draft, at, from, applied) {
     draft.file.name == to.name()
       and at == path
-      and from.name == source.name
-      and stat == seen
+      and identical(from, source)
       and identical(applied, planned)
   }
 
   claim before carry_out<P>(file, at, from, applied, byte, is_trusted) {
     at == path
-      and from.name == source.name
+      and from.name == source.file.name
       and identical(applied, planned)
       and byte == filler
       and is_trusted == options.trust_target
@@ -248,13 +237,13 @@ fn make_copy<P: Planned>(
   file = match take to {
     :existing(opened) => opened
     :new(draft) => {
-      if creating.finish(draft, path, source, seen, planned) { return }
-      open_existing(options, path, source, planned.file_size())
+      if creating.finish(draft, path, source, planned) { return }
+      target.open(path, source, planned.file_size())
     }
   }
 
-  carry_out(file, path, source, planned, filler, options.trust_target)
-  reading.check_unchanged(source, seen)
+  carry_out(file, path, source.file, planned, filler, options.trust_target)
+  source.check_unchanged()
 }
 
 // Makes a copy in `file`, which already existed at `path`.
@@ -331,13 +320,13 @@ fn survey_and_pack(options: Options, source: io.File, pack_path: Path) -> Survey
   draft = Draft.open(path, source, :writable)
 
   // A change to the original has to be noticed before the pack gets its name.
-  seen = source.stat()
+  watched = Source.watch(source, :original)
   survey = options.survey(source)
   file_changes.write_from(draft.file, 0, out => {
     packing.write(edit out, source, survey, options.filler_byte())
   })
 
-  reading.check_unchanged(source, seen)
+  watched.check_unchanged()
   draft.publish()
   io.sync_parent(path)
   survey
@@ -403,7 +392,7 @@ fn run_on_original(options: Options, source: io.File) {
   survey = if options.pack is some(file) {
     survey_and_pack(options, source, file.path())
   } else if options.apply is some(file) {
-    survey_and_apply(options, source, file.path())
+    survey_and_apply(options, Source.watch(source, :original), file.path())
   } else {
     source.fail_if_changed(() => options.survey(source))
   }
@@ -419,10 +408,10 @@ fn run_on_original(options: Options, source: io.File) {
 fn run_on_pack(options: Options, source: io.File) {
   // No file is made or changed without --apply, nor until the whole pack has been checked.
   claim never uses files except [files.read, apply_pack]
-  claim before apply_pack(_, from, _, applied, path) {
+  claim before apply_pack(_, from, applied, path) {
     options.apply is some(file)
       and path == file.path()
-      and from.name == source.name
+      and from.file.name == source.name
       and any Pack.read(checked, _) returned pack {
         checked.name == source.name and identical(pack, applied)
       }
@@ -430,10 +419,10 @@ fn run_on_pack(options: Options, source: io.File) {
 
   claim if succeeds and options.apply is not none { apply_pack returned _ }
 
-  seen = source.stat()
+  watched = Source.watch(source, :pack)
   pack = Pack.read(source)
-  reading.check_unchanged(source, seen)
-  if options.apply is some(file) { apply_pack(options, source, seen, pack, file.path()) }
+  watched.check_unchanged()
+  if options.apply is some(file) { apply_pack(options, watched, pack, file.path()) }
 
   report.print_header(pack.header)
   report.print("\n")

@@ -16,11 +16,6 @@ pub fn fill(file: io.File, at: Size, edit chunk: [u8]) {
   if file.read_at(at, edit chunk) < chunk.size { fail file.error(:changed) }
 }
 
-// Fails if the file's size or modification time isn't as it was `seen`.
-pub fn check_unchanged(file: io.File, seen: io.Stat) {
-  if file.stat() != seen { fail file.error(:changed) }
-}
-
 // Buffers at least `size` bytes, unless the file ends first, and returns how many are buffered.
 pub fn buffer_more(edit input: io.Reader, size: Size) -> Size {
   // A Reader calls a file busy if it has become shorter.

@@ -8,15 +8,20 @@ import ./plain { is_data }
 import ./planned { Planned }
 import ./reading { Division }
 import ./scan
+import ./source { Source, SourceKind }
 import ./span { Positive, Span, are_in_order, covers }
 
 // Why a target was left as it was.
-pub type Refusal = is_source | wrong_size(size: Size, needed: Size) | not_prefilled(offset: Size)
+pub type Refusal =
+  | is_source(SourceKind)
+  | wrong_size(size: Size, needed: Size)
+  | not_prefilled(offset: Size)
 
 pub Refusal is Shown {
   fn text(self) -> LogLine {
     match self {
-      :is_source => "the target is the original itself"
+      :is_source(:original) => "the target is the original itself"
+      :is_source(:pack) => "the target is the pack itself"
       :wrong_size(size, needed) => "the target has {size} bytes, but the original has {needed}"
       :not_prefilled(offset) =>
         "the target isn't prefilled: offset {offset} doesn't hold the filler"
@@ -25,15 +30,15 @@ pub Refusal is Shown {
 }
 
 // Opens a file that can become a copy of an original of `needed` bytes, and waits for any other run
-// that's writing it. `source` is that original, or its pack.
-pub fn open(path: Path, source: io.File, needed: Size) -> io.File {
+// that's writing it.
+pub fn open(path: Path, source: Source, needed: Size) -> io.File {
   // It makes no file, and changes none.
   claim never uses files except [files.read, io.open_to_write, io.File.lock]
   claim before io.open_to_write(_, create, _) { not create }
 
   // What it accepts is a regular file of the original's size, isn't the source, and is locked.
   claim if succeeds {
-    result.name == path.display() and are_two_files(result, source)
+    result.name == path.display() and are_two_files(result, source.file)
   }
 
   claim if succeeds {
@@ -47,7 +52,7 @@ pub fn open(path: Path, source: io.File, needed: Size) -> io.File {
   target = io.open_to_write(path, create: false)
   stat = target.stat()
   if stat.kind is not :file { fail target.error(:not_file) }
-  if stat.is_same_file(source.stat()) { fail Refusal.is_source }
+  if stat.is_same_file(source.file.stat()) { fail Refusal.is_source(source.kind) }
 
   target.lock()
   size = target.size()

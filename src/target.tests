@@ -9,7 +9,8 @@ with Fs, Disk, FileInfo, FileControl = FakeDisk.new(), Holes = FakeHoles {}
 
 test "another name for the original is refused" {
   Fs.files["in"] = "a...".bytes
-  expect open("./in", io.open("in"), 4) fails Refusal.is_source
+  file = io.open("in")
+  expect open("./in", Source.watch(file, :original), 4) fails Refusal.is_source(:original)
 }
 
 // Returns why the file "out" is refused as a target for `original`, if it is.
