@@ -7,19 +7,17 @@ import grants
 import io
 import system { Disk }
 import unix { Terminal }
+import ./applying { Request, Target }
 import ./arguments { Byte, ByteCount }
 import ./copying
-import ./creating
 import ./drafts { Draft }
 import ./pack { Pack }
 import ./packing
 import ./plan { Cost, Device }
-import ./planned { Planned }
 import ./report
 import ./source { Source }
 import ./span { Positive }
 import ./survey { Survey }
-import ./target
 
 // Maps the long runs of filler in a file, and plans the cheapest writes that reproduce the rest.
 data Options {
@@ -88,195 +86,31 @@ fn Options.survey(self, source: io.File) -> Survey {
   Survey.read(source, grants.readable(@file.path()), @filler_byte(), @shortest_run(), @device())
 }
 
-fn survey_and_apply(options: Options, source: Source, target_path: Path) -> Survey {
-  // A target that's refused is left as it was, and the only file that's written is the one that was
-  // accepted or made, for this original's size and this filler.
-  claim never uses files except [files.read, open_target, make_copy, drafts.discard]
-  claim before open_target(given, path, from, size, filler) {
-    identical(given, options)
-      and path == target_path
-      and identical(from, source)
-      and filler == options.filler_byte()
-      and any io.File.size(sized) returned found {
-        sized.name == source.file.name and found == size
-      }
-  }
+fn Options.request(self, path: Path, size: Size, filler: u8) -> Request {
+  Request { path, size, filler, may_create: @create, is_trusted: @trust_target }
+}
 
-  claim before make_copy(given, to, path, from, _, filler) {
-    identical(given, options)
-      and path == target_path
-      and identical(from, source)
-      and filler == options.filler_byte()
-      and was_opened(to)
+fn survey_and_apply(options: Options, file: io.File, target_path: Path) -> Survey {
+  // The target is one for this original's size and this filler.
+  claim never uses files except [files.read, Target.open, Target.make_copy, drafts.discard]
+  claim before Target.open(request, from) {
+    from.file.name == file.name
+      and request.filler == options.filler_byte()
+      and any io.File.size(sized) returned size { sized.name == file.name and size == request.size }
   }
 
   // The plan that's carried out is the one that's returned, and so printed.
   claim if succeeds {
-    any make_copy<Survey>(_, _, _, _, applied, _) returned _ { identical(applied, result) }
+    any Target.make_copy<Survey>(_, applied) returned _ { identical(applied, result) }
   }
 
   claim if succeeds { options.asks_for(result) }
 
-  // The target is opened first, so that a wrong one is refused without waiting for the scan.
-  filler = options.filler_byte()
-  to = open_target(options, target_path, source, source.file.size(), filler)
-  survey = options.survey(source.file)
-  make_copy(options, to, target_path, source, survey, filler)
+  source = Source.watch(file, :original)
+  target = Target.open(options.request(target_path, file.size(), options.filler_byte()), source)
+  survey = options.survey(file)
+  target.make_copy(survey)
   survey
-}
-
-// `source` is the file that `pack` was read from.
-fn apply_pack(options: Options, source: Source, pack: Pack, target_path: Path) {
-  // The same holds, for the size and the filler in the pack.
-  claim never uses files except [files.read, open_target, make_copy, drafts.discard]
-  claim before open_target(given, path, from, size, filler) {
-    identical(given, options)
-      and path == target_path
-      and identical(from, source)
-      and filler == pack.header.filler
-      and size == pack.header.file_size
-  }
-
-  claim before make_copy(given, to, path, from, _, filler) {
-    identical(given, options)
-      and path == target_path
-      and identical(from, source)
-      and filler == pack.header.filler
-      and was_opened(to)
-  }
-
-  claim if succeeds {
-    any make_copy<Pack>(_, _, _, _, applied, _) returned _ { identical(applied, pack) }
-  }
-
-  (size, filler) = (pack.header.file_size, pack.header.filler)
-  to = open_target(options, target_path, source, size, filler)
-  make_copy(options, to, target_path, source, pack, filler)
-}
-
-type Target = existing(io.File) | new(Draft)
-
-spec fn Target.name(self) -> Str {
-  match self {
-    :existing(file) => file.name
-    :new(draft) => draft.file.name
-  }
-}
-
-fn open_target(options: Options, path: Path, source: Source, size: Size, filler: u8) -> Target {
-  // Nothing is made without --create.
-  claim never uses files except [creating.begin, target.open]
-  claim before creating.begin(at, from, new_size, byte, _) {
-    options.create
-      and at == path
-      and identical(from, source)
-      and new_size == size
-      and byte == filler
-  }
-
-  // A target has either just been filled, or has been accepted.
-  claim if succeeds {
-    match result {
-      :new(draft) => any creating.begin returned some(made) { made.file.name == draft.file.name }
-      :existing(file) => was_accepted(file, path, source, size)
-    }
-  }
-
-  if options.create and creating.begin(path, source, size, filler) is some(draft) {
-    return :new(draft)
-  }
-
-  :existing(target.open(path, source, size))
-}
-
-spec fn was_accepted(file: io.File, path: Path, source: Source, size: Int) -> Bool {
-  any target.open(at, from, needed) returned opened {
-    at == path and identical(from, source) and needed == size and opened.name == file.name
-  }
-}
-
-spec fn was_opened(to: Target) -> Bool {
-  any open_target returned opened {
-    opened.name() == to.name() and (opened is :new(_)) == (to is :new(_))
-  }
-}
-
-// Makes a copy in `to`, which was opened for `path`. Fails if `source` has changed.
-fn make_copy<P: Planned>(
-  options: Options,
-  take to: Target,
-  path: Path,
-  source: Source,
-  planned: P,
-  filler: u8,
-) {
-  // The plan goes to that target, or to a file that took its name and has been accepted. Only the
-  // user can trust a file that this run didn't fill.
-  claim never uses files except [files.read, creating.finish, target.open, carry_out]
-  claim before creating.finish<P>(draft, at, from, applied) {
-    draft.file.name == to.name()
-      and at == path
-      and identical(from, source)
-      and identical(applied, planned)
-  }
-
-  claim before carry_out<P>(file, at, from, applied, byte, is_trusted) {
-    at == path
-      and from.name == source.file.name
-      and identical(applied, planned)
-      and byte == filler
-      and is_trusted == options.trust_target
-      and match to {
-        :existing(opened) => file.name == opened.name
-        :new(_) => was_accepted(file, path, source, planned.file_size())
-      }
-  }
-
-  claim if succeeds { creating.finish returned true or carry_out returned _ }
-
-  file = match take to {
-    :existing(opened) => opened
-    :new(draft) => {
-      if creating.finish(draft, path, source, planned) { return }
-      target.open(path, source, planned.file_size())
-    }
-  }
-
-  carry_out(file, path, source.file, planned, filler, options.trust_target)
-  source.check_unchanged()
-}
-
-// Makes a copy in `file`, which already existed at `path`.
-fn carry_out<P: Planned>(
-  file: io.File,
-  path: Path,
-  source: io.File,
-  planned: P,
-  filler: u8,
-  is_trusted: Bool,
-) {
-  // Only that file is written, and only once it has been checked for this filler and this plan.
-  claim never uses files except [files.read, copying.apply, io.sync_parent]
-  claim before copying.apply<P>(to, from, applied, _) {
-    to.name == file.name and from.name == source.name and identical(applied, planned)
-  }
-
-  claim before copying.apply(_, _, _, _) {
-    is_trusted or any target.check_prefilled<P>(checked, _, byte, wanted, _) returned _ {
-      checked.name == file.name and byte == filler and identical(wanted, planned)
-    }
-  }
-
-  claim if succeeds { copying.apply returned _ }
-
-  if not is_trusted {
-    target.check_prefilled(file, grants.readable(path), filler, planned)
-  }
-
-  target.check_in_place(file.stat(), path, planned.file_size())
-  copying.apply(file, source, planned)
-  io.sync_parent(path)  // Whoever made the target may not have synced its name.
-  target.check_in_place(file.stat(), path, planned.file_size())
 }
 
 fn survey_and_pack(options: Options, source: io.File, pack_path: Path) -> Survey {
@@ -392,7 +226,7 @@ fn run_on_original(options: Options, source: io.File) {
   survey = if options.pack is some(file) {
     survey_and_pack(options, source, file.path())
   } else if options.apply is some(file) {
-    survey_and_apply(options, Source.watch(source, :original), file.path())
+    survey_and_apply(options, source, file.path())
   } else {
     source.fail_if_changed(() => options.survey(source))
   }
@@ -405,24 +239,33 @@ fn run_on_original(options: Options, source: io.File) {
   if options.pack is not none { report.print("# Packed\n") }
 }
 
-fn run_on_pack(options: Options, source: io.File) {
-  // No file is made or changed without --apply, nor until the whole pack has been checked.
-  claim never uses files except [files.read, apply_pack]
-  claim before apply_pack(_, from, applied, path) {
-    options.apply is some(file)
-      and path == file.path()
-      and from.file.name == source.name
+fn run_on_pack(options: Options, file: io.File) {
+  // No target is made or written until the whole pack has been checked. It's one for the size and
+  // the filler in that pack, and gets its plan.
+  claim never uses files except [files.read, Target.open, Target.make_copy, drafts.discard]
+  claim before Target.open(request, from) {
+    from.file.name == file.name
       and any Pack.read(checked, _) returned pack {
-        checked.name == source.name and identical(pack, applied)
+        checked.name == file.name
+          and request.size == pack.header.file_size
+          and request.filler == pack.header.filler
       }
   }
 
-  claim if succeeds and options.apply is not none { apply_pack returned _ }
+  claim before Target.make_copy<Pack>(_, applied) {
+    any Pack.read returned pack { identical(pack, applied) }
+  }
 
-  watched = Source.watch(source, :pack)
-  pack = Pack.read(source)
-  watched.check_unchanged()
-  if options.apply is some(file) { apply_pack(options, watched, pack, file.path()) }
+  claim Pack.read.calls.size <= 1
+  claim if succeeds and options.apply is not none { Target.make_copy<Pack> returned _ }
+
+  source = Source.watch(file, :pack)
+  pack = Pack.read(file)
+  source.check_unchanged()
+  if options.apply is some(target) {
+    request = options.request(target.path(), pack.header.file_size, pack.header.filler)
+    Target.open(request, source).make_copy(pack)
+  }
 
   report.print_header(pack.header)
   report.print("\n")
@@ -435,6 +278,19 @@ fn run(options: Options) {
   claim before run_on_original(given, _) { identical(given, options) and not options.from_pack }
   claim before run_on_pack(given, _) { identical(given, options) and options.from_pack }
   claim if succeeds { run_on_original returned _ or run_on_pack returned _ }
+
+  // The only target that's opened is the one that --apply names, with these options. Only one that
+  // was accepted or made is written, so a target that's refused is left as it was.
+  claim before Target.open(request, _) {
+    options.apply is some(named)
+      and request.path == named.path()
+      and request.may_create == options.create
+      and request.is_trusted == options.trust_target
+  }
+
+  claim before Target.make_copy(target, _) {
+    any Target.open returned opened { identical(opened, target) }
+  }
 
   // No file gets its name until a whole copy, or a whole pack, has been written.
   claim before Disk.publish(_, _, _) { copying.apply returned _ or packing.write returned _ }

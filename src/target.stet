@@ -1,7 +1,8 @@
-// Decides whether a file can become a copy of the original.
+// Decides whether a file that exists can become a copy of the original, and then makes it one.
 import cores
 import grants
 import io
+import ./copying
 import ./holes
 import ./loads { Load, Loader }
 import ./plain { is_data }
@@ -68,6 +69,40 @@ spec fn are_two_files(target: io.File, source: io.File) -> Bool {
   }
 }
 
+// Makes a copy in `file`, which `open` returned for `path`. Fails if the source has changed.
+pub fn carry_out<P: Planned>(
+  file: io.File,
+  path: Path,
+  source: Source,
+  planned: P,
+  filler: u8,
+  is_trusted: Bool,
+) {
+  // Only that file is written, and only once it has been checked for this filler and this plan.
+  claim never uses files except [files.read, copying.apply, io.sync_parent]
+  claim before copying.apply<P>(to, from, applied, _) {
+    to.name == file.name and from.name == source.file.name and identical(applied, planned)
+  }
+
+  claim before copying.apply(_, _, _, _) {
+    is_trusted or any check_prefilled<P>(checked, _, byte, wanted, _) returned _ {
+      checked.name == file.name and byte == filler and identical(wanted, planned)
+    }
+  }
+
+  claim if succeeds { copying.apply returned _ }
+
+  if not is_trusted {
+    check_prefilled(file, grants.readable(path), filler, planned)
+  }
+
+  check_in_place(file.stat(), path, planned.file_size())
+  copying.apply(file, source.file, planned)
+  io.sync_parent(path)  // Whoever made the target may not have synced its name.
+  check_in_place(file.stat(), path, planned.file_size())
+  source.check_unchanged()
+}
+
 // Fails unless `path` still leads to the file that `target` describes, and that has `size` bytes.
 // The lock only keeps out programs that ask for it, so another may have moved the file, or changed
 // its size.
@@ -78,7 +113,7 @@ pub fn check_in_place(target: io.Stat, path: Path, size: Size) {
 
 // Fails unless `target` holds only filler in the plan's gaps. What the plan overwrites can hold
 // anything, so a copy that was interrupted can be finished.
-pub fn check_prefilled(
+fn check_prefilled(
   target: io.File,
   place: grants.Readable,
   filler: u8,
