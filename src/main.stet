@@ -1,7 +1,6 @@
 // The command line, the order of the work, and the exit codes.
 import cli
 import error
-import file_changes
 import file_details
 import grants
 import io
@@ -10,9 +9,9 @@ import unix { Terminal }
 import ./applying { Request, Target }
 import ./arguments { Byte, ByteCount }
 import ./copying
-import ./drafts { Draft }
+import ./drafts
 import ./pack { Pack }
-import ./packing
+import ./packing { NewPack }
 import ./plan { Cost, Device }
 import ./report
 import ./source { Source }
@@ -82,8 +81,8 @@ spec fn Options.asks_for(self, survey: Survey) -> Bool {
     and survey.device.whole_blocks == @whole_blocks
 }
 
-fn Options.survey(self, source: io.File) -> Survey {
-  Survey.read(source, grants.readable(@file.path()), @filler_byte(), @shortest_run(), @device())
+fn Options.survey(self, file: io.File) -> Survey {
+  Survey.read(file, grants.readable(@file.path()), @filler_byte(), @shortest_run(), @device())
 }
 
 fn Options.request(self, path: Path, size: Size, filler: u8) -> Request {
@@ -113,56 +112,24 @@ fn survey_and_apply(options: Options, file: io.File, target_path: Path) -> Surve
   survey
 }
 
-fn survey_and_pack(options: Options, source: io.File, pack_path: Path) -> Survey {
-  // The only file that's written is the pack, once its place has been accepted.
-  claim never uses files except [
-    files.read,
-    Draft.open,
-    file_changes.write_from,
-    packing.write,
-    Draft.publish,
-    drafts.discard,
-    io.sync_parent,
-  ]
-  claim before Draft.open(path, from, _) {
-    from.name == source.name
-      and (any file_details.resolve_link(named) returned led_to {
-        named == pack_path and led_to == path
-      })
-      and any packing.check_place(checked, original) returned _ {
-        checked == pack_path and original.name == source.name
-      }
+fn survey_and_pack(options: Options, file: io.File, pack_path: Path) -> Survey {
+  // The only file that's written is this original's pack, for this filler.
+  claim never uses files except [files.read, NewPack.open, NewPack.save, drafts.discard]
+  claim before NewPack.open(path, from) { path == pack_path and from.name == file.name }
+  claim before NewPack.save(pack, _, filler) {
+    filler == options.filler_byte() and any NewPack.open returned opened { identical(opened, pack) }
   }
 
-  claim before file_changes.write_from(file, at, _) {
-    at == 0 and any Draft.open returned draft { draft.file.name == file.name }
-  }
-
-  // It's this original's pack, for the plan that's returned, and so printed.
-  claim before packing.write(_, from, _, filler) {
-    from.name == source.name and filler == options.filler_byte()
-  }
-
+  // The plan that's saved is the one that's returned, and so printed.
   claim if succeeds {
-    any packing.write(_, _, written, _) returned _ { identical(written, result) }
+    any NewPack.save(_, saved, _) returned _ { identical(saved, result) }
   }
 
-  claim if succeeds { options.asks_for(result) and Draft.publish returned _ }
+  claim if succeeds { options.asks_for(result) }
 
-  packing.check_place(pack_path, source)
-  path = file_details.resolve_link(pack_path)
-  draft = Draft.open(path, source, :writable)
-
-  // A change to the original has to be noticed before the pack gets its name.
-  watched = Source.watch(source, :original)
-  survey = options.survey(source)
-  file_changes.write_from(draft.file, 0, out => {
-    packing.write(edit out, source, survey, options.filler_byte())
-  })
-
-  watched.check_unchanged()
-  draft.publish()
-  io.sync_parent(path)
+  pack = NewPack.open(pack_path, file)
+  survey = options.survey(file)
+  pack.save(survey, options.filler_byte())
   survey
 }
 
@@ -208,7 +175,7 @@ fn is_stderr(path: Path) -> Bool {
   io.is_same_file("/dev/stderr", path) catch _ { false }
 }
 
-fn run_on_original(options: Options, source: io.File) {
+fn run_on_original(options: Options, file: io.File) {
   // What's printed is the map and the plan for these options.
   claim before report.print_map(mapped, filler) {
     options.asks_for(mapped) and filler.value == (options.filler?.value else 0)
@@ -223,12 +190,12 @@ fn run_on_original(options: Options, source: io.File) {
   claim if options.apply is none { survey_and_apply never called }
   claim if succeeds and options.apply is not none { survey_and_apply returned _ }
 
-  survey = if options.pack is some(file) {
-    survey_and_pack(options, source, file.path())
-  } else if options.apply is some(file) {
-    survey_and_apply(options, source, file.path())
+  survey = if options.pack is some(pack) {
+    survey_and_pack(options, file, pack.path())
+  } else if options.apply is some(target) {
+    survey_and_apply(options, file, target.path())
   } else {
-    source.fail_if_changed(() => options.survey(source))
+    file.fail_if_changed(() => options.survey(file))
   }
 
   // Printing comes last, so that a reader that goes away can't stop a copy halfway.
@@ -296,8 +263,8 @@ fn run(options: Options) {
   claim before Disk.publish(_, _, _) { copying.apply returned _ or packing.write returned _ }
 
   options.check_stdout()
-  source = file_details.open_regular_file(options.file.path())
-  if options.from_pack { run_on_pack(options, source) } else { run_on_original(options, source) }
+  file = file_details.open_regular_file(options.file.path())
+  if options.from_pack { run_on_pack(options, file) } else { run_on_original(options, file) }
 }
 
 fn main() -> u8 {
