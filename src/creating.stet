@@ -1,5 +1,5 @@
-// Makes a missing target. It's filled and written as a hidden draft, and only then gets its name,
-// so whenever a run stops, the target is either absent or a complete copy.
+// Makes a missing target. It's filled and written as a draft, and only then gets its name, so
+// whenever a run stops, the target is either absent or a complete copy.
 import io
 import ./copying
 import ./drafts { Draft }
@@ -18,8 +18,8 @@ pub fn begin(
   piece_size: Positive = 1 << 20,
 ) -> Draft? {
   claim never uses files except [files.read, Draft.open, fill, drafts.discard]
-  claim before Draft.open(at, from, overwrite) {
-    at == path and from.name == source.file.name and overwrite is :nothing
+  claim before Draft.open(at, from, purpose) {
+    at == path and from.name == source.file.name and purpose.overwrite is :nothing
   }
 
   claim if succeeds and result is some(draft) {
@@ -28,9 +28,11 @@ pub fn begin(
     }
   }
 
+  // Draft.open would refuse these too, but with its own errors. They're target.open's to judge, and
+  // a target that exists mustn't be refused because of its folder or its drafts.
   if drafts.file_name(path) is none or io.exists(path) { return none }
 
-  draft = Draft.open(path, source.file, :nothing) catch io.Error { reason: :exists, .. } {
+  draft = Draft.open(path, source.file, :target) catch io.Error { reason: :exists, .. } {
     return none
   }
 

@@ -50,11 +50,11 @@ test "a draft that another program has resized or removed doesn't get the name" 
   file = io.open("/tmp/in")
   source = Source.watch(file, :pack)
   draft = begin("new", source, 10, '.') else panic("the name is free")
-  hidden: Path = "./{io.list_names(".")[0]}"
+  draft_path: Path = "./{io.list_names(".")[0]}"
   if each(none, some(9), some(11)) is some(size) {
-    io.open_to_write(hidden).resize(size)
+    io.open_to_write(draft_path).resize(size)
   } else {
-    io.remove(hidden)
+    io.remove(draft_path)
   }
 
   expect finish(draft, "new", source, Pack.read(file)) fails io.Error { .. }

@@ -36,7 +36,7 @@ pub fn NewPack.open(named: Path, original: io.File) -> NewPack {
 
   check_place(named, original)
   path = file_details.resolve_link(named)
-  draft = Draft.open(path, original, :writable)
+  draft = Draft.open(path, original, :pack)
 
   // A change that the original had while this run waited for its turn does no harm.
   NewPack { path, source: Source.watch(original, :original), draft }
