@@ -88,7 +88,7 @@ pub fn Device.plan_writes(
   require every run in runs { run.end <= file_size and (start == 0 or start < run.start) }
   require every i in 1..runs.size { runs[i - 1].end < runs[i].start }
 
-  // It's a part of the plan that `plan_for` describes.
+  // It's a part of the plan that `plan_for` describes. promises.stet proves what that plan costs.
   spec open_start = @planned_end(runs, file_size, start)
   claim result.end == if is_last { file_size } else { open_start }
   claim result.writes
@@ -109,48 +109,13 @@ pub fn Device.plan_writes(
   // No data is lost: a byte that isn't written is in a run of filler.
   claim every at in start..result.end { covers(result.writes, at) or covers(runs, at) }
 
-  // Writing through any gap would cost more: between two writes, before the next stage's first, at
-  // either end of the file, or the whole file.
-  claim every i in 1..result.writes.size {
-    (result.writes[i].start - result.writes[i - 1].end) * @byte_cost > @write_cost
-  }
-
-  claim if result.writes.last() is some(last) and result.end < file_size {
-    (result.end - last.end) * @byte_cost > @write_cost
-  }
-
-  claim if result.writes.first() is some(first) and first.start > start { @byte_cost > 0 }
-  claim if result.writes.last() is some(last) and last.end < result.end { @byte_cost > 0 }
-  claim if result.writes.is_empty() and start < result.end {
-    start == 0 and (@byte_cost > 0 or (result.end == file_size and @write_cost > 0))
-  }
-
-  // Filler that would pay for another write, up to the last boundary in its run, is never written,
-  // in this stage or a later one.
-  claim every run in runs {
-    if @pays_for_a_write(run) {
-      @boundary_before(run.end) <= result.end
-        and every write in result.writes { @passes_over(write, run) }
-    }
-  }
-
   var writes = List<Span>(), end = start
   writes.reserve(runs.size + 1)
   for index, run in runs {
     invariant end == @planned_end(runs[..index], file_size, start)
     invariant if index == 0 { end == start } else { start <= end <= runs[index - 1].end }
     invariant are_within(writes, start, end)
-    invariant if writes.last() is some(last) and end < file_size {
-      (end - last.end) * @byte_cost > @write_cost
-    }
 
-    invariant every done in runs[..index] {
-      if @pays_for_a_write(done) {
-        @boundary_before(done.end) <= end and every write in writes { @passes_over(write, done) }
-      }
-    }
-
-    proof paying_run_is_skipped(self, run, file_size)
     gap = @gap_in(run, file_size) else continue
     if end < gap.start { writes.push(Span { start: end, end: gap.start }) }
     end = gap.end
@@ -222,16 +187,6 @@ pub spec fn Device.boundary_after(self, at: Size) -> Int {
   claim result % @block_size == 0 and at <= result < at + @block_size
 
   if at % @block_size == 0 { at } else { @boundary_before(at) + @block_size }
-}
-
-spec fn Device.pays_for_a_write(self, run: Span) -> Bool {
-  opaque
-
-  (@boundary_before(run.end) - @gap_start(run)) * @byte_cost > @write_cost
-}
-
-spec fn Device.passes_over(self, write: Span, run: Span) -> Bool {
-  write.end <= @gap_start(run) or write.start >= @boundary_before(run.end)
 }
 
 // An Int couldn't hold the largest costs, but an i128 can.

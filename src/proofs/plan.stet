@@ -13,8 +13,3 @@ pub proof fn stages_join(device: Device, earlier: [Span], later: [Span], file_si
     stages_join(device, earlier, later[..later.size - 1], file_size)
   }
 }
-
-proof fn paying_run_is_skipped(device: Device, run: Span, file_size: Size) {
-  claim if device.pays_for_a_write(run) { device.skips(run, file_size) }
-  claim device.boundary_before(run.end) <= device.gap_end(run, file_size) <= run.end
-}
