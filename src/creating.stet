@@ -17,13 +17,13 @@ pub fn begin(
   filler: u8,
   piece_size: Positive = 1 << 20,
 ) -> Draft? {
-  claim never uses files except [files.read, Draft.open, fill, drafts.discard]
+  claim never uses files except [files.read, Draft.open, prefill, drafts.discard]
   claim before Draft.open(at, from, purpose) {
     at == path and from.name == source.file.name and purpose.overwrite is :nothing
   }
 
   claim if succeeds and result is some(draft) {
-    draft.file.name == path.display() and any fill(file, filled, byte, _) returned _ {
+    draft.file.name == path.display() and any prefill(file, filled, byte, _) returned _ {
       file.name == draft.file.name and filled == size and byte == filler
     }
   }
@@ -36,7 +36,7 @@ pub fn begin(
     return none
   }
 
-  fill(draft.file, size, filler, piece_size)
+  prefill(draft.file, size, filler, piece_size)
   draft
 }
 
@@ -74,7 +74,7 @@ pub fn finish<P: Planned>(take draft: Draft, path: Path, source: Source, planned
   true
 }
 
-fn fill(file: io.File, size: Size, filler: u8, piece_size: Positive) {
+fn prefill(file: io.File, size: Size, filler: u8, piece_size: Positive) {
   claim before io.File.write_at(_, at, data) {
     filler != 0 and at + data.size <= size and every byte in data { byte == filler }
   }

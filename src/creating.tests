@@ -1,6 +1,6 @@
 import system { FakeDisk }
 import ./model { ShortSize, sealed }
-import ./pack { Pack }
+import ./pack_reading { Pack }
 
 with Fs, Disk, FileInfo, FileControl = FakeDisk.new()
 

@@ -10,8 +10,8 @@ import ./applying { Request, Target }
 import ./arguments { Byte, ByteCount }
 import ./copying
 import ./drafts
-import ./pack { Pack }
-import ./packing { NewPack }
+import ./pack_reading { Pack }
+import ./pack_saving { NewPack }
 import ./plan { Cost, Device }
 import ./report
 import ./source { Source }
@@ -260,7 +260,7 @@ fn run(options: Options) {
   }
 
   // No file gets its name until a whole copy, or a whole pack, has been written.
-  claim before Disk.publish(_, _, _) { copying.apply returned _ or packing.write returned _ }
+  claim before Disk.publish(_, _, _) { copying.apply returned _ or pack_saving.write returned _ }
 
   options.check_stdout()
   file = file_details.open_regular_file(options.file.path())

@@ -1,4 +1,4 @@
-// Reads parts of a large file without holding it in memory.
+// Reads a large file without holding it in memory.
 import io
 import ./span { Positive, Span }
 
@@ -11,8 +11,8 @@ pub fn buffer_for(span: Span, buffer_size: Positive) -> List<u8> {
   List.filled(min(buffer_size, span.size()), u8(0))
 }
 
-// Fills `chunk` with the bytes at `at`.
-pub fn fill(file: io.File, at: Size, edit chunk: [u8]) {
+// Reads the bytes at `at` into `chunk`, and fails if the file ends first.
+pub fn read_chunk(file: io.File, at: Size, edit chunk: [u8]) {
   if file.read_at(at, edit chunk) < chunk.size { fail file.error(:changed) }
 }
 

@@ -103,7 +103,7 @@ fn read_part(file: io.File, job: Span, filler: u8, wanted: Wanted, buffer_size: 
     }
 
     size = min(buffer.size, job.end - search.end)
-    reading.fill(file, search.end, edit buffer[..size])
+    reading.read_chunk(file, search.end, edit buffer[..size])
     search.add(buffer[..size])
   }
 

@@ -1,10 +1,10 @@
 // Reads a file once, for both its map and its plan.
 //
-// Only the runs are kept, packed in batches. A batch knows enough about those before it that its
+// Only the runs are kept, in compact batches. A batch knows enough about those before it that its
 // rows and its writes can be worked out alone, on any core.
 import grants
 import io
-import ./packed { PackedSpans }
+import ./compact_spans { CompactSpans }
 import ./plain
 import ./plan { Device }
 import ./planned { Planned }
@@ -17,7 +17,7 @@ import ./wanted { Wanted }
 // Where the map's rows and the plan's writes have got to.
 data Progress { mapped: Size = 0, planned: Size = 0 }
 
-type Batch { runs: PackedSpans, before: Progress }
+type Batch { runs: CompactSpans, before: Progress }
 
 pub type Survey {
   pub readonly file_size: Size,
@@ -160,7 +160,7 @@ fn Survey.add_batch(edit self, runs: [Span]) {
   claim @kept_runs() == (old self).kept_runs() + runs
 
   proof plan.stages_join(@device, @kept_runs(), runs, @file_size)
-  @batches.push(Batch { runs: PackedSpans.of(runs), before: @progress })
+  @batches.push(Batch { runs: CompactSpans.of(runs), before: @progress })
   @progress = Progress {
     mapped: runs.last_where(run => run.size() >= @min_run)?.end else @progress.mapped,
     planned: @device.last_gap_end(runs, @file_size) else @progress.planned,
@@ -176,7 +176,7 @@ fn Survey.runs(self, first: Size, count: Positive) -> List<Span> {
   var runs = List<Span>()
   batches = @batches[first..].first_items(count)
   runs.reserve(batches.sum(batch => Int(batch.runs.count)))
-  for batch in batches { batch.runs.unpack_into(edit runs) }
+  for batch in batches { batch.runs.append_to(edit runs) }
 
   runs
 }

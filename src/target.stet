@@ -183,7 +183,7 @@ fn first_stray(target: io.File, load: Load, filler: u8, buffer_size: Positive) -
     }
 
     size = min(buffer.size, load.window.end - at)
-    reading.fill(target, at, edit buffer[..size])
+    reading.read_chunk(target, at, edit buffer[..size])
     if stray_in_chunk(buffer[..size], at, load.spans, filler) is some(offset) { return offset }
     at += size
   }

@@ -1,14 +1,14 @@
 // Keeps spans in a few bytes each, since a file can have millions of runs.
 import ./span { Span, are_in_order }
 
-part proofs/packed
+part proofs/compact_spans
 
 // A number of bits. Neither a distance to a span nor its size less one can reach 2^56.
 type Width = Int where 0 <= it <= 56
 
 // Each span is two fields: its distance from the span before, and its size less one. Each kind of
 // field has as many bits as its largest value needs. The first distance is counted from `start`.
-pub type PackedSpans {
+pub type CompactSpans {
   start: Size,
   pub readonly count: Size,
   distance_width: Width,
@@ -20,7 +20,7 @@ pub type PackedSpans {
   claim hold_spans(@bytes, @spans, @count, @start, @distance_width, @size_width)
 
 // `spans` have to be in order.
-pub fn PackedSpans.of(spans: [Span]) -> PackedSpans {
+pub fn CompactSpans.of(spans: [Span]) -> CompactSpans {
   claim result.spans == spans
 
   start = spans.first()?.start else 0
@@ -52,7 +52,7 @@ pub fn PackedSpans.of(spans: [Span]) -> PackedSpans {
     at = span.end
   }
 
-  PackedSpans {
+  CompactSpans {
     start,
     count: spans.size,
     distance_width,
@@ -63,7 +63,7 @@ pub fn PackedSpans.of(spans: [Span]) -> PackedSpans {
 }
 
 // Adds the spans to the end of `spans`.
-pub fn PackedSpans.unpack_into(self, edit spans: List<Span>) {
+pub fn CompactSpans.append_to(self, edit spans: List<Span>) {
   claim spans == old spans + @spans
 
   var at = @start
@@ -78,7 +78,7 @@ pub fn PackedSpans.unpack_into(self, edit spans: List<Span>) {
 }
 
 // Returns the field that begins `position` bits into the bytes.
-inline fn PackedSpans.field(self, position: Size, width: Width) -> Size {
+inline fn CompactSpans.field(self, position: Size, width: Width) -> Size {
   claim every value: u64 {
     if hold_field(@bytes, position, width, value) { result == value }
   } by {

@@ -24,8 +24,8 @@ pub fn NewPack.open(named: Path, original: io.File) -> NewPack {
   claim before Draft.open(path, from, _) {
     from.name == original.name
       and (any file_details.resolve_link(link) returned led_to { link == named and led_to == path })
-      and any check_place(checked, packed) returned _ {
-        checked == named and packed.name == original.name
+      and any check_place(checked, file) returned _ {
+        checked == named and file.name == original.name
       }
   }
 

@@ -1,5 +1,5 @@
-// What the packed bytes hold, bit by bit.
-part of packed
+// What the bytes of CompactSpans hold, bit by bit.
+part of compact_spans
 
 spec fn bit(bytes: [u8], position: Int) -> Bool {
   opaque

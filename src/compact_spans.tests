@@ -1,7 +1,7 @@
 fn check(spans: [Span]) {
-  var unpacked = List<Span>()
-  PackedSpans.of(spans).unpack_into(edit unpacked)
-  expect unpacked == spans
+  var expanded = List<Span>()
+  CompactSpans.of(spans).append_to(edit expanded)
+  expect expanded == spans
 }
 
 // The number's low bits choose its scale, so that fields of every width come up.
@@ -9,7 +9,7 @@ fn scaled(number: u64) -> Size { Int(number >> 16 >> (number % 48)) }
 
 type Steps = List<(u64, u64)> where it.size <= 100
 
-test "spans come back as they were packed" (steps: Steps) {
+test "spans come back as they were given" (steps: Steps) {
   var spans = List<Span>(), at: Size = 0
   for (distance, size) in steps {
     start = at + scaled(distance)
@@ -31,5 +31,5 @@ test "the narrowest and the widest fields come back" {
 
 test "close, short spans take a few bytes each" {
   spans = List.filled_by(1000, index => Span { start: index * 1500, end: index * 1500 + 1200 })
-  expect PackedSpans.of(spans).bytes.size == 1000 * (9 + 11) / 8 + 8
+  expect CompactSpans.of(spans).bytes.size == 1000 * (9 + 11) / 8 + 8
 }

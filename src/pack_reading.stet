@@ -4,13 +4,13 @@ import io
 import system
 import ./pack_format { Header }
 import ./pack_promises { Found, Saved, has_writes, header_line_of, is_sealed_at, position_after }
-import ./packed { PackedSpans }
+import ./compact_spans { CompactSpans }
 import ./plan { Device, Stage }
 import ./planned { Planned }
 import ./reading
 import ./span { Positive, Span, are_in_order, are_within, covers }
 
-part proofs/pack
+part proofs/pack_reading
 
 pub table Damage  | problem: LogLine {
   bad_header      | "its first line isn't a valid header"
@@ -26,7 +26,7 @@ pub Damage is Shown {
 }
 
 // `start` is where the write before these ends, or 0. `places` are where the pack has their bytes.
-type Batch { start: Size, writes: PackedSpans, places: PackedSpans }
+type Batch { start: Size, writes: CompactSpans, places: CompactSpans }
   claim @writes.spans.size == @places.spans.size
 
 pub type Pack { pub readonly header: Header, batches: List<Batch> }
@@ -154,8 +154,8 @@ fn Input.read_batches(edit self, header: Header, batch_size: Positive) -> List<B
 
     batches.push(Batch {
       start: end,
-      writes: PackedSpans.of(writes),
-      places: PackedSpans.of(places),
+      writes: CompactSpans.of(writes),
+      places: CompactSpans.of(places),
     })
 
     prove writes_in(batches) == earlier + writes and places_in(batches) == earlier_places + places
@@ -295,7 +295,7 @@ pub Pack is Planned {
     next = min(first + count, @batches.size)
     end = @batches.get(next)?.start else @header.file_size
     proof stage_is_in_place(self, first, next)
-    Stage.of(@batches[first].start, end, unpack_writes(@batches[first..next]))
+    Stage.of(@batches[first].start, end, expand_writes(@batches[first..next]))
   }
 
   spec fn offset_of(self, at: Int) -> Int {
@@ -307,15 +307,15 @@ pub Pack is Planned {
   fn shifts(self, batch: Size, writes: [Span]) -> List<Int> {
     proof batch_is_located(self, batch)
     var places = List<Span>()
-    @batches[batch].places.unpack_into(edit places)
+    @batches[batch].places.append_to(edit places)
     List.filled_by(writes.size, index => places[index].start - writes[index].start)
   }
 }
 
-fn unpack_writes(batches: [Batch]) -> List<Span> {
+fn expand_writes(batches: [Batch]) -> List<Span> {
   claim result == writes_in(batches)
 
   var writes = List<Span>()
-  for batch in batches { batch.writes.unpack_into(edit writes) }
+  for batch in batches { batch.writes.append_to(edit writes) }
   writes
 }

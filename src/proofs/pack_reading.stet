@@ -1,5 +1,5 @@
 // Lemmas about where a pack has its writes.
-part of pack
+part of pack_reading
 
 proof fn each_write_has_a_place(batches: [Batch]) {
   claim writes_in(batches).size == places_in(batches).size
