@@ -1,4 +1,8 @@
 // The command line, the order of the work, and the exit codes.
+//
+// A plan comes of an original (survey.stet) or a pack (pack_reading.stet). It may be carried out
+// (applying.stet) or saved (pack_saving.stet), and is then printed (report.stet). planned.stet says
+// how the work is divided into parts, batches, stages and loads.
 import cli
 import error
 import file_details

@@ -1,4 +1,14 @@
 // What it takes to print a plan or carry it out, whether it comes of a survey or a pack.
+//
+// A file can have millions of runs, so each step takes it a piece at a time. In the work's order:
+// - A part (scan.stet) is a few MiB of the original, or one hole. A core scans it for runs, and
+//   those that cross its edges are joined up in runs.stet.
+// - A batch (survey.stet, pack_reading.stet) is a fixed number of those runs, whichever parts they
+//   came from, or of a pack's writes. Only the batches are kept for the whole file.
+// - A stage (plan.stet) is the piece of the plan that comes of one batch, or of several in a row.
+//   It's worked out whenever it's needed. The stages follow one another to the end of the file.
+// - A load (loads.stet) is as much of one stage as a core takes on at once: writes that it copies,
+//   or gaps that it checks. Those that are close together share a load, and a long one is cut up.
 import ./plan { Device, Stage }
 import ./span { Positive, Span }
 
