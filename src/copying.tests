@@ -3,7 +3,7 @@ import sim
 import system { FakeDisk }
 import ./fake_holes { FakeHoles }
 import ./holes { Holes }
-import ./model { ShortSize, Stretch, file_of }
+import ./model { ShortSize, Stretches, file_of }
 import ./plan
 import ./samples { survey_of_in }
 import ./survey { Survey }
@@ -63,8 +63,6 @@ test "a success is on disk, however the cores' writes and syncs overlap or fail"
   Disk.restart(Sim.below(9))
   if is_copied { expect io.read_text("out") == original }
 }
-
-type Stretches = List<Stretch> where it.size <= 6
 
 test "just the plan's bytes are written, each once, however the work is divided" (
   stretches: Stretches,

@@ -6,7 +6,7 @@ import server/scenarios {
   check_all_or_nothing, check_concurrent, main_host, power_loss, CommandResult, read_file,
   read_file_bytes, run_command, set_disk_fault, start_command, wait, write_file,
 }
-import ./model { ShortSize, Stretch, file_of, lowest_cost, pack_of, plain_runs }
+import ./model { ShortSize, Stretches, file_of, lowest_cost, pack_of, plain_runs }
 
 const sample = "..ab.........c..d....."
 const blank = "......................"
@@ -134,7 +134,6 @@ fn rows(output: Str, kinds: [Str]) -> List<(Int, Int)> {
 }
 
 type Small = Int where 0 <= it <= 40
-type Stretches = List<Stretch> where it.size <= 8
 
 test "the output agrees with a plain scan and the lowest cost, and the copy is exact" (
   stretches: Stretches,

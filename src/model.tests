@@ -15,6 +15,7 @@ pub fn plain_runs(bytes: [u8], filler: u8) -> List<(Int, Int)> {
 
 // Random bytes seldom have runs, so a generated file is a list of stretches.
 pub type Stretch = filler(u8) | short_filler(ShortSize) | other(ShortSize) | noise(List<u8>)
+pub type Stretches = List<Stretch> where it.size <= 8  // for the tests that a long file would slow
 pub type ShortSize = Int where 1 <= it <= 9
 
 pub fn file_of(stretches: [Stretch], filler: u8) -> List<u8> {

@@ -2,9 +2,9 @@
 import crc
 import io
 import system
+import ./compact_spans { CompactSpans }
 import ./pack_format { Header }
 import ./pack_promises { Found, Saved, has_writes, header_line_of, is_sealed_at, position_after }
-import ./compact_spans { CompactSpans }
 import ./plan { Device, Stage }
 import ./planned { Planned }
 import ./reading

@@ -2,7 +2,7 @@ import grants
 import system { FakeDisk }
 import ./fake_holes { FakeHoles }
 import ./holes { Holes }
-import ./model { ShortSize, Stretch, file_of }
+import ./model { ShortSize, Stretches, file_of }
 import ./samples { survey_of_in }
 
 with Fs, Disk, FileInfo, FileControl = FakeDisk.new(), Holes = FakeHoles {}
@@ -37,8 +37,6 @@ test "a stray byte is refused in a gap, and nowhere else" {
   found = refusal(original, filler)
   if 4 <= stray < 8 { expect found is none } else { expect found == :not_prefilled(stray) }
 }
-
-type Stretches = List<Stretch> where it.size <= 8
 
 test "a target is refused at the first byte that the plan would leave wrong, if there is one" (
   stretches: Stretches,
