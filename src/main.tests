@@ -21,6 +21,18 @@ fn failure(message: Str) -> CommandResult {
   CommandResult { exit_code: 1, stderr: "blankmap: {message}\n" }
 }
 
+// No command in these tests makes this many file operations.
+const too_many_operations = 60
+
+// Has the test run once for each of the command's file operations, and calls `meanwhile` with the
+// process just before that one. In the test's last runs it's never called, and its result is none.
+fn run_with_each_pause<T>(command: Str, meanwhile: concurrent fn(Int) -> T) -> (CommandResult, T?) {
+  operation = each(1..=too_many_operations)
+  results = sim.pause_at_file_operation(operation, 1m, () => run_command(command), meanwhile)
+  if operation == too_many_operations { expect results.1 is none }  // So none was left out.
+  results
+}
+
 test "it prints a map and a plan" with scenarios {
   expected = """
     # Map of 22 bytes, with runs of 0x2e of at least 4 bytes
@@ -325,15 +337,8 @@ test "an original that changes meanwhile never gives a mixed copy as a success" 
   edited = "..AB....!....C..D....."
   with_tool(() => {
     wait(1s)  // The edit has to get a later modification time than the sample has.
-    operation = each(1..=30)
-    (outcome, edit_made) = sim.pause_at_file_operation(
-      operation,
-      1m,
-      () => run_command(apply_sample),
-      _ => write_file("in", edited),
-    )
+    (outcome, _) = run_with_each_pause(apply_sample, _ => write_file("in", edited))
 
-    if operation == 30 { expect edit_made is none }  // So no operation was left out.
     if outcome.exit_code == 0 {
       expect read_file("out") == sample or read_file("out") == edited
     } else {
@@ -378,19 +383,13 @@ fn Mishap.befall(self, path: Path) {
 test "a target that loses its name or its size never gives a wrong copy as a success"
     with scenarios {
   with_tool(() => {
-    (mishap, trust, operation) = (each(Mishap.all), each("", " --trust-target"), each(1..=40))
-    (outcome, was_complete) = sim.pause_at_file_operation(
-      operation,
-      1m,
-      () => run_command("{apply_sample}{trust}"),
-      _ => {
-        is_complete = read_file("out") == sample
-        main_host().run_function(() => mishap.befall("out"))
-        is_complete
-      },
-    )
+    (mishap, trust) = (each(Mishap.all), each("", " --trust-target"))
+    (outcome, was_complete) = run_with_each_pause("{apply_sample}{trust}", _ => {
+      is_complete = read_file("out") == sample
+      main_host().run_function(() => mishap.befall("out"))
+      is_complete
+    })
 
-    if operation == 40 { expect was_complete is none }  // So no operation was left out.
     if was_complete is none { expect outcome.exit_code == 0 and read_file("out") == sample }
     if was_complete == false { expect outcome.exit_code == 1 or read_file("out") == sample }
     if outcome.exit_code != 0 { expect outcome.exit_code == 1 and outcome.stdout == "" }
@@ -508,15 +507,8 @@ test "an original that changes meanwhile never gives a mixed pack" with scenario
     write_file("edited.img", edited)
     expect run_command("edited.img -f 46 -b 8 -w 6 --pack edited.pack").exit_code == 0
     wait(1s)  // The edit has to get a later modification time than the image has.
-    operation = each(1..=60)
-    (outcome, edit_made) = sim.pause_at_file_operation(
-      operation,
-      1m,
-      () => run_command(pack_image),
-      _ => write_file("disk.img", edited),
-    )
+    (outcome, _) = run_with_each_pause(pack_image, _ => write_file("disk.img", edited))
 
-    if operation == 60 { expect edit_made is none }  // So no operation was left out.
     saved = read_file("disk.pack")
     if outcome.exit_code == 0 {
       expect saved == image_pack or saved == read_file("edited.pack")
@@ -637,15 +629,9 @@ test "a pack that changes meanwhile never gives a wrong copy as a success" with 
   with_image(() => {
     write_file("copy.img", ".".repeat(80))
     wait(1s)  // The edit has to get a later modification time than the pack has.
-    (edited, operation) = (each(image_pack.replace("xy", "XY"), ""), each(1..=30))
-    (outcome, edit_made) = sim.pause_at_file_operation(
-      operation,
-      1m,
-      () => run_command(apply_image),
-      _ => write_file("good.pack", edited),
-    )
+    edited = each(image_pack.replace("xy", "XY"), "")
+    (outcome, edit_made) = run_with_each_pause(apply_image, _ => write_file("good.pack", edited))
 
-    if operation == 30 { expect edit_made is none }  // So no operation was left out.
     if outcome.exit_code == 0 {
       expect read_file("copy.img") == image
     } else {
@@ -753,20 +739,13 @@ test "two runs that make one target act as if one ran after the other" with scen
 
 test "a file that appears while the target is being made isn't replaced" with scenarios {
   with_image(() => {
-    (command, operation) = (each_creation(), each(1..=60))
     names = (file_names() + ["copy.img"]).sorted()
-    (outcome, has_appeared) = sim.pause_at_file_operation(
-      operation,
-      1m,
-      () => run_command(command),
-      _ => {
-        is_free = read_file("copy.img") is none
-        if is_free { write_file("copy.img", "mine") }
-        is_free
-      },
-    )
+    (outcome, has_appeared) = run_with_each_pause(each_creation(), _ => {
+      is_free = read_file("copy.img") is none
+      if is_free { write_file("copy.img", "mine") }
+      is_free
+    })
 
-    if operation == 60 { expect has_appeared is none }  // So no operation was left out.
     if has_appeared == true {
       expect outcome == failure("the target has 4 bytes, but the original has 80")
       expect read_file("copy.img") == "mine"
@@ -780,14 +759,10 @@ test "a file that appears while the target is being made isn't replaced" with sc
 
 test "a prefilled file that appears while the target is being made is the target" with scenarios {
   with_image(() => {
-    (command, operation) = (each_creation(), each(1..=60))
     names = (file_names() + ["copy.img"]).sorted()
-    (outcome, _) = sim.pause_at_file_operation(
-      operation,
-      1m,
-      () => run_command(command),
-      _ => if read_file("copy.img") is none { write_file("copy.img", ".".repeat(80)) },
-    )
+    (outcome, _) = run_with_each_pause(each_creation(), _ => {
+      if read_file("copy.img") is none { write_file("copy.img", ".".repeat(80)) }
+    })
 
     expect outcome.exit_code == 0 and read_file("copy.img") == image and file_names() == names
   })
@@ -1054,15 +1029,9 @@ test "an original that changes while it's copied leaves no new target, and no hi
   with_image(() => {
     (names, original) = (file_names(), read_file(source) else panic("it's there"))
     wait(1s)  // The edit has to get a later modification time than the source has.
-    (edited, operation) = (each(original.replace("xy", "XY"), ""), each(1..=60))
-    (outcome, edit_made) = sim.pause_at_file_operation(
-      operation,
-      1m,
-      () => run_command(command),
-      _ => write_file(source, edited),
-    )
+    edited = each(original.replace("xy", "XY"), "")
+    (outcome, edit_made) = run_with_each_pause(command, _ => write_file(source, edited))
 
-    if operation == 60 { expect edit_made is none }  // So no operation was left out.
     if outcome.exit_code == 0 {
       expect read_file("copy.img") == image or read_file("copy.img") == edited
       expect file_names() == (names + ["copy.img"]).sorted()
@@ -1075,15 +1044,11 @@ test "an original that changes while it's copied leaves no new target, and no hi
 
 test "a restore that's interrupted leaves no target that only looks finished" with scenarios {
   with_image(() => {
-    operation = each(1..=60)
-    (_, was_killed) = sim.pause_at_file_operation(
-      operation,
-      1m,
-      () => run_command("good.pack --from-pack --apply copy.img --create"),
+    _ = run_with_each_pause(
+      "good.pack --from-pack --apply copy.img --create",
       caller => sim.kill(caller),
     )
 
-    if operation == 60 { expect was_killed is none }  // So no operation was left out.
     expect read_file("copy.img") is none or read_file("copy.img") == image
   })
 }
