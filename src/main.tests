@@ -8,13 +8,57 @@ import server/scenarios {
 }
 import ./model { ShortSize, Stretches, file_of, lowest_cost, pack_of, plain_runs }
 
-const sample = "..ab.........c..d....."
-const blank = "......................"
-const apply_sample = "in -f 0x2e -b 4 -w 5 --apply out"
+const image = "boot......index............................end 0\nlog..............xy............"
+const blank = ".".repeat(80)
+const apply_image = "disk.img -f 46 -m 8 -b 8 -w 6 --apply blank.img"
+const pack_image = "disk.img -f 46 -m 8 -b 8 -w 6 --pack disk.pack"
+const older_pack = "an older pack\n"
+const image_pack = """
+  blankmap-pack 1 80 46 8 6 1
+  0 15
+  boot......index
+  40 52
+  ...end 0
+  log
+  64 68
+  ..xy
+  end cc5d4125
 
-// Runs a test's commands on a machine whose file "in" holds the sample, and "out" is prefilled.
-fn with_tool(scene: fn()) {
-  scenarios.run(main, autostart: false, files: [("in", sample), ("out", blank)], scene)
+  """
+
+const image_map = """
+  # Map of 80 bytes, with runs of 0x2e of at least 8 bytes
+  #       start    end  bytes
+  data        0     15     15
+  filler     15     43     28
+  data       43     52      9
+  filler     52     66     14
+  data       66     68      2
+  filler     68     80     12
+  # 3 runs, 54 bytes
+
+  """
+
+const image_plan = """
+  # Plan for blocks of 8 bytes, at 6 per write and 1 per byte
+  #       start    end  bytes
+  write       0     15     15
+  write      40     52     12
+  write      64     68      4
+  # 3 writes, 31 bytes, cost 49 (the whole file would cost 86)
+
+  """
+
+// Runs a test's commands on a machine that has the image, a target that's prefilled for it, its
+// pack, and an older pack to replace.
+fn with_image(scene: fn()) {
+  files: List<(Str, [u8])> = [
+    ("disk.img", image),
+    ("blank.img", blank),
+    ("good.pack", image_pack),
+    ("disk.pack", older_pack),
+  ]
+  scenarios.run(main, autostart: false, files: files, scene)
 }
 
 fn failure(message: Str) -> CommandResult {
@@ -51,8 +95,9 @@ test "it prints a map and a plan" with scenarios {
 
     """
 
-  with_tool(() => {
-    expect run_command("in -f 0x2e -m 4 -b 4 -w 5") == CommandResult { stdout: expected }
+  with_image(() => {
+    write_file("small.img", "..ab.........c..d.....")
+    expect run_command("small.img -f 0x2e -m 4 -b 4 -w 5") == CommandResult { stdout: expected }
   })
 }
 
@@ -68,7 +113,7 @@ test "an empty file has no rows, and its copy is empty" with scenarios {
 
     """
 
-  with_tool(() => {
+  with_image(() => {
     write_file("empty", "")
     expect run_command("empty") == CommandResult { stdout: expected }
     expect run_command("empty --apply new.img --create")
@@ -96,7 +141,7 @@ test "a gap whose saving only ties with a write's cost is written through" with 
 
     """
 
-  with_tool(() => {
+  with_image(() => {
     write_file("tie.img", "a....b.....c")
     expect run_command("tie.img -f 0x2e -m 4 -b 1 -w 4") == CommandResult { stdout: expected }
   })
@@ -119,7 +164,7 @@ test "if bytes are free, the plan is one write from end to end" with scenarios {
 
     """
 
-  with_tool(() => {
+  with_image(() => {
     write_file("free.img", "..a.........b...")
     options = "--filler 46 --min-run 3 --block-size 4 --write-cost 3 --byte-cost 0"
     expect run_command("free.img {options}") == CommandResult { stdout: expected }
@@ -159,7 +204,7 @@ test "the output agrees with a plain scan and the lowest cost, and the copy is e
   bytes = file_of(stretches, filler)
   var options = "-f {filler} -m {min_run + 1} -b {block_size + 1} -w {write_cost} -c {byte_cost}"
   if whole_blocks { options.add(" --whole-blocks") }
-  with_tool(() => {
+  with_image(() => {
     write_file("in", bytes)
     outcome = run_command("in {options}")
     expect outcome.exit_code == 0
@@ -213,37 +258,38 @@ test "the output agrees with a plain scan and the lowest cost, and the copy is e
 }
 
 test "a file that can't be read exits with 1" with scenarios {
-  with_tool(() => {
+  with_image(() => {
     expect run_command("x") == failure(`"./x": no such file or folder`)
     expect run_command(".") == failure(`".": it's a folder`)
   })
 }
 
 test "a target that's missing, the wrong size or the original is refused" with scenarios {
-  with_tool(() => {
+  with_image(() => {
     before = all_files()
-    expect run_command("in --apply x") == failure(`"x": no such file or folder`)
-    expect run_command("in --apply {each("in", "./in")}")
+    expect run_command("disk.img --apply x") == failure(`"x": no such file or folder`)
+    expect run_command("disk.img --apply {each("disk.img", "./disk.img")}")
       == failure("the target is the original itself")
     expect all_files() == before
 
-    wrong = ".".repeat(each(21, 23))
-    write_file("out", wrong)
-    expect run_command("{apply_sample}{each("", " --create")}")
-      == failure("the target has {wrong.size} bytes, but the original has 22")
-    expect read_file("out") == wrong and file_names() == before.map(file => file.0)
+    wrong = ".".repeat(each(79, 81))
+    write_file("blank.img", wrong)
+    expect run_command("{apply_image}{each("", " --create")}")
+      == failure("the target has {wrong.size} bytes, but the original has 80")
+    expect read_file("blank.img") == wrong and file_names() == before.map(file => file.0)
   })
 }
 
 test "a target that isn't prefilled is refused, unless it's trusted" with scenarios {
-  with_tool(() => {
-    write_file("out", ".....................!")
-    expect run_command(apply_sample)
-      == failure("the target isn't prefilled: offset 21 doesn't hold the filler")
-    expect read_file("out") == ".....................!"
+  with_image(() => {
+    used = "{".".repeat(79)}!"
+    write_file("blank.img", used)
+    expect run_command(apply_image)
+      == failure("the target isn't prefilled: offset 79 doesn't hold the filler")
+    expect read_file("blank.img") == used
 
-    expect run_command("{apply_sample} --trust-target").exit_code == 0
-    expect read_file("out") == "..ab.........c..d....!"
+    expect run_command("{apply_image} --trust-target").exit_code == 0
+    expect read_file("blank.img") == "{image.first_bytes(79)}!"
   })
 }
 
@@ -266,7 +312,7 @@ test "a trusted target keeps a stray byte, which then shows in its map" with sce
 
     """
 
-  with_tool(() => {
+  with_image(() => {
     write_file("small.img", "..ab.........c..d.....")
     write_file("used.img", ".....................!")
     options = "-f 46 -m 4 -b 4 -w 5"
@@ -279,7 +325,7 @@ test "a trusted target keeps a stray byte, which then shows in its map" with sce
 }
 
 test "a bad option exits with 2" with scenarios {
-  with_tool(() => {
+  with_image(() => {
     option = each(
       "--filler=256",
       "--min-run=0",
@@ -288,78 +334,79 @@ test "a bad option exits with 2" with scenarios {
       "--byte-cost=x",
       "--trust-target",
     )
-    outcome = run_command("in {option}")
+    outcome = run_command("disk.img {option}")
     expect outcome.exit_code == 2 and outcome.stdout == ""
     expect outcome.stderr.contains(option.cut('=').0)
   })
 }
 
 test "a reader that goes away ends the tool with 141, after the copy is made" with scenarios {
-  with_tool(() => {
-    process = start_command(apply_sample)
+  with_image(() => {
+    process = start_command(apply_image)
     process.close_output()
     expect process.wait_for_exit(1m) == 141
-    expect read_file("out") == sample
+    expect read_file("blank.img") == image
   })
 }
 
 test "whatever fails, a success is on disk, and running it again finishes the copy" with scenarios {
-  with_tool(() => {
-    outcome = simulate(() => run_command(apply_sample))
-    if outcome.exit_code != 0 { expect run_command(apply_sample).exit_code == 0 }
+  with_image(() => {
+    outcome = simulate(() => run_command(apply_image))
+    if outcome.exit_code != 0 { expect run_command(apply_image).exit_code == 0 }
     power_loss()
-    expect read_file("out") == sample and read_file("in") == sample
+    expect read_file("blank.img") == image and read_file("disk.img") == image
   })
 }
 
 test "a copy outlasts a power cut, though its target had only just been made" with scenarios {
-  with_tool(() => {
+  with_image(() => {
     main_host().run_function(() => {
-      io.remove("out")
-      io.create_new("out", replacing: none).add(blank)  // Like truncate or dd, this syncs nothing.
+      // Like truncate or dd, this syncs nothing.
+      io.remove("blank.img")
+      io.create_new("blank.img", replacing: none).add(blank)
     })
 
-    expect run_command(apply_sample).exit_code == 0
+    expect run_command(apply_image).exit_code == 0
     main_host().edit_disk(disk => disk.restart(0))  // All that wasn't synced is lost.
-    expect read_file("out") == sample
+    expect read_file("blank.img") == image
   })
 }
 
 test "two runs on one target act as if one ran after the other" with scenarios {
-  with_tool(() => {
-    // The first has the sample's writes with other data, and the second has data in its gaps.
-    write_file("other", each("..AB.........C..D.....", ".........X............"))
-    check_concurrent(apply_sample, "other -f 0x2e -b 4 -w 5 --apply out")
+  with_image(() => {
+    // The first has the image's writes with other data, and the second has data in its gaps.
+    write_file("other", each(image.upper_ascii(), "{".".repeat(30)}X{".".repeat(49)}"))
+    check_concurrent(apply_image, "other -f 46 -b 8 -w 6 --apply blank.img")
   })
 }
 
 test "an original that changes meanwhile never gives a mixed copy as a success" with scenarios {
-  edited = "..AB....!....C..D....."
-  with_tool(() => {
-    wait(1s)  // The edit has to get a later modification time than the sample has.
-    (outcome, _) = run_with_each_pause(apply_sample, _ => write_file("in", edited))
+  edited = image.upper_ascii().replace("......", "..!...")
+  with_image(() => {
+    wait(1s)  // The edit has to get a later modification time than the image has.
+    (outcome, _) = run_with_each_pause(apply_image, _ => write_file("disk.img", edited))
 
     if outcome.exit_code == 0 {
-      expect read_file("out") == sample or read_file("out") == edited
+      expect read_file("blank.img") == image or read_file("blank.img") == edited
     } else {
-      expect outcome == failure(`"./in": it has changed since it was read`)
+      expect outcome == failure(`"./disk.img": it has changed since it was read`)
     }
   })
 }
 
 test "a target that's replaced while the run waits for it isn't a success" with scenarios {
-  with_tool(() => {
+  with_image(() => {
     process = main_host().run_function(() => {
-      _lock = io.lock("out")
-      waiting = start_command(apply_sample)
+      _lock = io.lock("blank.img")
+      waiting = start_command(apply_image)
       wait(1s)
-      io.rename("out", "out.old")
-      io.save("out", blank)
+      io.rename("blank.img", "blank.old")
+      io.save("blank.img", blank)
       waiting
     })
 
     expect process.wait_for_exit(1m) == 1
-    expect read_file("out") == blank and read_file("out.old") == blank
+    expect read_file("blank.img") == blank and read_file("blank.old") == blank
   })
 }
 
@@ -382,68 +429,24 @@ fn Mishap.befall(self, path: Path) {
 
 test "a target that loses its name or its size never gives a wrong copy as a success"
     with scenarios {
-  with_tool(() => {
+  with_image(() => {
     (mishap, trust) = (each(Mishap.all), each("", " --trust-target"))
-    (outcome, was_complete) = run_with_each_pause("{apply_sample}{trust}", _ => {
-      is_complete = read_file("out") == sample
-      main_host().run_function(() => mishap.befall("out"))
+    (outcome, was_complete) = run_with_each_pause("{apply_image}{trust}", _ => {
+      is_complete = read_file("blank.img") == image
+      main_host().run_function(() => mishap.befall("blank.img"))
       is_complete
     })
 
-    if was_complete is none { expect outcome.exit_code == 0 and read_file("out") == sample }
-    if was_complete == false { expect outcome.exit_code == 1 or read_file("out") == sample }
+    if was_complete is none {
+      expect outcome.exit_code == 0 and read_file("blank.img") == image
+    }
+
+    if was_complete == false {
+      expect outcome.exit_code == 1 or read_file("blank.img") == image
+    }
+
     if outcome.exit_code != 0 { expect outcome.exit_code == 1 and outcome.stdout == "" }
   })
-}
-
-const image = "boot......index............................end 0\nlog..............xy............"
-const pack_image = "disk.img -f 46 -m 8 -b 8 -w 6 --pack disk.pack"
-const older_pack = "an older pack\n"
-const image_pack = """
-  blankmap-pack 1 80 46 8 6 1
-  0 15
-  boot......index
-  40 52
-  ...end 0
-  log
-  64 68
-  ..xy
-  end cc5d4125
-
-  """
-
-const image_map = """
-  # Map of 80 bytes, with runs of 0x2e of at least 8 bytes
-  #       start    end  bytes
-  data        0     15     15
-  filler     15     43     28
-  data       43     52      9
-  filler     52     66     14
-  data       66     68      2
-  filler     68     80     12
-  # 3 runs, 54 bytes
-
-  """
-
-const image_plan = """
-  # Plan for blocks of 8 bytes, at 6 per write and 1 per byte
-  #       start    end  bytes
-  write       0     15     15
-  write      40     52     12
-  write      64     68      4
-  # 3 writes, 31 bytes, cost 49 (the whole file would cost 86)
-
-  """
-
-// Runs a test's commands on a machine that has the image, its pack, and an older file to replace.
-fn with_image(scene: fn()) {
-  files = [("disk.img", image), ("good.pack", image_pack), ("disk.pack", older_pack)]
-  scenarios.run(
-    main,
-    autostart: false,
-    files: files.map(((name, text)) => (name, text.bytes)),
-    scene,
-  )
 }
 
 fn file_names(folder: Path = ".") -> List<Text> {
@@ -567,7 +570,7 @@ test "a pack with a write that's off a block boundary is damaged" with scenarios
   })
 }
 
-const apply_image = "good.pack --from-pack --apply copy.img"
+const apply_pack = "good.pack --from-pack --apply copy.img"
 
 test "a pack's plan is carried out as it is, though its writes touch and cost more" with scenarios {
   expected = """
@@ -593,7 +596,7 @@ test "a pack's plan is carried out as it is, though its writes touch and cost mo
 
 test "a pack's target is refused as an original's is, and can't be the pack" with scenarios {
   with_image(() => {
-    expect run_command(apply_image) == failure(`"copy.img": no such file or folder`)
+    expect run_command(apply_pack) == failure(`"copy.img": no such file or folder`)
     expect read_file("copy.img") is none
     expect run_command("good.pack --from-pack --apply ./good.pack")
       == failure("the target is the pack itself")
@@ -601,36 +604,35 @@ test "a pack's target is refused as an original's is, and can't be the pack" wit
 
     wrong = ".".repeat(each(79, 81, image_pack.size))
     write_file("copy.img", wrong)
-    expect run_command(apply_image)
+    expect run_command(apply_pack)
       == failure("the target has {wrong.size} bytes, but the original has 80")
     expect read_file("copy.img") == wrong
 
     used = "{".".repeat(79)}!"
     write_file("copy.img", used)
-    expect run_command(apply_image)
+    expect run_command(apply_pack)
       == failure("the target isn't prefilled: offset 79 doesn't hold the filler")
     expect read_file("copy.img") == used
-    expect run_command("{apply_image} --trust-target").exit_code == 0
+    expect run_command("{apply_pack} --trust-target").exit_code == 0
     expect read_file("copy.img") == "{image.first_bytes(79)}!"
   })
 }
 
 test "a pack that's damaged at its very end is refused before any write" with scenarios {
   with_image(() => {
-    write_file("copy.img", ".".repeat(80))
+    write_file("copy.img", blank)
     write_file("good.pack", "{image_pack}\n")
-    expect run_command(apply_image)
-      == failure("the pack is damaged: it goes on after its last line")
-    expect read_file("copy.img") == ".".repeat(80)
+    expect run_command(apply_pack) == failure("the pack is damaged: it goes on after its last line")
+    expect read_file("copy.img") == blank
   })
 }
 
 test "a pack that changes meanwhile never gives a wrong copy as a success" with scenarios {
   with_image(() => {
-    write_file("copy.img", ".".repeat(80))
+    write_file("copy.img", blank)
     wait(1s)  // The edit has to get a later modification time than the pack has.
     edited = each(image_pack.replace("xy", "XY"), "")
-    (outcome, edit_made) = run_with_each_pause(apply_image, _ => write_file("good.pack", edited))
+    (outcome, edit_made) = run_with_each_pause(apply_pack, _ => write_file("good.pack", edited))
 
     if outcome.exit_code == 0 {
       expect read_file("copy.img") == image
@@ -761,7 +763,7 @@ test "a prefilled file that appears while the target is being made is the target
   with_image(() => {
     names = (file_names() + ["copy.img"]).sorted()
     (outcome, _) = run_with_each_pause(each_creation(), _ => {
-      if read_file("copy.img") is none { write_file("copy.img", ".".repeat(80)) }
+      if read_file("copy.img") is none { write_file("copy.img", blank) }
     })
 
     expect outcome.exit_code == 0 and read_file("copy.img") == image and file_names() == names
@@ -924,7 +926,7 @@ test "a hidden file can be mapped, or copied to another name" with scenarios {
       == CommandResult { stdout: "{image_heading}{image_plan}" }
 
     // A target that exists needs no hidden file.
-    write_file("copy.img", ".".repeat(80))
+    write_file("copy.img", blank)
     expect run_command("{hidden_copy} --from-pack --apply copy.img --create").exit_code == 0
     expect read_file("copy.img") == image and read_file(hidden_copy) == image_pack
   })
