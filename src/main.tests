@@ -1,19 +1,22 @@
-// These tests run the real main on a simulated machine.
+// What the tests in commands/ share. They run the real main on a simulated machine.
 import shlex
 import sim
-import system { Disk, OpenFile }
+import system { Disk }
 import server/scenarios {
-  check_all_or_nothing, check_concurrent, main_host, power_loss, CommandResult, read_file,
-  read_file_bytes, run_command, set_disk_fault, start_command, wait, write_file,
+  CommandResult, check_all_or_nothing, check_concurrent, main_host, power_loss, read_file,
+  run_command, set_disk_fault, start_command, wait, write_file,
 }
-import ./model { ShortSize, Stretches, file_of, lowest_cost, pack_of, plain_runs }
+import ./model { ShortSize }
 
-const image = "boot......index............................end 0\nlog..............xy............"
-const blank = ".".repeat(80)
-const apply_image = "disk.img -f 46 -m 8 -b 8 -w 6 --apply blank.img"
-const pack_image = "disk.img -f 46 -m 8 -b 8 -w 6 --pack disk.pack"
-const older_pack = "an older pack\n"
-const image_pack = """
+pub const image =
+  "boot......index............................end 0\nlog..............xy............"
+
+pub const blank = ".".repeat(80)
+pub const older_pack = "an older pack\n"
+pub const apply_image = "disk.img -f 46 -m 8 -b 8 -w 6 --apply blank.img"
+pub const apply_pack = "good.pack --from-pack --apply copy.img"
+pub const pack_image = "disk.img -f 46 -m 8 -b 8 -w 6 --pack disk.pack"
+pub const image_pack = """
   blankmap-pack 1 80 46 8 6 1
   0 15
   boot......index
@@ -26,7 +29,7 @@ const image_pack = """
 
   """
 
-const image_map = """
+pub const image_map = """
   # Map of 80 bytes, with runs of 0x2e of at least 8 bytes
   #       start    end  bytes
   data        0     15     15
@@ -39,7 +42,8 @@ const image_map = """
 
   """
 
-const image_plan = """
+pub const image_heading = "# Pack for 80 bytes, with filler 0x2e\n\n"
+pub const image_plan = """
   # Plan for blocks of 8 bytes, at 6 per write and 1 per byte
   #       start    end  bytes
   write       0     15     15
@@ -51,7 +55,7 @@ const image_plan = """
 
 // Runs a test's commands on a machine that has the image, a target that's prefilled for it, its
 // pack, and an older pack to replace.
-fn with_image(scene: fn()) {
+pub fn with_image(scene: fn()) {
   files: List<(Str, [u8])> = [
     ("disk.img", image),
     ("blank.img", blank),
@@ -61,118 +65,17 @@ fn with_image(scene: fn()) {
   scenarios.run(main, autostart: false, files: files, scene)
 }
 
-fn failure(message: Str) -> CommandResult {
+// Makes copy.img from the pack, or from the image.
+pub fn each_creation() -> Text {
+  "{each("good.pack --from-pack", "disk.img -f 46 -b 8 -w 6")} --apply copy.img --create"
+}
+
+pub fn failure(message: Str) -> CommandResult {
   CommandResult { exit_code: 1, stderr: "blankmap: {message}\n" }
 }
 
-// No command in these tests makes this many file operations.
-const too_many_operations = 60
-
-// Has the test run once for each of the command's file operations, and calls `meanwhile` with the
-// process just before that one. In the test's last runs it's never called, and its result is none.
-fn run_with_each_pause<T>(command: Str, meanwhile: concurrent fn(Int) -> T) -> (CommandResult, T?) {
-  operation = each(1..=too_many_operations)
-  results = sim.pause_at_file_operation(operation, 1m, () => run_command(command), meanwhile)
-  if operation == too_many_operations { expect results.1 is none }  // So none was left out.
-  results
-}
-
-test "it prints a map and a plan" with scenarios {
-  expected = """
-    # Map of 22 bytes, with runs of 0x2e of at least 4 bytes
-    #       start    end  bytes
-    data        0      4      4
-    filler      4     13      9
-    data       13     17      4
-    filler     17     22      5
-    # 2 runs, 14 bytes
-
-    # Plan for blocks of 4 bytes, at 5 per write and 1 per byte
-    #       start    end  bytes
-    write       0      4      4
-    write      12     17      5
-    # 2 writes, 9 bytes, cost 19 (the whole file would cost 27)
-
-    """
-
-  with_image(() => {
-    write_file("small.img", "..ab.........c..d.....")
-    expect run_command("small.img -f 0x2e -m 4 -b 4 -w 5") == CommandResult { stdout: expected }
-  })
-}
-
-test "an empty file has no rows, and its copy is empty" with scenarios {
-  expected = """
-    # Map of 0 bytes, with runs of 0x00 of at least 4096 bytes
-    #       start    end  bytes
-    # 0 runs, 0 bytes
-
-    # Plan for blocks of 4096 bytes, at 16384 per write and 1 per byte
-    #       start    end  bytes
-    # 0 writes, 0 bytes, cost 0 (the whole file would cost 0)
-
-    """
-
-  with_image(() => {
-    write_file("empty", "")
-    expect run_command("empty") == CommandResult { stdout: expected }
-    expect run_command("empty --apply new.img --create")
-      == CommandResult { stdout: "{expected}# Applied\n" }
-    expect read_file("new.img") == ""
-  })
-}
-
-test "a gap whose saving only ties with a write's cost is written through" with scenarios {
-  expected = """
-    # Map of 12 bytes, with runs of 0x2e of at least 4 bytes
-    #       start    end  bytes
-    data        0      1      1
-    filler      1      5      4
-    data        5      6      1
-    filler      6     11      5
-    data       11     12      1
-    # 2 runs, 9 bytes
-
-    # Plan for blocks of 1 byte, at 4 per write and 1 per byte
-    #       start    end  bytes
-    write       0      6      6
-    write      11     12      1
-    # 2 writes, 7 bytes, cost 15 (the whole file would cost 16)
-
-    """
-
-  with_image(() => {
-    write_file("tie.img", "a....b.....c")
-    expect run_command("tie.img -f 0x2e -m 4 -b 1 -w 4") == CommandResult { stdout: expected }
-  })
-}
-
-test "if bytes are free, the plan is one write from end to end" with scenarios {
-  expected = """
-    # Map of 16 bytes, with runs of 0x2e of at least 3 bytes
-    #       start    end  bytes
-    data        0      3      3
-    filler      3     12      9
-    data       12     13      1
-    filler     13     16      3
-    # 2 runs, 12 bytes
-
-    # Plan for blocks of 4 bytes, at 3 per write and 0 per byte
-    #       start    end  bytes
-    write       0     16     16
-    # 1 write, 16 bytes, cost 3 (the whole file would cost 3)
-
-    """
-
-  with_image(() => {
-    write_file("free.img", "..a.........b...")
-    options = "--filler 46 --min-run 3 --block-size 4 --write-cost 3 --byte-cost 0"
-    expect run_command("free.img {options}") == CommandResult { stdout: expected }
-  })
-}
-
 // Returns the start and end of each row that begins with one of `kinds`.
-fn rows(output: Str, kinds: [Str]) -> List<(Int, Int)> {
+pub fn rows(output: Str, kinds: [Str]) -> List<(Int, Int)> {
   var found = List<(Int, Int)>()
   for line in output.lines() {
     words = line.words().list()
@@ -190,78 +93,26 @@ fn rows(output: Str, kinds: [Str]) -> List<(Int, Int)> {
   found
 }
 
-type Small = Int where 0 <= it <= 40
-
-test "the output agrees with a plain scan and the lowest cost, and the copy is exact" (
-  stretches: Stretches,
-  filler: u8,
-  min_run: Small,
-  block_size: Small,
-  write_cost: u8,
-  byte_cost: Small,
-  whole_blocks: Bool,
-) with scenarios {
-  bytes = file_of(stretches, filler)
-  var options = "-f {filler} -m {min_run + 1} -b {block_size + 1} -w {write_cost} -c {byte_cost}"
-  if whole_blocks { options.add(" --whole-blocks") }
-  with_image(() => {
-    write_file("in", bytes)
-    outcome = run_command("in {options}")
-    expect outcome.exit_code == 0
-    expect rows(outcome.stdout, ["filler"])
-      == plain_runs(bytes, filler).filter(((start, end)) => end - start > min_run)
-
-    var mapped = 0
-    for (start, end) in rows(outcome.stdout, ["data", "filler"]) {
-      expect start == mapped
-      mapped = end
-    }
-
-    expect mapped == bytes.size
-
-    var followed = List.filled(bytes.size, filler), cost = 0
-    for (start, end) in rows(outcome.stdout, ["write"]) {
-      expect start % (block_size + 1) == 0
-      if whole_blocks { expect end % (block_size + 1) == 0 or end == bytes.size }
-      followed[start..end].copy_from(bytes[start..end])
-      cost += write_cost + (end - start) * byte_cost
-    }
-
-    expect followed == bytes
-    expect cost == lowest_cost(bytes, filler, block_size + 1, write_cost, byte_cost, whole_blocks)
-    expect outcome.stdout.contains(" cost {cost} (")
-
-    write_file("out", List.filled(bytes.size, filler))
-    expect run_command("in {options} --apply out")
-      == CommandResult { stdout: "{outcome.stdout}# Applied\n" }
-    expect read_file_bytes("out") == bytes and read_file_bytes("in") == bytes
-
-    expect run_command("in {options} --pack pack")
-      == CommandResult { stdout: "{outcome.stdout}# Packed\n" }
-    settings = "{filler} {block_size + 1} {write_cost} {byte_cost}"
-    expect read_file_bytes("pack") == pack_of(bytes, settings, rows(outcome.stdout, ["write"]))
-
-    size = if bytes.size == 1 { "1 byte" } else { "{bytes.size} bytes" }
-    heading = "# Pack for {size}, with filler 0x{filler.hex(2)}"
-    plan = outcome.stdout.cut_text("\n\n").1 else panic("an empty line follows the map")
-    expect run_command("pack --from-pack") == CommandResult { stdout: "{heading}\n\n{plan}" }
-
-    write_file("out", List.filled(bytes.size, filler))
-    expect run_command("pack --from-pack --apply out")
-      == CommandResult { stdout: "{heading}\n\n{plan}# Applied\n" }
-    expect read_file_bytes("out") == bytes
-
-    expect run_command("pack --from-pack --apply unpacked --create").exit_code == 0
-    expect run_command("in {options} --apply made --create").exit_code == 0
-    expect read_file_bytes("unpacked") == bytes and read_file_bytes("made") == bytes
-  })
+pub fn file_names(folder: Path = ".") -> List<Text> {
+  main_host().run_function(() => io.list_names(folder))
 }
 
-test "a file that can't be read exits with 1" with scenarios {
-  with_image(() => {
-    expect run_command("x") == failure(`"./x": no such file or folder`)
-    expect run_command(".") == failure(`".": it's a folder`)
-  })
+// Returns the name and the contents of each file, in a folder that has nothing else.
+pub fn all_files() -> List<(Text, Text?)> { file_names().map(name => (name, read_file(name))) }
+
+// No command in these tests makes this many file operations.
+const too_many_operations = 60
+
+// Has the test run once for each of the command's file operations, and calls `meanwhile` with the
+// process just before that one. In the test's last runs it's never called, and its result is none.
+pub fn run_with_each_pause<T>(
+  command: Str,
+  meanwhile: concurrent fn(Int) -> T,
+) -> (CommandResult, T?) {
+  operation = each(1..=too_many_operations)
+  results = sim.pause_at_file_operation(operation, 1m, () => run_command(command), meanwhile)
+  if operation == too_many_operations { expect results.1 is none }  // So none was left out.
+  results
 }
 
 test "a target that's missing, the wrong size or the original is refused" with scenarios {
@@ -321,31 +172,6 @@ test "a trusted target keeps a stray byte, which then shows in its map" with sce
       == CommandResult { stdout: "{report}# Applied\n" }
     expect read_file("used.img") == "..ab.........c..d....!"
     expect run_command("used.img {options}") == CommandResult { stdout: expected }
-  })
-}
-
-test "a bad option exits with 2" with scenarios {
-  with_image(() => {
-    option = each(
-      "--filler=256",
-      "--min-run=0",
-      "--block-size=0",
-      "--write-cost=-1",
-      "--byte-cost=x",
-      "--trust-target",
-    )
-    outcome = run_command("disk.img {option}")
-    expect outcome.exit_code == 2 and outcome.stdout == ""
-    expect outcome.stderr.contains(option.cut('=').0)
-  })
-}
-
-test "a reader that goes away ends the tool with 141, after the copy is made" with scenarios {
-  with_image(() => {
-    process = start_command(apply_image)
-    process.close_output()
-    expect process.wait_for_exit(1m) == 141
-    expect read_file("blank.img") == image
   })
 }
 
@@ -449,10 +275,6 @@ test "a target that loses its name or its size never gives a wrong copy as a suc
   })
 }
 
-fn file_names(folder: Path = ".") -> List<Text> {
-  main_host().run_function(() => io.list_names(folder))
-}
-
 test "a pack replaces an older file, and the map and the plan are printed as usual" with scenarios {
   with_image(() => {
     expect run_command(pack_image)
@@ -522,38 +344,6 @@ test "an original that changes meanwhile never gives a mixed pack" with scenario
   })
 }
 
-test "options that don't go together exit with 2, and make no file" with scenarios {
-  with_image(() => {
-    names = file_names()
-    planning = each(
-      "-f 0",
-      "-m 4K",
-      "-b 4K",
-      "-w 16384",
-      "-c 1",
-      "--filler=46",
-      "--min-run=8",
-      "--block-size=8",
-      "--write-cost=6",
-      "--byte-cost=1",
-      "--whole-blocks",
-    )
-    outcome = run_command(
-      each(
-        "disk.img --pack new.pack --apply new.img",
-        "good.pack --from-pack --pack new.pack",
-        "disk.img --create",
-        "disk.img --create --pack new.pack",
-        "good.pack --from-pack --create",
-        "good.pack --from-pack {planning}",
-      )
-    )
-    expect outcome.exit_code == 2 and outcome.stdout == "" and file_names() == names
-  })
-}
-
-const image_heading = "# Pack for 80 bytes, with filler 0x2e\n\n"
-
 test "a pack's plan is printed" with scenarios {
   with_image(() => {
     expect run_command("good.pack --from-pack")
@@ -569,8 +359,6 @@ test "a pack with a write that's off a block boundary is damaged" with scenarios
     expect run_command("unaligned.pack --from-pack") == failure("the pack is damaged: {problem}")
   })
 }
-
-const apply_pack = "good.pack --from-pack --apply copy.img"
 
 test "a pack's plan is carried out as it is, though its writes touch and cost more" with scenarios {
   expected = """
@@ -640,11 +428,6 @@ test "a pack that changes meanwhile never gives a wrong copy as a success" with 
       expect edit_made is not none and outcome.exit_code == 1 and outcome.stdout == ""
     }
   })
-}
-
-// Makes copy.img from the pack, or from the image.
-fn each_creation() -> Text {
-  "{each("good.pack --from-pack", "disk.img -f 46 -b 8 -w 6")} --apply copy.img --create"
 }
 
 test "a pack is restored with one command, and the copy can be mapped" with scenarios {
@@ -875,9 +658,6 @@ test "a target needn't hold filler in the added bytes, but has to just after the
 const leftover = "left......over..................by a run"
 const hidden_pack = ".disk.pack.817cbb8d8f25df67.saving~"
 const hidden_copy = ".copy.img.be4c4efad9cdfdbd.saving~"
-
-// Returns the name and the contents of each file, in a folder that has nothing else.
-fn all_files() -> List<(Text, Text?)> { file_names().map(name => (name, read_file(name))) }
 
 test "a run that would remove the file that it reads is refused, and changes nothing"
     with scenarios {
