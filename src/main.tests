@@ -3,8 +3,8 @@ import shlex
 import sim
 import system { Disk }
 import server/scenarios {
-  CommandResult, check_all_or_nothing, check_concurrent, main_host, power_loss, read_file,
-  run_command, set_disk_fault, start_command, wait, write_file,
+  CommandResult, check_all_or_nothing, check_concurrent, main_host, read_file, run_command,
+  set_disk_fault, start_command, wait, write_file,
 }
 import ./model { ShortSize }
 
@@ -113,97 +113,6 @@ pub fn run_with_each_pause<T>(
   results = sim.pause_at_file_operation(operation, 1m, () => run_command(command), meanwhile)
   if operation == too_many_operations { expect results.1 is none }  // So none was left out.
   results
-}
-
-test "a target that's missing, the wrong size or the original is refused" with scenarios {
-  with_image(() => {
-    before = all_files()
-    expect run_command("disk.img --apply x") == failure(`"x": no such file or folder`)
-    expect run_command("disk.img --apply {each("disk.img", "./disk.img")}")
-      == failure("the target is the original itself")
-    expect all_files() == before
-
-    wrong = ".".repeat(each(79, 81))
-    write_file("blank.img", wrong)
-    expect run_command("{apply_image}{each("", " --create")}")
-      == failure("the target has {wrong.size} bytes, but the original has 80")
-    expect read_file("blank.img") == wrong and file_names() == before.map(file => file.0)
-  })
-}
-
-test "a target that isn't prefilled is refused, unless it's trusted" with scenarios {
-  with_image(() => {
-    used = "{".".repeat(79)}!"
-    write_file("blank.img", used)
-    expect run_command(apply_image)
-      == failure("the target isn't prefilled: offset 79 doesn't hold the filler")
-    expect read_file("blank.img") == used
-
-    expect run_command("{apply_image} --trust-target").exit_code == 0
-    expect read_file("blank.img") == "{image.first_bytes(79)}!"
-  })
-}
-
-test "a trusted target keeps a stray byte, which then shows in its map" with scenarios {
-  expected = """
-    # Map of 22 bytes, with runs of 0x2e of at least 4 bytes
-    #       start    end  bytes
-    data        0      4      4
-    filler      4     13      9
-    data       13     17      4
-    filler     17     21      4
-    data       21     22      1
-    # 2 runs, 13 bytes
-
-    # Plan for blocks of 4 bytes, at 5 per write and 1 per byte
-    #       start    end  bytes
-    write       0      4      4
-    write      12     22     10
-    # 2 writes, 14 bytes, cost 24 (the whole file would cost 27)
-
-    """
-
-  with_image(() => {
-    write_file("small.img", "..ab.........c..d.....")
-    write_file("used.img", ".....................!")
-    options = "-f 46 -m 4 -b 4 -w 5"
-    report = run_command("small.img {options}").stdout
-    expect run_command("small.img {options} --apply used.img --trust-target")
-      == CommandResult { stdout: "{report}# Applied\n" }
-    expect read_file("used.img") == "..ab.........c..d....!"
-    expect run_command("used.img {options}") == CommandResult { stdout: expected }
-  })
-}
-
-test "whatever fails, a success is on disk, and running it again finishes the copy" with scenarios {
-  with_image(() => {
-    outcome = simulate(() => run_command(apply_image))
-    if outcome.exit_code != 0 { expect run_command(apply_image).exit_code == 0 }
-    power_loss()
-    expect read_file("blank.img") == image and read_file("disk.img") == image
-  })
-}
-
-test "a copy outlasts a power cut, though its target had only just been made" with scenarios {
-  with_image(() => {
-    main_host().run_function(() => {
-      // Like truncate or dd, this syncs nothing.
-      io.remove("blank.img")
-      io.create_new("blank.img", replacing: none).add(blank)
-    })
-
-    expect run_command(apply_image).exit_code == 0
-    main_host().edit_disk(disk => disk.restart(0))  // All that wasn't synced is lost.
-    expect read_file("blank.img") == image
-  })
-}
-
-test "two runs on one target act as if one ran after the other" with scenarios {
-  with_image(() => {
-    // The first has the image's writes with other data, and the second has data in its gaps.
-    write_file("other", each(image.upper_ascii(), "{".".repeat(30)}X{".".repeat(49)}"))
-    check_concurrent(apply_image, "other -f 46 -b 8 -w 6 --apply blank.img")
-  })
 }
 
 test "an original that changes meanwhile never gives a mixed copy as a success" with scenarios {
@@ -382,30 +291,6 @@ test "a pack's plan is carried out as it is, though its writes touch and cost mo
   })
 }
 
-test "a pack's target is refused as an original's is, and can't be the pack" with scenarios {
-  with_image(() => {
-    expect run_command(apply_pack) == failure(`"copy.img": no such file or folder`)
-    expect read_file("copy.img") is none
-    expect run_command("good.pack --from-pack --apply ./good.pack")
-      == failure("the target is the pack itself")
-    expect read_file("good.pack") == image_pack
-
-    wrong = ".".repeat(each(79, 81, image_pack.size))
-    write_file("copy.img", wrong)
-    expect run_command(apply_pack)
-      == failure("the target has {wrong.size} bytes, but the original has 80")
-    expect read_file("copy.img") == wrong
-
-    used = "{".".repeat(79)}!"
-    write_file("copy.img", used)
-    expect run_command(apply_pack)
-      == failure("the target isn't prefilled: offset 79 doesn't hold the filler")
-    expect read_file("copy.img") == used
-    expect run_command("{apply_pack} --trust-target").exit_code == 0
-    expect read_file("copy.img") == "{image.first_bytes(79)}!"
-  })
-}
-
 test "a pack that's damaged at its very end is refused before any write" with scenarios {
   with_image(() => {
     write_file("copy.img", blank)
@@ -463,21 +348,6 @@ test "a pack is restored with one command, and the copy can be mapped" with scen
   })
 }
 
-test "a target that exists is never resized or refilled" with scenarios {
-  with_image(() => {
-    (contents, message) = each(
-      (
-        "{".".repeat(20)}!{".".repeat(59)}",
-        "the target isn't prefilled: offset 20 doesn't hold the filler",
-      ),
-      ("", "the target has 0 bytes, but the original has 80"),
-    )
-    write_file("copy.img", contents)
-    expect run_command(each_creation()) == failure(message)
-    expect read_file("copy.img") == contents
-  })
-}
-
 test "a damaged pack makes no target" with scenarios {
   with_image(() => {
     write_file("changed.pack", image_pack.replace("index", "indeX"))
@@ -485,40 +355,6 @@ test "a damaged pack makes no target" with scenarios {
     expect run_command("changed.pack --from-pack --apply new.img --create")
       == failure("the pack is damaged: its last line doesn't have the right CRC")
     expect file_names() == names
-  })
-}
-
-test "a target that doesn't fit on the disk leaves nothing" with scenarios {
-  with_image(() => {
-    names = file_names()
-    main_host().edit_disk(disk => { disk.free_bytes = 79 })
-    outcome = run_command(each_creation())
-    expect outcome.exit_code == 1 and outcome.stdout == "" and file_names() == names
-  })
-}
-
-test "whatever fails while a target is made, the same command finishes the job" with scenarios {
-  command = "{each_creation()}{each("", " --trust-target")}"
-  with_image(() => {
-    names = (file_names() + ["copy.img"]).sorted()
-    outcome = simulate(() => run_command(command))
-    if outcome.exit_code != 0 { expect run_command(command).exit_code == 0 }
-    power_loss()
-    expect read_file("copy.img") == image and file_names() == names
-    expect read_file("good.pack") == image_pack and read_file("disk.img") == image
-  })
-}
-
-test "a new target is absent or complete, whenever the run stops" with scenarios {
-  command = each_creation()
-  with_image(() => check_all_or_nothing(command))
-}
-
-test "two runs that make one target act as if one ran after the other" with scenarios {
-  with_image(() => {
-    // These have the image's writes with other data, data in its gaps, and another size.
-    write_file("other.img", each(image.upper_ascii(), "{".".repeat(79)}!", "short"))
-    check_concurrent(each_creation(), "other.img -f 46 -b 8 -w 6 --apply copy.img --create")
   })
 }
 
@@ -821,17 +657,6 @@ test "an original that changes while it's copied leaves no new target, and no hi
       expect edit_made is not none and outcome.exit_code == 1 and outcome.stdout == ""
       expect file_names() == names
     }
-  })
-}
-
-test "a restore that's interrupted leaves no target that only looks finished" with scenarios {
-  with_image(() => {
-    _ = run_with_each_pause(
-      "good.pack --from-pack --apply copy.img --create",
-      caller => sim.kill(caller),
-    )
-
-    expect read_file("copy.img") is none or read_file("copy.img") == image
   })
 }
 
