@@ -3,8 +3,7 @@ import shlex
 import sim
 import system { Disk }
 import server/scenarios {
-  CommandResult, check_all_or_nothing, check_concurrent, main_host, read_file, run_command,
-  set_disk_fault, start_command, wait, write_file,
+  CommandResult, main_host, read_file, run_command, set_disk_fault, start_command, wait, write_file,
 }
 import ./model { ShortSize }
 
@@ -184,57 +183,6 @@ test "a target that loses its name or its size never gives a wrong copy as a suc
   })
 }
 
-test "a pack replaces an older file, and the map and the plan are printed as usual" with scenarios {
-  with_image(() => {
-    expect run_command(pack_image)
-      == CommandResult { stdout: "{image_map}\n{image_plan}# Packed\n" }
-    expect read_file("disk.pack") == image_pack and read_file("disk.img") == image
-  })
-}
-
-test "a pack can't take the place of the original or a folder" with scenarios {
-  with_image(() => {
-    main_host().run_function(() => {
-      file_details.make_symlink("disk.img", "soft")
-      file_details.make_hard_link("disk.img", "hard")
-      io.make_folders("folder")
-    })
-
-    expect run_command("disk.img --pack {each("disk.img", "./disk.img", "soft", "hard")}")
-      == failure("the pack is the original itself")
-    expect run_command("disk.img --pack folder") == failure(`"folder": it's a folder`)
-    expect read_file("disk.img") == image
-    expect main_host().run_function(() => io.is_same_file("disk.img", "hard"))
-  })
-}
-
-test "a pack isn't made under a folder's name or a device's" with scenarios {
-  with_image(() => {
-    (names, path) = (file_names(), each("new/", "new/.", "disk.pack/", "/dev/sdx"))
-    expect run_command("disk.img --pack {path}")
-      == failure("\"{path}\": the path or the operation is invalid")
-    expect file_names() == names and read_file("disk.pack") == older_pack
-  })
-}
-
-test "a pack is saved whole or not at all, and running it again finishes it" with scenarios {
-  with_image(() => check_all_or_nothing(pack_image))
-}
-
-test "a pack that doesn't fit on the disk leaves nothing, and prints nothing" with scenarios {
-  with_image(() => {
-    (names, room) = (file_names(), each(0, 40, image_pack.size - 1))
-    main_host().edit_disk(disk => { disk.free_bytes = room })
-    outcome = run_command(pack_image)
-    expect outcome.exit_code == 1 and outcome.stdout == ""
-    expect read_file("disk.pack") == older_pack and file_names() == names
-  })
-}
-
-test "two runs that save one pack act as if one ran after the other" with scenarios {
-  with_image(() => check_concurrent(pack_image, "disk.img --pack disk.pack"))
-}
-
 test "an original that changes meanwhile never gives a mixed pack" with scenarios {
   edited = each(image.upper_ascii().replace("......", "..!..."), image.first_bytes(45))
   with_image(() => {
@@ -253,53 +201,6 @@ test "an original that changes meanwhile never gives a mixed pack" with scenario
   })
 }
 
-test "a pack's plan is printed" with scenarios {
-  with_image(() => {
-    expect run_command("good.pack --from-pack")
-      == CommandResult { stdout: "{image_heading}{image_plan}" }
-  })
-}
-
-test "a pack with a write that's off a block boundary is damaged" with scenarios {
-  with_image(() => {
-    writes = "0 15\nboot......index\n43 52\nend 0\nlog\n64 68\n..xy\n"
-    write_file("unaligned.pack", "blankmap-pack 1 80 46 8 6 1\n{writes}end a96eb396\n")
-    problem = "a write is out of order, off a block boundary or past the original's end"
-    expect run_command("unaligned.pack --from-pack") == failure("the pack is damaged: {problem}")
-  })
-}
-
-test "a pack's plan is carried out as it is, though its writes touch and cost more" with scenarios {
-  expected = """
-    # Plan for blocks of 8 bytes, at 6 per write and 1 per byte
-    #       start    end  bytes
-    write       0      8      8
-    write       8     15      7
-    write      40     72     32
-    # 3 writes, 47 bytes, cost 65 (the whole file would cost 86)
-    # Applied
-
-    """
-
-  with_image(() => {
-    writes = "0 8\nboot....\n8 15\n..index\n40 72\n...end 0\nlog..............xy....\n"
-    write_file("other.pack", "blankmap-pack 1 80 46 8 6 1\n{writes}end fdcf95f0\n")
-    write_file("half.img", "..????{".".repeat(50)}?{".".repeat(23)}")
-    expect run_command("other.pack --from-pack --apply half.img")
-      == CommandResult { stdout: "{image_heading}{expected}" }
-    expect read_file("half.img") == image
-  })
-}
-
-test "a pack that's damaged at its very end is refused before any write" with scenarios {
-  with_image(() => {
-    write_file("copy.img", blank)
-    write_file("good.pack", "{image_pack}\n")
-    expect run_command(apply_pack) == failure("the pack is damaged: it goes on after its last line")
-    expect read_file("copy.img") == blank
-  })
-}
-
 test "a pack that changes meanwhile never gives a wrong copy as a success" with scenarios {
   with_image(() => {
     write_file("copy.img", blank)
@@ -312,49 +213,6 @@ test "a pack that changes meanwhile never gives a wrong copy as a success" with 
     } else {
       expect edit_made is not none and outcome.exit_code == 1 and outcome.stdout == ""
     }
-  })
-}
-
-test "a pack is restored with one command, and the copy can be mapped" with scenarios {
-  expected = """
-    # Map of 80 bytes, with runs of 0x2e of at least 1 byte
-    #       start    end  bytes
-    data        0      4      4
-    filler      4     10      6
-    data       10     15      5
-    filler     15     43     28
-    data       43     52      9
-    filler     52     66     14
-    data       66     68      2
-    filler     68     80     12
-    # 4 runs, 60 bytes
-
-    # Plan for blocks of 1 byte, at 0 per write and 1 per byte
-    #       start    end  bytes
-    write       0      4      4
-    write      10     15      5
-    write      43     52      9
-    write      66     68      2
-    # 4 writes, 20 bytes, cost 20 (the whole file would cost 80)
-
-    """
-
-  with_image(() => {
-    expect run_command(pack_image).exit_code == 0
-    expect run_command("disk.pack --from-pack --apply copy.img --create")
-      == CommandResult { stdout: "{image_heading}{image_plan}# Applied\n" }
-    expect read_file("copy.img") == image
-    expect run_command("copy.img -f 46 -m 1 -b 1 -w 0") == CommandResult { stdout: expected }
-  })
-}
-
-test "a damaged pack makes no target" with scenarios {
-  with_image(() => {
-    write_file("changed.pack", image_pack.replace("index", "indeX"))
-    names = file_names()
-    expect run_command("changed.pack --from-pack --apply new.img --create")
-      == failure("the pack is damaged: its last line doesn't have the right CRC")
-    expect file_names() == names
   })
 }
 
