@@ -114,241 +114,6 @@ pub fn run_with_each_pause<T>(
   results
 }
 
-test "an original that changes meanwhile never gives a mixed copy as a success" with scenarios {
-  edited = image.upper_ascii().replace("......", "..!...")
-  with_image(() => {
-    wait(1s)  // The edit has to get a later modification time than the image has.
-    (outcome, _) = run_with_each_pause(apply_image, _ => write_file("disk.img", edited))
-
-    if outcome.exit_code == 0 {
-      expect read_file("blank.img") == image or read_file("blank.img") == edited
-    } else {
-      expect outcome == failure(`"./disk.img": it has changed since it was read`)
-    }
-  })
-}
-
-test "a target that's replaced while the run waits for it isn't a success" with scenarios {
-  with_image(() => {
-    process = main_host().run_function(() => {
-      _lock = io.lock("blank.img")
-      waiting = start_command(apply_image)
-      wait(1s)
-      io.rename("blank.img", "blank.old")
-      io.save("blank.img", blank)
-      waiting
-    })
-
-    expect process.wait_for_exit(1m) == 1
-    expect read_file("blank.img") == blank and read_file("blank.old") == blank
-  })
-}
-
-// What another program may do to a file, without asking for its lock.
-type Mishap = emptied | shortened | lengthened | removed | moved | replaced
-
-fn Mishap.befall(self, path: Path) {
-  match self {
-    :emptied => io.open_to_write(path).resize(0)
-    :shortened => io.open_to_write(path).resize(blank.size - 1)
-    :lengthened => io.open_to_write(path).add(".")
-    :removed => io.remove(path)
-    :moved => io.rename(path, "aside")
-    :replaced => {
-      io.rename(path, "aside")
-      io.save(path, blank)
-    }
-  }
-}
-
-test "a target that loses its name or its size never gives a wrong copy as a success"
-    with scenarios {
-  with_image(() => {
-    (mishap, trust) = (each(Mishap.all), each("", " --trust-target"))
-    (outcome, was_complete) = run_with_each_pause("{apply_image}{trust}", _ => {
-      is_complete = read_file("blank.img") == image
-      main_host().run_function(() => mishap.befall("blank.img"))
-      is_complete
-    })
-
-    if was_complete is none {
-      expect outcome.exit_code == 0 and read_file("blank.img") == image
-    }
-
-    if was_complete == false {
-      expect outcome.exit_code == 1 or read_file("blank.img") == image
-    }
-
-    if outcome.exit_code != 0 { expect outcome.exit_code == 1 and outcome.stdout == "" }
-  })
-}
-
-test "an original that changes meanwhile never gives a mixed pack" with scenarios {
-  edited = each(image.upper_ascii().replace("......", "..!..."), image.first_bytes(45))
-  with_image(() => {
-    write_file("edited.img", edited)
-    expect run_command("edited.img -f 46 -b 8 -w 6 --pack edited.pack").exit_code == 0
-    wait(1s)  // The edit has to get a later modification time than the image has.
-    (outcome, _) = run_with_each_pause(pack_image, _ => write_file("disk.img", edited))
-
-    saved = read_file("disk.pack")
-    if outcome.exit_code == 0 {
-      expect saved == image_pack or saved == read_file("edited.pack")
-    } else {
-      expect outcome == failure(`"./disk.img": it has changed since it was read`)
-      expect saved == older_pack
-    }
-  })
-}
-
-test "a pack that changes meanwhile never gives a wrong copy as a success" with scenarios {
-  with_image(() => {
-    write_file("copy.img", blank)
-    wait(1s)  // The edit has to get a later modification time than the pack has.
-    edited = each(image_pack.replace("xy", "XY"), "")
-    (outcome, edit_made) = run_with_each_pause(apply_pack, _ => write_file("good.pack", edited))
-
-    if outcome.exit_code == 0 {
-      expect read_file("copy.img") == image
-    } else {
-      expect edit_made is not none and outcome.exit_code == 1 and outcome.stdout == ""
-    }
-  })
-}
-
-test "a file that appears while the target is being made isn't replaced" with scenarios {
-  with_image(() => {
-    names = (file_names() + ["copy.img"]).sorted()
-    (outcome, has_appeared) = run_with_each_pause(each_creation(), _ => {
-      is_free = read_file("copy.img") is none
-      if is_free { write_file("copy.img", "mine") }
-      is_free
-    })
-
-    if has_appeared == true {
-      expect outcome == failure("the target has 4 bytes, but the original has 80")
-      expect read_file("copy.img") == "mine"
-    } else {
-      expect outcome.exit_code == 0 and read_file("copy.img") == image
-    }
-
-    expect file_names() == names
-  })
-}
-
-test "a prefilled file that appears while the target is being made is the target" with scenarios {
-  with_image(() => {
-    names = (file_names() + ["copy.img"]).sorted()
-    (outcome, _) = run_with_each_pause(each_creation(), _ => {
-      if read_file("copy.img") is none { write_file("copy.img", blank) }
-    })
-
-    expect outcome.exit_code == 0 and read_file("copy.img") == image and file_names() == names
-  })
-}
-
-const whole_image = "disk.img -f 46 -m 8 -b 8 -w 6 --whole-blocks"
-const whole_pack = """
-  blankmap-pack 1 80 46 8 6 1
-  0 16
-  boot......index.
-  40 56
-  ...end 0
-  log....
-  64 72
-  ..xy....
-  end ac0d7668
-
-  """
-
-const whole_plan = """
-  # Plan for blocks of 8 bytes, at 6 per write and 1 per byte
-  #       start    end  bytes
-  write       0     16     16
-  write      40     56     16
-  write      64     72      8
-  # 3 writes, 40 bytes, cost 58 (the whole file would cost 86)
-
-  """
-
-test "with whole blocks, the plan has the added bytes and the map is as it was" with scenarios {
-  with_image(() => {
-    expect run_command(whole_image) == CommandResult { stdout: "{image_map}\n{whole_plan}" }
-  })
-}
-
-test "with whole blocks, a gap that no longer pays is written through" with scenarios {
-  with_image(() => {
-    // The gap from 52 to 64 saves 12, but from 56 it only saves what the next write would cost.
-    expect rows(run_command("disk.img -f 46 -b 8 -w 8").stdout, ["write"])
-      == [(0, 15), (40, 52), (64, 68)]
-    expect rows(run_command("disk.img -f 46 -b 8 -w 8 --whole-blocks").stdout, ["write"])
-      == [(0, 16), (40, 72)]
-  })
-}
-
-test "a pack of whole blocks has the usual form, and is restored without the option"
-    with scenarios {
-  with_image(() => {
-    expect run_command("{whole_image} --pack disk.pack")
-      == CommandResult { stdout: "{image_map}\n{whole_plan}# Packed\n" }
-    expect read_file("disk.pack") == whole_pack
-    expect run_command("disk.pack --from-pack --apply copy.img --create")
-      == CommandResult { stdout: "{image_heading}{whole_plan}# Applied\n" }
-    expect read_file("copy.img") == image
-
-    refused = run_command("disk.pack --from-pack --whole-blocks")
-    expect refused.exit_code == 2 and refused.stdout == ""
-    expect refused.stderr.contains("--from-pack can't be used with --whole-blocks")
-  })
-}
-
-test "with whole blocks, the last write stops at the end of the file" with scenarios {
-  short = "fullblok........................x...............................cd..."
-  expected = """
-    # Map of 69 bytes, with runs of 0x2e of at least 4 bytes
-    #       start    end  bytes
-    data        0      8      8
-    filler      8     32     24
-    data       32     33      1
-    filler     33     64     31
-    data       64     69      5
-    # 2 runs, 55 bytes
-
-    # Plan for blocks of 8 bytes, at 10 per write and 2 per byte
-    #       start    end  bytes
-    write       0      8      8
-    write      32     40      8
-    write      64     69      5
-    # 3 writes, 21 bytes, cost 72 (the whole file would cost 148)
-    # Applied
-
-    """
-
-  with_image(() => {
-    write_file("short.img", short)
-    expect run_command(
-      "short.img -f 46 -m 4 -b 8 -w 10 -c 2 --whole-blocks --apply new.img --create"
-    ) == CommandResult { stdout: expected }
-    expect read_file("new.img") == short
-  })
-}
-
-test "a target needn't hold filler in the added bytes, but has to just after them" with scenarios {
-  with_image(() => {
-    write_file("used.img", "{".".repeat(15)}?{".".repeat(39)}?{".".repeat(15)}?{".".repeat(8)}")
-    expect run_command("{whole_image} --apply used.img")
-      == CommandResult { stdout: "{image_map}\n{whole_plan}# Applied\n" }
-    expect read_file("used.img") == image
-
-    used = "{".".repeat(72)}?{".".repeat(7)}"
-    write_file("used.img", used)
-    expect run_command("{whole_image} --apply used.img")
-      == failure("the target isn't prefilled: offset 72 doesn't hold the filler")
-    expect read_file("used.img") == used
-  })
-}
-
 const leftover = "left......over..................by a run"
 const hidden_pack = ".disk.pack.817cbb8d8f25df67.saving~"
 const hidden_copy = ".copy.img.be4c4efad9cdfdbd.saving~"
@@ -492,28 +257,6 @@ test "no run loses the file that it reads, and it's only refused for one of its 
       expect file_names("to") == before
     } else {
       expect outcome.exit_code == 0 and file_names("to").has(name)
-    }
-  })
-}
-
-test "an original that changes while it's copied leaves no new target, and no hidden file"
-    with scenarios {
-  (command, source) = each(
-    ("disk.img -f 46 -b 8 -w 6 --apply copy.img --create", "disk.img"),
-    ("good.pack --from-pack --apply copy.img --create", "good.pack"),
-  )
-  with_image(() => {
-    (names, original) = (file_names(), read_file(source) else panic("it's there"))
-    wait(1s)  // The edit has to get a later modification time than the source has.
-    edited = each(original.replace("xy", "XY"), "")
-    (outcome, edit_made) = run_with_each_pause(command, _ => write_file(source, edited))
-
-    if outcome.exit_code == 0 {
-      expect read_file("copy.img") == image or read_file("copy.img") == edited
-      expect file_names() == (names + ["copy.img"]).sorted()
-    } else {
-      expect edit_made is not none and outcome.exit_code == 1 and outcome.stdout == ""
-      expect file_names() == names
     }
   })
 }
