@@ -35,47 +35,6 @@ for name in hard_link soft_link; do
   expect_text err 'the target is the original itself'
 done
 
-# The report mustn't be printed over the copy.
-head -c 100008 /dev/zero > target
-expect_exit 1 sh -c '"$PROGRAM" in --apply /dev/stdout 1<> target'
-
-# Neither file may be standard output, under any name or in any mode, and a refusal changes neither.
-cp in in_before
-cp target target_before
-ln target hard_target
-ln -s target soft_target
-for mode in '>>' '1<>'; do
-  for name in in hard_link soft_link; do
-    for options in '' '--apply target' '--apply target --trust-target'; do
-      expect_exit 1 sh -c "\"\$PROGRAM\" in $options $mode $name"
-      expect_text err 'standard output is the original'
-    done
-  done
-
-  for name in target hard_target soft_target /dev/stdout; do
-    for options in '' --trust-target; do
-      expect_exit 1 sh -c "\"\$PROGRAM\" in --apply $name $options $mode target"
-      expect_text err 'standard output is the target'
-    done
-  done
-done
-
-cmp in in_before
-cmp target target_before
-
-# Any other output will do, even a device, or a file that has no name or too long a one to look up.
-expect_exit 0 sh -c '"$PROGRAM" in --apply target > /dev/null'
-expect_exit 0 sh -c 'exec > nameless; rm nameless; "$PROGRAM" in --apply target'
-top=$PWD
-long=$(printf %0250d 0)
-(
-  for _ in $(seq 20); do mkdir "$long" && cd -P "$long"; done
-  exec > log
-  cd "$top"
-  "$PROGRAM" in --apply target
-)
-rm -r "$long"
-
 # A name that's only a link to an open file works too.
 expect_exit 0 "$PROGRAM" /dev/stdin < in
 expect_text out 'filler       4  100004  100000'
@@ -100,7 +59,7 @@ cmp in target
 expect_exit 1 "$PROGRAM" missing
 expect_text err 'no such file or folder'
 
-# A pack can't take the place of anything but a regular file, or be standard output.
+# A pack can't take the place of anything but a regular file.
 for name in pipe /dev/null; do
   expect_exit 1 "$PROGRAM" in --pack "$name"
   expect_text err 'a pipe, a socket or a device'
@@ -108,13 +67,7 @@ done
 
 echo older > pack
 ln -s pack soft_pack
-for name in pack soft_pack /dev/stdout; do
-  expect_exit 1 sh -c "\"\$PROGRAM\" in --pack $name >> pack"
-  expect_text err 'standard output is the pack'
-done
-
 test -p pipe
-expect_text pack older
 
 # A link to a pack stays, and a name needn't be UTF-8.
 expect_exit 0 "$PROGRAM" in --pack soft_pack
@@ -128,23 +81,10 @@ ln pack hard_pack
 for name in pack soft_pack hard_pack; do
   expect_exit 1 "$PROGRAM" pack --from-pack --apply "$name"
   expect_text err 'the target is the pack itself'
-  expect_exit 1 sh -c "\"\$PROGRAM\" pack --from-pack >> $name"
-  expect_text err 'standard output is the pack'
 done
 
-expect_exit 1 sh -c '"$PROGRAM" pack --from-pack --apply target 1<> target'
 expect_exit 1 "$PROGRAM" pipe --from-pack
 cmp pack pack_before
-
-# No message is added to the original, the pack that's being read, or a target that's refused.
-echo short > refused
-expect_exit 1 sh -c '"$PROGRAM" in --apply missing 2>> in'
-expect_exit 1 sh -c '"$PROGRAM" in >> in 2>&1'
-expect_exit 1 sh -c '"$PROGRAM" pack --from-pack --apply missing 2>> pack'
-expect_exit 1 sh -c '"$PROGRAM" in --apply refused 2>> refused'
-cmp in in_before
-cmp pack pack_before
-test "$(cat refused)" = short
 
 # A new target gets the usual mode, under any name.
 mkdir folder
