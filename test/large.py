@@ -41,6 +41,15 @@ def save(name, contents):
         file.write(contents)
 
 
+def save_sparse(name, size, pieces=()):
+    """Makes a file that's all holes, but for these (offset, bytes)."""
+    with open(name, "wb") as file:
+        file.truncate(size)
+        for offset, piece in pieces:
+            file.seek(offset)
+            file.write(piece)
+
+
 def check_runs_of_every_scale():
     rng = random.Random(1)
     original = bytearray()
@@ -86,15 +95,8 @@ def check_runs_of_every_scale():
 def check_offsets_past_32_bits():
     far = (1 << 32) + 5000
     size = far + MIB
-    for name in ("original", "target"):
-        with open(name, "wb") as file:
-            file.truncate(size)  # The files are sparse, so they take almost no room.
-
-    with open("original", "r+b") as file:
-        file.write(b"head")
-        file.seek(far)
-        file.write(b"tail")
-
+    save_sparse("original", size, [(0, b"head"), (far, b"tail")])
+    save_sparse("target", size)
     runs, writes = blankmap("original", "--apply", "target")
     assert runs == [(4, far), (far + 4, size)], runs
     assert writes == [(0, 4), ((1 << 32) + 4096, far + 4)], writes
@@ -128,11 +130,7 @@ def check_holes():
 
     # One byte among the target's holes is enough to refuse it.
     stray = original.index(bytes(MIB)) + MIB // 2
-    with open("target", "wb") as file:
-        file.truncate(len(original))
-        file.seek(stray)
-        file.write(b"!")
-
+    save_sparse("target", len(original), [(stray, b"!")])
     command = [os.environ["PROGRAM"], "original", "--apply", "target"]
     refused = subprocess.run(command, capture_output=True, text=True)
     assert refused.returncode == 1 and f"offset {stray} doesn't" in refused.stderr, refused
@@ -140,14 +138,8 @@ def check_holes():
 
 def check_that_holes_are_not_read():
     size = 1 << 40  # Reading this would take minutes.
-    for name in ("original", "target"):
-        with open(name, "wb") as file:
-            file.truncate(size)
-
-    with open("original", "r+b") as file:
-        file.seek(size // 2)
-        file.write(b"middle")
-
+    save_sparse("original", size, [(size // 2, b"middle")])
+    save_sparse("target", size)
     runs, writes = blankmap("original", "--apply", "target", timeout=20)
     assert runs == [(0, size // 2), (size // 2 + 6, size)], runs
     assert writes == [(size // 2, size // 2 + 6)], writes
@@ -167,19 +159,6 @@ def bytes_read():
     """Counts what this process has read, along with the children that it has waited for."""
     with open("/proc/self/io") as counts:
         return int(re.search(r"rchar: (\d+)", counts.read())[1])
-
-
-def check_that_root_is_quick_or_warned():
-    if os.geteuid() != 0:
-        return
-
-    save("vm.img", b"hi\n")
-    os.truncate("vm.img", GIB)
-    os.chmod("vm.img", 0o600)
-    os.chown("vm.img", 1000, 1000)
-    before = bytes_read()
-    run = subprocess.run([os.environ["PROGRAM"], "vm.img"], capture_output=True, check=True)
-    assert bytes_read() - before < 10 * MIB or b"holes" in run.stderr, run
 
 
 def check_that_reading_holes_is_warned_of():
@@ -207,20 +186,22 @@ def check_that_reading_holes_is_warned_of():
         return name
 
     ways = [plain, by_descriptor, not_utf8] + [private, in_private_folder] * (os.geteuid() == 0)
+    jobs = [("original", False), ("original", True), ("target", True)]
     outputs = {}
-    for way, role, size in itertools.product(ways, ["original", "target"], [GIB - 1, GIB]):
-        names = {}
-        for each in ["original", "target"]:
-            names[each] = f"{tempfile.mkdtemp(dir='.')}/{each}.img"
-            save(names[each], b"hi\n" if each == "original" else b"")
-            os.truncate(names[each], size)
-
+    for way, (role, applies), size in itertools.product(ways, jobs, [GIB - 1, GIB]):
+        names = {each: f"{tempfile.mkdtemp(dir='.')}/{each}.img" for each in ["original", "target"]}
+        save_sparse(names["original"], size, [(0, b"hi\n")])
+        save_sparse(names["target"], size)
         names[role] = way(names[role])
-        command = [os.environ["PROGRAM"], names["original"], "--apply", names["target"]]
+        command = [os.environ["PROGRAM"], names["original"]]
+        if applies:
+            command += ["--apply", names["target"]]
+
         before = bytes_read()
         run = subprocess.run(command, capture_output=True, pass_fds=[50] * (way is by_descriptor))
         read_holes = bytes_read() - before > 10 * MIB
-        assert run.returncode == 0 and run.stdout == outputs.setdefault(size, run.stdout), run
+        assert run.returncode == 0, run
+        assert run.stdout == outputs.setdefault((size, applies), run.stdout), run
         assert not (way is plain and read_holes)
         if read_holes and size >= GIB:
             shown = names[role].removeprefix("./").removesuffix("\udcff").encode()
@@ -273,12 +254,18 @@ def check_that_a_new_target_is_whole_once_it_has_its_name():
     subprocess.check_call(["cmp", "original", "named"])
 
 
-check_runs_of_every_scale()
-check_holes()
-check_that_holes_are_not_read()
-check_that_reading_holes_is_warned_of()
-check_that_root_is_quick_or_warned()
-check_offsets_past_32_bits()
-check_the_largest_size()
-check_that_killed_runs_can_be_finished()
-check_that_a_new_target_is_whole_once_it_has_its_name()
+# Each check has an empty folder of its own.
+top_folder = os.getcwd()
+for check in [
+    check_runs_of_every_scale,
+    check_holes,
+    check_that_holes_are_not_read,
+    check_that_reading_holes_is_warned_of,
+    check_offsets_past_32_bits,
+    check_the_largest_size,
+    check_that_killed_runs_can_be_finished,
+    check_that_a_new_target_is_whole_once_it_has_its_name,
+]:
+    with tempfile.TemporaryDirectory(dir=top_folder) as folder:
+        os.chdir(folder)
+        check()
