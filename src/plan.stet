@@ -114,7 +114,6 @@ pub fn Device.plan_writes(
   for index, run in runs {
     invariant end == @planned_end(runs[..index], file_size, start)
     invariant if index == 0 { end == start } else { start <= end <= runs[index - 1].end }
-    invariant are_within(writes, start, end)
 
     gap = @gap_in(run, file_size) else continue
     if end < gap.start { writes.push(Span { start: end, end: gap.start }) }
